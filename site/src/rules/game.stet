@@ -1,0 +1,103 @@
+// One try at a puzzle, with its move counter.
+import ./board { Board, Spot }
+import ./fall { drain }
+import ./patch { is_patch, patch_at }
+import ./puzzle { Puzzle, clears }
+
+pub type Outcome = playing | cleared | popped
+
+// What one tap does. The preview and the animation are both drawn from this.
+pub data Fall { before: Board, patch: List<Spot>, after: Board }
+
+pub type Game {
+  pub readonly puzzle: Puzzle,
+  pub readonly board: Board,
+  pub readonly taps: List<Spot>,
+  // The board as it was before each tap.
+  earlier: List<Board>,
+}
+  claim @earlier.size == @taps.size <= @puzzle.move_limit
+  claim (@earlier.first() else @board) == @puzzle.board
+
+pub fn Game.new(take puzzle: Puzzle) -> Game {
+  claim result.puzzle == puzzle and result.board == puzzle.board and result.taps.is_empty()
+  claim result.is_won_by(puzzle.solution)
+
+  Game { board: puzzle.board, taps: [], earlier: [], puzzle }
+}
+
+pub fn Game.moves_left(self) -> Int { @puzzle.move_limit - @taps.size }
+
+// A bubble that's emptied by the very last move is cleared, and doesn't pop.
+pub fn Game.outcome(self) -> Outcome {
+  claim (result == :cleared) == @board.is_empty()
+  claim (result == :popped) == (not @board.is_empty() and @taps.size == @puzzle.move_limit)
+
+  if @board.is_empty() { return :cleared }
+  if @moves_left() == 0 { :popped } else { :playing }
+}
+
+// Returns what a tap here would do, or none if it would be refused.
+pub fn Game.preview(self, spot: Spot) -> Fall? {
+  claim (result is not none) == (@outcome() == :playing and @board.has(spot))
+  claim if result is some(fall) {
+    fall.before == @board
+      and is_patch(@board, spot, fall.patch)
+      and fall.after == drain(@board, fall.patch)
+  }
+
+  if @outcome() != :playing or not @board.has(spot) { return none }
+  patch = patch_at(@board, spot)
+  Fall { before: @board, after: drain(@board, patch), patch }
+}
+
+// Does just what the preview showed, at the cost of one move. A refused tap costs nothing.
+pub fn Game.tap(edit self, spot: Spot) -> Fall? {
+  claim result == (old self).preview(spot)
+  claim if result is some(fall) {
+    @board == fall.after
+      and @taps == old @taps + [spot]
+      and @puzzle == old @puzzle
+      and @earlier == old @earlier + [old @board]
+  } else {
+    identical(self, old self)
+  }
+
+  fall = try @preview(spot)
+  @taps.push(spot)
+  @earlier.push(@board)
+  @board = fall.after
+  fall
+}
+
+pub fn Game.can_undo(self) -> Bool { @outcome() == :playing and not @taps.is_empty() }
+
+// Takes back the last tap, and gives back its move. A game that has ended stays ended.
+pub fn Game.undo(edit self) {
+  claim if (old self).can_undo() {
+    @earlier + [@board] == old @earlier
+      and @taps == (old @taps)[..@taps.size]
+      and @puzzle == old @puzzle
+  } else {
+    identical(self, old self)
+  }
+
+  if not @can_undo() { return }
+  @board = @earlier.pop() else return
+  _ = @taps.pop()
+}
+
+// Returns true if these taps would empty the bubble from here, before it pops.
+pub fn Game.is_won_by(self, route: [Spot]) -> Bool {
+  route.size <= @moves_left() and clears(@board, route)
+}
+
+// Makes each of these taps in turn.
+pub fn Game.follow(edit self, route: [Spot]) {
+  // The harm to rule out is a bubble that can't be won by playing the solution that came with it.
+  claim if (old self).is_won_by(route) { @outcome() == :cleared }
+
+  first = route.first() else return
+  _ = @tap(first)
+  @follow(route[1..])
+}
