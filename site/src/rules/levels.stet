@@ -1,0 +1,59 @@
+// The bubbles on offer: three lessons, a ladder of harder ones, and one for each day.
+import time { Date }
+import ./blower { Recipe, blow }
+import ./board { Board, Spot }
+import ./puzzle { Puzzle }
+
+pub const last_number = 24
+
+pub type Number = Int where 1 <= it <= last_number
+pub type Level = numbered(Number) | daily(Date)
+
+table recipe_for(number: Number) -> Recipe {
+  1..=6   => Recipe { columns: 8, rows: 3, cycle: 3, spare_moves: 2 }
+  7..=9   => Recipe { columns: 8, rows: 3, cycle: 4, spare_moves: 2 }
+  10..=12 => Recipe { columns: 8, rows: 4, cycle: 4, spare_moves: 3 }
+  13..=15 => Recipe { columns: 10, rows: 4, cycle: 4, spare_moves: 3 }
+  16..=18 => Recipe { columns: 10, rows: 5, cycle: 4, spare_moves: 3 }
+  19..=21 => Recipe { columns: 10, rows: 5, cycle: 5, spare_moves: 3 }
+  else    => Recipe { columns: 12, rows: 5, cycle: 5, spare_moves: 3 }
+}
+
+const daily_recipe = Recipe { columns: 10, rows: 5, cycle: 4, spare_moves: 3 }
+
+pub fn Level.puzzle(self) -> Puzzle {
+  match self {
+    :numbered(1) => lesson(["11000011", "11222211", "11111111"], [(3, 1), (3, 0)], spare_moves: 1)
+    :numbered(2) => lesson(["00111100", "00222200", "00222200"], [(3, 0), (3, 0)])
+    :numbered(3) => lesson(["00111100", "22111122", "22000022"], [(0, 0), (3, 0), (3, 0)])
+    :numbered(number) => blow(recipe_for(number), number)
+    :daily(date) => blow(daily_recipe, date.year * 10_000 + date.month * 100 + date.day)
+  }
+}
+
+fn lesson(rows: [Str], taps: [(Int, Int)], spare_moves: Int = 0) -> Puzzle {
+  solution = taps.map(((column, row)) => Spot { column, row })
+  Puzzle.checked(Board.drawn(3, rows), solution.size + spare_moves, solution)
+    else panic("a lesson's solution doesn't clear it")
+}
+
+pub fn Level.title(self) -> Text {
+  match self {
+    :numbered(number) => "Bubble {number}"
+    :daily(_) => "Daily bubble"
+  }
+}
+
+pub fn Level.next(self) -> Level? {
+  :numbered(number) = self else return none
+  :numbered(try Number.of(number + 1))
+}
+
+pub table advice_for(level: Level) -> Str {
+  :numbered(1)  => "Clear the middle patch, and watch the cells above it change color as they fall."
+  :numbered(2)  => "A cell takes one step through the cycle for every row that it falls."
+  :numbered(3)  => "Drag the bubble to turn it. Patches connect across the back."
+  :numbered(7)  => "The cycle has four colors now."
+  :numbered(19) => "The cycle has five colors now."
+  else          => "Look for a fall that makes patches join."
+}
