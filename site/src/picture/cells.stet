@@ -1,0 +1,104 @@
+// Paints tiles on the bubble.
+import browser
+import ./globe { Globe, Point }
+import ./tiles { Tile }
+import ./tints { Color, Tint, night, white }
+
+type Side = front | back
+
+// Paints onto an empty canvas, since it thins out whatever is near the rim.
+pub fn paint(pen: CanvasRenderingContext2D, globe: Globe, tiles: [Tile]) {
+  paint_front(pen, globe, tiles)
+  for tile in tiles { paint_mark(pen, globe, tile) }
+  thin_toward_rim(pen)
+  paint_back(pen, globe, tiles)
+}
+
+// Every edge is stroked before any tile is filled, which leaves a line only around each patch.
+fn paint_front(pen: CanvasRenderingContext2D, globe: Globe, tiles: [Tile]) {
+  shapes = tiles.filter_map(tile => (try shape_of(globe, tile, :front), tile.color))
+  pen.line_width = 0.016
+  for (shape, color) in shapes {
+    pen.stroke_style = color.mixed(white, 0.6).css()
+    pen.stroke(shape)
+  }
+
+  for (shape, color) in shapes { fill_seamlessly(pen, shape, color) }
+}
+
+// The thin stroke covers the hairline that a canvas leaves between two shapes that meet.
+fn fill_seamlessly(pen: CanvasRenderingContext2D, shape: Path2D, color: Color) {
+  pen.line_width = 0.006
+  pen.fill_style = color.css()
+  pen.stroke_style = color.css()
+  pen.fill(shape)
+  pen.stroke(shape)
+}
+
+// The far side shows faintly through the gaps.
+fn paint_back(pen: CanvasRenderingContext2D, globe: Globe, tiles: [Tile]) {
+  pen.global_composite_operation = :destination_over
+  for tile in tiles {
+    shape = shape_of(globe, tile, :back) else continue
+    pen.fill_style = tile.color.css(opacity: 0.12)
+    pen.fill(shape)
+  }
+
+  pen.global_composite_operation = :source_over
+}
+
+fn thin_toward_rim(pen: CanvasRenderingContext2D) {
+  fade = pen.create_radial_gradient(-0.12, -0.15, 0, 0, 0, 1)
+  for (offset, opacity) in [(0.0, 0.03), (0.6, 0.12), (0.88, 0.32), (1.0, 0.75)] {
+    fade.add_color_stop(offset, night.css(opacity: opacity))
+  }
+
+  pen.global_composite_operation = :destination_out
+  pen.fill_style = fade
+  pen.fill_rect(-1.1, -1.1, 2.2, 2.2)
+  pen.global_composite_operation = :source_over
+}
+
+// Returns the part of a tile that's on one side of the bubble. Its other points are moved to the
+// rim.
+fn shape_of(globe: Globe, tile: Tile, side: Side) -> Path2D? {
+  points = tile.outline().map(((x, y)) => globe.project(tile.across() + x, tile.up + y))
+  if not points.any(point => side_of(point) == side) { return none }
+
+  shape = Path2D()
+  for point in points {
+    distance = if side_of(point) == side { 1.0 } else { point.x.hypot(point.y) }
+    shape.line_to(point.x / distance, point.y / distance)
+  }
+
+  shape.close_path()
+  shape
+}
+
+fn side_of(point: Point) -> Side {
+  if point.depth > 0.0 { :front } else { :back }
+}
+
+fn paint_mark(pen: CanvasRenderingContext2D, globe: Globe, tile: Tile) {
+  on_tile(pen, globe, tile, () => {
+    pen.scale(0.019, 0.019)
+    pen.fill_style = tile.color.mixed(night, 0.5).css()
+    pen.fill(Path2D(tile.tint.mark))
+  })
+}
+
+// Runs `draw` with the pen lying flat on the middle of the tile, which is then about 1 across.
+fn on_tile(pen: CanvasRenderingContext2D, globe: Globe, tile: Tile, draw: fn()) {
+  middle = globe.project(tile.across(), tile.up)
+  if middle.depth < 0.08 { return }
+
+  outward = middle.y.atan2(middle.x)
+  size = globe.cell_size(tile.up) * tile.scale
+  pen.save()
+  pen.translate(middle.x, middle.y)
+  pen.rotate(outward)
+  pen.scale(size * middle.depth, size)
+  pen.rotate(-outward)
+  draw()
+  pen.restore()
+}

@@ -1,0 +1,79 @@
+// Turns a board into the tiles that are drawn for it.
+import ../rules/board { Board, Spot }
+import ./tints { Color, Tint }
+
+// Which of a tile's neighbors at one corner it has melted into.
+pub data Corner { beside: Bool = false, above_or_below: Bool = false, diagonal: Bool = false }
+
+// The ways to the corners, going counterclockwise from the top right.
+pub const corner_directions = [(1, 1), (-1, 1), (-1, -1), (1, -1)]
+
+pub data Tile {
+  spot: Spot,
+  // The height of the tile's middle, in rows.
+  up: F64,
+  tint: Tint,
+  color: Color,
+  corners: List<Corner>,
+  scale: F64 = 1.0,
+}
+
+pub fn at_rest(board: Board) -> List<Tile> {
+  board.spots().map(spot => tile_at(board, spot, _ => true))
+}
+
+// A tile melts into the neighbors that have its color and that `may_join` allows.
+fn tile_at(board: Board, spot: Spot, may_join: fn(Spot) -> Bool) -> Tile {
+  hue = board.columns[spot.column][spot.row]
+  corners = corner_directions.map(((right, up)) => {
+    column = (spot.column + right).floor_mod(board.width())
+    others = [
+      Spot { ..spot, column },
+      Spot { ..spot, row: spot.row + up },
+      Spot { column, row: spot.row + up },
+    ]
+    joins = others.map(other => board.hue_at(other) == hue and may_join(other))
+    Corner { beside: joins[0], above_or_below: joins[1], diagonal: joins[2] }
+  })
+
+  tint = tints.of(hue)
+  Tile { spot, up: F64(spot.row) + 0.5, tint, color: tint.color(), corners }
+}
+
+pub fn Tile.across(self) -> F64 { F64(@spot.column) + 0.5 }
+
+// How far a tile reaches from its middle where it has no neighbor to melt into.
+const edge = 0.445
+const rounding = 0.24
+
+// Returns the points around the tile, in columns and rows from its middle. A side has a point in
+// its middle too, so that it can bend with the bubble.
+pub fn Tile.outline(self) -> List<(F64, F64)> {
+  var points = List<(F64, F64)>()
+  for i, (right, up) in corner_directions {
+    var quarter = quarter_outline(@corners[i])
+    if right != up { quarter.reverse() }
+    for (x, y) in quarter { points.push((x * F64(right) * @scale, y * F64(up) * @scale)) }
+  }
+
+  points
+}
+
+// Goes from the middle of the right side to the middle of the top.
+fn quarter_outline(corner: Corner) -> List<(F64, F64)> {
+  right = if corner.beside { 0.5 } else { edge }
+  top = if corner.above_or_below { 0.5 } else { edge }
+  var points: List<(F64, F64)> = [(right, 0.0)]
+  if not corner.beside and not corner.above_or_below {
+    for step in 0..=5 {
+      angle = (F64(step) * 18.0).to_radians()
+      points.push((edge - rounding * (1.0 - angle.cos()), edge - rounding * (1.0 - angle.sin())))
+    }
+  } else if corner.beside and corner.above_or_below and not corner.diagonal {
+    points.extend([(right, edge), (edge, top)])
+  } else {
+    points.extend([(right, top / 2.0), (right, top), (right / 2.0, top)])
+  }
+
+  points + [(0.0, top)]
+}
