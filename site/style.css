@@ -1,6 +1,149 @@
 @import "stet/look";
 
-@palette { color: #6aa8ff }
+@palette { color: #8f9dff }
 
-body { background: #0e0c2c }
-canvas { width: 640px; aspect-ratio: 1 }
+:root {
+  --radius: 12px;
+  --ink: #f3f0ff;
+  --soft-ink: #b7b3e0;
+  --glass: rgb(255 255 255 / 0.06);
+  --glass-edge: rgb(255 255 255 / 0.14);
+  --gold: #ffcb5c;
+  --rose: #ff8db8;
+  --font-heading: "Iowan Old Style", "Palatino Linotype", Palatino, Georgia, serif;
+  background: #0e0c2c;
+}
+
+/* The page */
+
+.page {
+  display: grid;
+  grid-template-rows: auto 1fr;
+  min-height: 100dvh;
+  color: var(--ink);
+  background:
+    radial-gradient(60rem 44rem at 32% 46%, rgb(84 62 190 / 0.42), transparent 70%),
+    radial-gradient(50rem 34rem at 100% 100%, rgb(20 130 170 / 0.26), transparent 70%),
+    radial-gradient(40rem 26rem at 90% -5%, rgb(200 70 160 / 0.18), transparent 70%),
+    #0e0c2c;
+}
+
+.page > header {
+  display: flex;
+  align-items: center;
+  gap: 0.25rem;
+  padding: 0.75rem 1.5rem;
+}
+
+h1 {
+  margin: 0 auto 0 0;
+  font-size: 1.35rem;
+  font-style: italic;
+  font-weight: 500;
+  color: transparent;
+  background: linear-gradient(90deg, #ffdd94, #ff9cc2, #8fd2ff, #9af2cc) text;
+}
+
+main {
+  --stage-size: min(100dvh - 5.5rem, 100vw - 29rem, 54rem);
+  display: grid;
+  grid-template:
+    "stage ." 1fr
+    "stage heading" auto
+    "stage cycle" auto
+    "stage maps" auto
+    "stage message" auto
+    "stage controls" auto
+    "stage ." 1fr
+    / max(var(--stage-size), 18rem) 24rem;
+  gap: 0.9rem 2.5rem;
+  place-content: center;
+  padding: 0 1rem 1rem;
+}
+
+button:not(.primary, .ghost, .plain) {
+  color: var(--ink);
+  background: var(--glass);
+  border-color: var(--glass-edge);
+}
+
+button:not(.primary, .ghost, .plain, :disabled):hover { background: var(--glass-edge) }
+
+/* The bubble */
+
+.stage { grid-area: stage; align-self: center; position: relative }
+
+canvas {
+  display: block;
+  width: 100%;
+  aspect-ratio: 1;
+  cursor: grab;
+  touch-action: pan-y pinch-zoom;
+  user-select: none;
+  -webkit-tap-highlight-color: transparent;
+}
+
+canvas.aiming { cursor: pointer }
+
+.ending {
+  position: absolute;
+  inset: 0;
+  display: grid;
+  place-content: center;
+  justify-items: center;
+  gap: 0.6rem;
+  text-align: center;
+  animation: appear 0.5s both;
+}
+
+.ending h2 { margin: 0; font-size: clamp(2.2rem, 6vw, 4rem); font-style: italic; font-weight: 500; line-height: 1.1 }
+.ending p { margin: 0 0 0.4rem; color: var(--soft-ink) }
+.ending .primary { padding-inline: 1.75rem; min-height: 2.75rem; border-radius: 2rem }
+
+@keyframes appear { from { opacity: 0; scale: 0.92 } }
+
+/* The counter and the buttons */
+
+.heading { grid-area: heading; display: grid; grid-template-columns: 1fr auto; align-items: end; gap: 0.6rem }
+.heading h2 { margin: 0; font-size: 1.9rem; font-weight: 500; line-height: 1.15 }
+.par, .counter { margin: 0; color: var(--soft-ink) }
+.counter strong { font-size: 3rem; font-weight: 300; line-height: 1; color: var(--ink) }
+.counter.low, .counter.low strong { color: var(--rose) }
+
+.pips { grid-column: 1 / -1; display: flex; justify-content: end; gap: 0.25rem }
+
+.pips span {
+  flex: 0 1 1rem;
+  aspect-ratio: 1;
+  align-self: center;
+  border-radius: 50%;
+  background: radial-gradient(circle at 32% 30%, #fff 0 8%, transparent 20% 45%, rgb(160 210 255 / 0.6));
+  box-shadow: inset 0 0 0 1px rgb(235 215 255 / 0.8);
+  transition: scale 0.4s, opacity 0.4s;
+}
+
+.pips .spent { scale: 0.35; opacity: 0.5 }
+
+.message { grid-area: message; margin: 0; min-height: 3lh; line-height: 1.4 }
+
+.controls { grid-area: controls; display: flex; gap: 0.5rem }
+.controls button { flex: 1; min-height: 2.75rem }
+
+/* A phone has one column, with the bubble under the counter. */
+
+@media (max-width: 52rem) and (orientation: portrait), (max-width: 40rem) {
+  .page > header { padding: 0.4rem 0.5rem 0 1rem }
+  h1 { font-size: 1.05rem }
+
+  main {
+    grid-template: "heading" "stage" "cycle" "maps" "message" "controls" / minmax(0, 34rem);
+    gap: 0.5rem;
+  }
+
+  .stage { justify-self: center; width: min(100% + 1rem, max(100dvh - 27rem, 19rem)); margin: -0.5rem }
+  .heading { gap: 0.3rem }
+  .heading h2 { font-size: 1.35rem }
+  .counter strong { font-size: 2.2rem }
+  .pips span { flex-basis: 0.7rem }
+  .message { font-size: 0.9rem }
+}

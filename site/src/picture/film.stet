@@ -8,6 +8,7 @@ pub fn paint(pen: CanvasRenderingContext2D, seconds: F64) {
   pen.begin_path()
   pen.arc(0, 0, 1.01, 0, tau)
   pen.clip()
+  pen.global_composite_operation = :screen
   paint_sheen(pen, seconds)
   paint_rim(pen, seconds)
   paint_reflections(pen)
@@ -52,14 +53,14 @@ fn paint_rim(pen: CanvasRenderingContext2D, seconds: F64) {
 
 // A window is reflected at the top left, and again, more faintly, by the far wall.
 fn paint_reflections(pen: CanvasRenderingContext2D) {
-  paint_glint(pen, 3.62, 4.42, 0.085, 0.7)
-  paint_glint(pen, 4.47, 4.62, 0.035, 0.7)
-  paint_glint(pen, 0.5, 1.25, 0.05, 0.35)
+  paint_glint(pen, 3.62, 4.42, 0.04, 0.75)
+  paint_glint(pen, 4.48, 4.68, 0.016, 0.75)
+  paint_glint(pen, 0.5, 1.25, 0.025, 0.4)
 }
 
 // A glint is a crescent that follows the rim from one angle to another.
 fn paint_glint(pen: CanvasRenderingContext2D, from: F64, to: F64, width: F64, opacity: F64) {
-  radius = 0.92
+  radius = 0.94
   middle = (from + to) / 2.0
   bulge = 2.0 * (radius - width) - radius * ((to - from) / 2.0).cos()
   pen.fill_style = white.css(opacity: opacity)

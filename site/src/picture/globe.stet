@@ -59,10 +59,10 @@ fn Globe.latitude(self, up: F64) -> F64 { bottom + up * @row_angle() }
 
 fn Globe.row_angle(self) -> F64 { (top - bottom) / F64(@rows) }
 
-// Returns the width of a cell at the front of the bubble, or its height if that's less.
-pub fn Globe.cell_size(self, up: F64) -> F64 {
-  min(@project(@facing + 0.5, up).x * 2.0, @row_angle())
-}
+// Returns how wide a column looks at this height, when it's at the front of the bubble.
+pub fn Globe.column_width(self, up: F64) -> F64 { @project(@facing + 0.5, up).x * 2.0 }
+
+pub fn Globe.cell_size(self, up: F64) -> F64 { min(@column_width(up), @row_angle()) }
 
 // Returns how many columns to turn, by the shorter way round, to face the middle of this one.
 pub fn Globe.turn_toward(self, column: Int) -> F64 {

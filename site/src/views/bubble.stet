@@ -1,26 +1,88 @@
-// The canvas.
+// The canvas, and the pointer's work on it.
 import browser
-import ../picture/globe { Globe }
+import extra/gestures
+import ../picture/globe { Globe, reach }
 import ../picture/scene { Scene }
-import ../rules/levels { Level }
+import ../rules/board { Spot }
+import ../state/play
+import ../state/turning
 
-var board = Level.numbered(16).puzzle().board
+var pointers = gestures.Pointers.new()
+var flick = gestures.Flick.new()
+
+live shown = Globe { columns: play.columns, rows: play.rows, facing: turning.facing }
+
+// A flick carries the bubble as far as it would go in this many milliseconds.
+const flick_time = 160.0
 
 pub view Bubble() {
-  <canvas role="img" aria-label="The bubble" on.mount={await animate(element)}></canvas>
+  <canvas
+    role="img"
+    aria-label="The bubble"
+    class.aiming={play.preview is not none}
+    on.mount={await animate(element)}
+    on.pointerdown={press(event)}
+    on.pointermove={move(event)}
+    on.pointerup={lift(event)}
+    on.pointercancel={@pointers.cancel(event)}
+    on.pointerleave={if not event.touch { play.aim_at(none) }}
+  ></canvas>
+}
+
+fn press(event: PointerEvent) {
+  if event.button != 0 { return }
+  @pointers.press(event)
+  @flick = gestures.Flick.new()
+  turning.glide_by(0.0)
+}
+
+fn move(event: PointerEvent) {
+  if @pointers.move(event) is some(motion) {
+    @flick.add(motion, event.time_stamp)
+    turning.turn_by(columns_dragged(motion.dx, event))
+  } else if @pointers.count() == 0 {
+    play.aim_at(spot_under(event))
+  }
+}
+
+fn lift(event: PointerEvent) {
+  if @pointers.lift(event) {
+    spot = spot_under(event)
+    if not event.touch or spot is none { play.aim_at(spot) }
+    play.choose(spot else return)
+  } else if @flick.speed(event.time_stamp) is some((across, _)) {
+    turning.glide_by(columns_dragged(across * flick_time, event))
+  }
+}
+
+// The scale keeps the cell at the front of the bubble under the pointer.
+fn columns_dragged(pixels: F64, event: PointerEvent) -> F64 {
+  -pixels / event.width * 2.0 * reach / @shown.column_width(F64(play.rows) / 2.0)
+}
+
+fn spot_under(event: PointerEvent) -> Spot? {
+  scale = 2.0 * reach / event.width
+  @shown.spot_under(event.x * scale - reach, event.y * scale - reach)
 }
 
 fn animate(canvas: HTMLCanvasElement) {
   pen = canvas.get_context("2d") else return
+  var last_frame = await Window.next_frame()
   loop {
     now = await Window.next_frame()
-    size = (F64(canvas.client_width) * min(window.device_pixel_ratio, 2.0)).to_int_clamped(1, 2000)
-    if canvas.width != size {
-      canvas.width = size
-      canvas.height = size
-    }
-
-    globe = Globe { columns: @board.width(), rows: @board.height(), facing: 4.0 }
-    Scene { globe, board: @board, seconds: now / 1000.0 }.paint(pen, F64(size))
+    turning.advance((now - last_frame) / 1000.0)
+    last_frame = now
+    Scene { globe: @shown, board: play.game.board, seconds: now / 1000.0 }.paint(pen, fit(canvas))
   }
+}
+
+// Gives the canvas a pixel for each of the screen's, up to a point, and returns its width in those.
+fn fit(canvas: HTMLCanvasElement) -> F64 {
+  size = (F64(canvas.client_width) * min(window.device_pixel_ratio, 2.0)).to_int_clamped(1, 1600)
+  if canvas.width != size {
+    canvas.width = size
+    canvas.height = size
+  }
+
+  F64(size)
 }

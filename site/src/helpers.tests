@@ -1,0 +1,53 @@
+// Steps that the page tests share.
+import test_tabs { BrowserTab, css, open_blank_tab, wait }
+import ./picture/globe { Globe, reach }
+
+pub const canvas = css("canvas")
+
+// Frames are few and small, since each takes a while without a GPU.
+pub fn open_page() -> BrowserTab {
+  tab = open_blank_tab()
+  tab.set_frame_rate(3)
+  tab.resize(400, 800)
+  tab.visit("/")
+  tab
+}
+
+// Returns where a point of a lesson's grid is on the canvas, before the bubble has been turned.
+pub fn place_of(tab: BrowserTab, across: F64, up: F64) -> (F64, F64) {
+  point = Globe { columns: 8, rows: 3, facing: 4.0 }.project(across, up)
+  scale = tab.bounding_box(canvas).width / 2.0 / reach
+  ((point.x + reach) * scale, (point.y + reach) * scale)
+}
+
+pub fn point_at_cell(tab: BrowserTab, column: Int, row: Int) {
+  (x, y) = place_of(tab, F64(column) + 0.5, F64(row) + 0.5)
+  tab.point_at(canvas, x, y)
+}
+
+pub fn click_cell(tab: BrowserTab, column: Int, row: Int) {
+  point_at_cell(tab, column, row)
+  tab.pointer_down()
+  tab.pointer_up()
+  wait(2s)
+}
+
+pub fn touch_cell(tab: BrowserTab, column: Int, row: Int) {
+  (x, y) = place_of(tab, F64(column) + 0.5, F64(row) + 0.5)
+  tab.finger_down(canvas, x, y)
+  tab.finger_up()
+  wait(2s)
+}
+
+// Names the color that's painted at a point of a lesson's grid.
+pub fn paint_at(tab: BrowserTab, across: F64, up: F64) -> Str {
+  wait(400ms)
+  (x, y) = place_of(tab, across, up)
+  color = tab.color_at(canvas, x, y)
+  if color.a < 150 { return "nothing" }
+  if color.b > color.r + 60 { return "sky" }
+  if color.g > color.b + 40 { return "gold" }
+  if color.r > color.g + 60 { "rose" } else { "something else" }
+}
+
+pub fn counter(tab: BrowserTab) -> Text { tab.texts(css(".counter")).join("") }

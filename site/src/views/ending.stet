@@ -1,0 +1,29 @@
+// What's shown in the bubble's place when a game is over.
+import ../state/play
+
+pub view Ending() {
+  match play.outcome {
+    :playing => {}
+    :cleared => <Cleared/>
+    :popped => <Popped/>
+  }
+}
+
+view Cleared() {
+  <section class="ending" aria-label="Result">
+    <h2>"Clear!"</h2>
+    <p>"You emptied it in {play.game.taps.size.with_noun("move", "moves")}."</p>
+    if play.level.next() is some(next) {
+      <button class="primary" autofocus on.click={play.open(next)}>"Next bubble"</button>
+    }
+    <button class="ghost" on.click={play.restart()}>"Play again"</button>
+  </section>
+}
+
+view Popped() {
+  <section class="ending" aria-label="Result">
+    <h2>"Pop!"</h2>
+    <p>"The moves ran out with {play.game.board.cell_count().with_noun("cell", "cells")} to go."</p>
+    <button class="primary" autofocus on.click={play.restart()}>"Try again"</button>
+  </section>
+}
