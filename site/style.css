@@ -50,9 +50,10 @@ main {
   grid-template:
     "stage ." 1fr
     "stage heading" auto
+    "stage advice" auto
     "stage cycle" auto
     "stage maps" auto
-    "stage message" auto
+    "stage forecast" auto
     "stage controls" auto
     "stage ." 1fr
     / max(var(--stage-size), 18rem) 24rem;
@@ -124,10 +125,24 @@ canvas.aiming { cursor: pointer }
 
 .pips .spent { scale: 0.35; opacity: 0.5 }
 
-.message { grid-area: message; margin: 0; min-height: 3lh; line-height: 1.4 }
+/* These keep their height as their words change, so that nothing moves under the pointer. */
+.advice, .forecast { margin: 0; min-height: 2lh; line-height: 1.35 }
+.advice { grid-area: advice }
+.forecast { grid-area: forecast; color: var(--soft-ink); font-size: 0.9rem }
+
+@media (hover: none) { .for-mice { display: none } }
+@media (hover: hover) { .for-fingers { display: none } }
 
 .controls { grid-area: controls; display: flex; gap: 0.5rem }
 .controls button { flex: 1; min-height: 2.75rem }
+
+/* The cycle of colors */
+
+.cycle { grid-area: cycle; display: flex; align-items: center; gap: 0.6rem; font-size: 0.85rem; color: var(--soft-ink); white-space: nowrap }
+.cycle ol, .cycle li { display: flex; align-items: center; gap: 0.1rem; margin: 0; padding: 0 }
+.cycle .again { opacity: 0.55 }
+.swatch { display: grid; place-items: center; width: 1.75rem; aspect-ratio: 1; border-radius: 50% }
+.mark { width: 50%; height: 50%; fill: rgb(14 12 44 / 0.55) }
 
 /* A phone has one column, with the bubble under the counter. */
 
@@ -136,7 +151,7 @@ canvas.aiming { cursor: pointer }
   h1 { font-size: 1.05rem }
 
   main {
-    grid-template: "heading" "stage" "cycle" "maps" "message" "controls" / minmax(0, 34rem);
+    grid-template: "heading" "advice" "stage" "cycle" "maps" "forecast" "controls" / minmax(0, 34rem);
     gap: 0.5rem;
   }
 
@@ -145,5 +160,7 @@ canvas.aiming { cursor: pointer }
   .heading h2 { font-size: 1.35rem }
   .counter strong { font-size: 2.2rem }
   .pips span { flex-basis: 0.7rem }
-  .message { font-size: 0.9rem }
+  .advice, .forecast { font-size: 0.85rem; text-align: center }
+  .cycle { justify-content: center }
+  .swatch { width: 1.4rem }
 }

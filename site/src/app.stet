@@ -1,6 +1,7 @@
 import ./views/bubble { Bubble }
+import ./views/cycle { Cycle }
 import ./views/ending { Ending }
-import ./views/panel { Controls, Heading, Status }
+import ./views/panel { Advice, Controls, Forecast, Heading }
 
 view Page() {
   <div class="page">
@@ -9,11 +10,13 @@ view Page() {
     </header>
     <main>
       <Heading/>
+      <Advice/>
       <div class="stage">
         <Bubble/>
         <Ending/>
       </div>
-      <Status/>
+      <Cycle/>
+      <Forecast/>
       <Controls/>
     </main>
   </div>

@@ -1,5 +1,6 @@
 // Paints tiles on the bubble.
 import browser
+import math { tau }
 import ./globe { Globe, Point }
 import ./tiles { Tile }
 import ./tints { Color, Tint, night, white }
@@ -8,22 +9,25 @@ type Side = front | back
 
 // Paints onto an empty canvas, since it thins out whatever is near the rim.
 pub fn paint(pen: CanvasRenderingContext2D, globe: Globe, tiles: [Tile]) {
-  paint_front(pen, globe, tiles)
-  for tile in tiles { paint_mark(pen, globe, tile) }
+  paint_front(pen, globe, tiles.filter(tile => tile.fate != :is_cleared), is_aimed_at: false)
+  paint_front(pen, globe, tiles.filter(tile => tile.fate == :is_cleared), is_aimed_at: true)
+  for tile in tiles { paint_face(pen, globe, tile) }
   thin_toward_rim(pen)
   paint_back(pen, globe, tiles)
 }
 
 // Every edge is stroked before any tile is filled, which leaves a line only around each patch.
-fn paint_front(pen: CanvasRenderingContext2D, globe: Globe, tiles: [Tile]) {
+fn paint_front(pen: CanvasRenderingContext2D, globe: Globe, tiles: [Tile], is_aimed_at: Bool) {
   shapes = tiles.filter_map(tile => (try shape_of(globe, tile, :front), tile.color))
-  pen.line_width = 0.016
+  pen.line_width = if is_aimed_at { 0.045 } else { 0.016 }
   for (shape, color) in shapes {
-    pen.stroke_style = color.mixed(white, 0.6).css()
+    pen.stroke_style = color.mixed(white, if is_aimed_at { 1.0 } else { 0.6 }).css()
     pen.stroke(shape)
   }
 
-  for (shape, color) in shapes { fill_seamlessly(pen, shape, color) }
+  for (shape, color) in shapes {
+    fill_seamlessly(pen, shape, color.mixed(white, if is_aimed_at { 0.3 } else { 0.0 }))
+  }
 }
 
 // The thin stroke covers the hairline that a canvas leaves between two shapes that meet.
@@ -79,12 +83,41 @@ fn side_of(point: Point) -> Side {
   if point.depth > 0.0 { :front } else { :back }
 }
 
-fn paint_mark(pen: CanvasRenderingContext2D, globe: Globe, tile: Tile) {
-  on_tile(pen, globe, tile, () => {
-    pen.scale(0.019, 0.019)
-    pen.fill_style = tile.color.mixed(night, 0.5).css()
-    pen.fill(Path2D(tile.tint.mark))
+fn paint_face(pen: CanvasRenderingContext2D, globe: Globe, tile: Tile) {
+  on_tile(pen, globe, tile, () => match tile.fate {
+    :falls(rows, tint) => paint_bead(pen, tint, rows)
+    else => paint_mark(pen, tile.tint, tile.color)
   })
+}
+
+fn paint_mark(pen: CanvasRenderingContext2D, tint: Tint, color: Color) {
+  pen.scale(0.018, 0.018)
+  pen.fill_style = color.mixed(night, 0.45).css()
+  pen.fill(Path2D(tint.mark))
+}
+
+// A bead has the color that its cell will land with, and says how many rows it will fall.
+fn paint_bead(pen: CanvasRenderingContext2D, tint: Tint, rows: Int) {
+  pen.begin_path()
+  pen.arc(0, 0, 0.38, 0, tau)
+  pen.fill_style = tint.color().css()
+  pen.fill()
+  pen.line_width = 0.04
+  pen.stroke_style = night.css()
+  pen.stroke()
+
+  pen.save()
+  pen.translate(0, -0.13)
+  pen.scale(0.75, 0.75)
+  paint_mark(pen, tint, tint.color())
+  pen.restore()
+
+  // Browsers enlarge a tiny font, so this one is drawn large and scaled down.
+  pen.scale(0.01, 0.01)
+  pen.font = "bold 25px system-ui, sans-serif"
+  pen.text_align = :center
+  pen.fill_style = night.css()
+  pen.fill_text("↓{rows}", 0, 26)
 }
 
 // Runs `draw` with the pen lying flat on the middle of the tile, which is then about 1 across.

@@ -1,12 +1,11 @@
 // Paints one frame.
 import browser
-import ../rules/board { Board }
 import ./cells
 import ./film
 import ./globe { Globe, reach }
-import ./tiles
+import ./tiles { Tile }
 
-pub data Scene { globe: Globe, board: Board, seconds: F64 }
+pub data Scene { globe: Globe, tiles: List<Tile>, seconds: F64 }
 
 // `size` is the canvas's width in its own pixels.
 pub fn Scene.paint(self, pen: CanvasRenderingContext2D, size: F64) {
@@ -15,6 +14,6 @@ pub fn Scene.paint(self, pen: CanvasRenderingContext2D, size: F64) {
   pen.translate(size / 2.0, size / 2.0)
   pen.scale(size / 2.0 / reach, size / 2.0 / reach)
   pen.line_join = :round
-  cells.paint(pen, @globe, tiles.at_rest(@board))
+  cells.paint(pen, @globe, @tiles)
   film.paint(pen, @seconds)
 }

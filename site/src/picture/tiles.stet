@@ -1,5 +1,7 @@
 // Turns a board into the tiles that are drawn for it.
 import ../rules/board { Board, Spot }
+import ../rules/fall { rows_fallen }
+import ../rules/game { Fall }
 import ./tints { Color, Tint }
 
 // Which of a tile's neighbors at one corner it has melted into.
@@ -7,6 +9,9 @@ pub data Corner { beside: Bool = false, above_or_below: Bool = false, diagonal: 
 
 // The ways to the corners, going counterclockwise from the top right.
 pub const corner_directions = [(1, 1), (-1, 1), (-1, -1), (1, -1)]
+
+// What a preview says will happen to a tile.
+pub type Fate = stays | is_cleared | falls(rows: Int, into: Tint)
 
 pub data Tile {
   spot: Spot,
@@ -16,10 +21,23 @@ pub data Tile {
   color: Color,
   corners: List<Corner>,
   scale: F64 = 1.0,
+  fate: Fate = :stays,
 }
 
 pub fn at_rest(board: Board) -> List<Tile> {
   board.spots().map(spot => tile_at(board, spot, _ => true))
+}
+
+pub fn previewing(move: Fall) -> List<Tile> {
+  at_rest(move.before).map(tile => Tile { ..tile, fate: fate_of(move, tile.spot) })
+}
+
+// The new color is read from the board that the move leaves, so the two can't disagree.
+fn fate_of(move: Fall, spot: Spot) -> Fate {
+  if move.patch.has(spot) { return :is_cleared }
+  rows = rows_fallen(move.patch, spot)
+  if rows == 0 { return :stays }
+  :falls(rows, tints.of(move.after.columns[spot.column][spot.row - rows]))
 }
 
 // A tile melts into the neighbors that have its color and that `may_join` allows.

@@ -3,6 +3,7 @@ import browser
 import extra/gestures
 import ../picture/globe { Globe, reach }
 import ../picture/scene { Scene }
+import ../picture/tiles
 import ../rules/board { Spot }
 import ../state/play
 import ../state/turning
@@ -11,6 +12,12 @@ var pointers = gestures.Pointers.new()
 var flick = gestures.Flick.new()
 
 live shown = Globe { columns: play.columns, rows: play.rows, facing: turning.facing }
+
+live still_tiles = if play.preview is some(fall) {
+  tiles.previewing(fall)
+} else {
+  tiles.at_rest(play.game.board)
+}
 
 // A flick carries the bubble as far as it would go in this many milliseconds.
 const flick_time = 160.0
@@ -72,7 +79,7 @@ fn animate(canvas: HTMLCanvasElement) {
     now = await Window.next_frame()
     turning.advance((now - last_frame) / 1000.0)
     last_frame = now
-    Scene { globe: @shown, board: play.game.board, seconds: now / 1000.0 }.paint(pen, fit(canvas))
+    Scene { globe: @shown, tiles: @still_tiles, seconds: now / 1000.0 }.paint(pen, fit(canvas))
   }
 }
 

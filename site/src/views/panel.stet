@@ -2,6 +2,7 @@
 import icons { Icon }
 import ../rules/levels { advice_for }
 import ../state/play
+import ./wording { forecast }
 
 pub view Heading() {
   live left = play.game.moves_left()
@@ -23,8 +24,20 @@ pub view Heading() {
   </div>
 }
 
-pub view Status() {
-  <p class="message" role="status">{advice_for(play.level)}</p>
+pub view Advice() {
+  <p class="advice">{advice_for(play.level)}</p>
+}
+
+pub view Forecast() {
+  <p class="forecast" role="status">
+    if play.preview is some(fall) {
+      {forecast(fall, play.game.moves_left())}
+      <span class="for-fingers">" Tap it again to clear it."</span>
+    } else if play.outcome == :playing {
+      <span class="for-mice">"Point at a patch to preview its fall, and click to clear it."</span>
+      <span class="for-fingers">"Tap a patch to preview its fall."</span>
+    }
+  </p>
 }
 
 pub view Controls() {
