@@ -35,6 +35,8 @@
   padding: 0.75rem 1.5rem;
 }
 
+h1, h2 { font-family: var(--font-heading) }
+
 h1 {
   margin: 0 auto 0 0;
   font-size: 1.35rem;
@@ -118,7 +120,7 @@ canvas.aiming { cursor: pointer }
   aspect-ratio: 1;
   align-self: center;
   border-radius: 50%;
-  background: radial-gradient(circle at 32% 30%, #fff 0 8%, transparent 20% 45%, rgb(160 210 255 / 0.6));
+  background: radial-gradient(circle at 35% 30%, rgb(255 255 255 / 0.75), rgb(143 210 255 / 0.45) 45%, rgb(255 141 184 / 0.6));
   box-shadow: inset 0 0 0 1px rgb(235 215 255 / 0.8);
   transition: scale 0.4s, opacity 0.4s;
 }
@@ -140,7 +142,6 @@ canvas.aiming { cursor: pointer }
 
 .cycle { grid-area: cycle; display: flex; align-items: center; gap: 0.6rem; font-size: 0.85rem; color: var(--soft-ink); white-space: nowrap }
 .cycle ol, .cycle li { display: flex; align-items: center; gap: 0.1rem; margin: 0; padding: 0 }
-.cycle .again { opacity: 0.55 }
 .swatch { display: grid; place-items: center; width: 1.75rem; aspect-ratio: 1; border-radius: 50% }
 .mark { width: 50%; height: 50%; fill: rgb(14 12 44 / 0.55) }
 

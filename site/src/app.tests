@@ -1,85 +1,88 @@
 import test_tabs { css, wait }
 import ./helpers {
-  canvas, click_cell, counter, open_page, paint_at, place_of, point_at_cell, touch_cell,
+  canvas, clear_lesson, click_cell, counter, open_page, paint_at, place_of, point_at_cell,
+  touch_cell,
 }
 
 with test_tabs
 
 test "the first bubble is gold over sky over rose" {
   tab = open_page()
-  expect [2.5, 1.5, 0.5].map(up => paint_at(tab, 4.0, up)) == ["gold", "sky", "rose"]
-  expect counter(tab) == "3 moves left"
-  expect tab.texts(css(".par")) == ["Par 2 · 24 cells left"]
+  expect [3.5, 2.5, 1.5, 0.5].map(up => paint_at(tab, 5.0, up)) == ["gold", "gold", "sky", "rose"]
+  expect counter(tab) == "5 moves left"
+  expect tab.texts(css(".par")) == ["Par 4 · 40 cells left"]
 }
 
-test "clearing the sky patch drops the gold one, which turns rose and joins the rest" {
+test "clearing a sky patch drops the gold one, which turns rose" {
   tab = open_page()
-  click_cell(tab, 3, 1)
-  expect [2.5, 1.5, 0.5].map(up => paint_at(tab, 4.0, up)) == ["nothing", "rose", "rose"]
-  expect counter(tab) == "2 moves left"
-  expect tab.texts(css(".par")) == ["Par 2 · 20 cells left"]
-  expect tab.count(css(".pips span")) == 3 and tab.count(css(".pips .spent")) == 1
+  click_cell(tab, 4, 1)
+  expect [3.5, 2.5, 1.5].map(up => paint_at(tab, 5.0, up)) == ["nothing", "rose", "rose"]
+  expect counter(tab) == "4 moves left"
+  expect tab.texts(css(".par")) == ["Par 4 · 38 cells left"]
+  expect tab.count(css(".pips span")) == 5 and tab.count(css(".pips .spent")) == 1
+}
 
-  click_cell(tab, 3, 1)
-  expect tab.is_visible("You emptied it in 2 moves.")
+test "emptying a bubble leads on to the next" {
+  tab = open_page()
+  clear_lesson(tab)
+  expect tab.is_visible("You emptied it in 4 moves.")
+  tab.click("Next bubble")
+  expect tab.is_visible("Bubble 2") and counter(tab) == "4 moves left"
 }
 
 test "a bubble pops when its moves run out, and can be tried again" {
   tab = open_page()
-  click_cell(tab, 3, 1)
-  click_cell(tab, 3, 1)
-  tab.click("Next bubble")
-  click_cell(tab, 3, 2)
+  for (column, row) in [(4, 2), (2, 2), (7, 2), (2, 1)] { click_cell(tab, column, row) }
   expect counter(tab) == "1 move left"
-  click_cell(tab, 3, 1)
-  expect tab.is_visible("The moves ran out with 12 cells to go.") and tab.is_disabled("Undo")
+  click_cell(tab, 4, 1)
+  expect tab.is_visible("The moves ran out with 24 cells to go.") and tab.is_disabled("Undo")
 
   tab.click("Try again")
-  expect counter(tab) == "2 moves left" and not tab.is_visible("Pop!")
+  expect counter(tab) == "5 moves left" and not tab.is_visible("Pop!")
 }
 
 test "a click on an emptied spot costs nothing, and undo gives a move back" {
   tab = open_page()
-  click_cell(tab, 3, 2)
-  click_cell(tab, 3, 2)
-  expect counter(tab) == "2 moves left"
+  click_cell(tab, 4, 2)
+  click_cell(tab, 4, 2)
+  expect counter(tab) == "4 moves left"
   tab.click("Undo")
-  expect counter(tab) == "3 moves left" and paint_at(tab, 4.0, 2.5) == "gold"
+  expect counter(tab) == "5 moves left" and paint_at(tab, 5.0, 2.5) == "gold"
 }
 
 test "a finger has to tap a patch twice" {
   tab = open_page()
-  touch_cell(tab, 3, 2)
-  touch_cell(tab, 3, 1)
-  expect counter(tab) == "3 moves left"
+  touch_cell(tab, 4, 2)
   touch_cell(tab, 4, 1)
-  expect counter(tab) == "2 moves left"
+  expect counter(tab) == "5 moves left"
+  touch_cell(tab, 5, 1)
+  expect counter(tab) == "4 moves left"
 }
 
 test "a drag turns the bubble, and clears nothing" {
   tab = open_page()
   point_at_cell(tab, 5, 1)
   tab.pointer_down()
-  point_at_cell(tab, 2, 1)
+  point_at_cell(tab, 4, 1)
   wait(1s)
   tab.pointer_up()
-  expect counter(tab) == "3 moves left"
-  expect paint_at(tab, 4.0, 1.2) == "rose" and paint_at(tab, 2.5, 1.2) == "sky"
+  expect counter(tab) == "5 moves left"
+  expect paint_at(tab, 5.5, 1.15) == "rose" and paint_at(tab, 3.8, 1.2) == "sky"
 }
 
 test "a touch that's interrupted clears nothing" {
   tab = open_page()
-  touch_cell(tab, 3, 1)
-  (x, y) = place_of(tab, 3.5, 1.5)
+  touch_cell(tab, 4, 1)
+  (x, y) = place_of(tab, 4.5, 1.5)
   tab.finger_down(canvas, x, y)
   tab.cancel_touch()
-  expect counter(tab) == "3 moves left"
-  touch_cell(tab, 3, 1)
-  expect counter(tab) == "2 moves left"
+  expect counter(tab) == "5 moves left"
+  touch_cell(tab, 4, 1)
+  expect counter(tab) == "4 moves left"
 }
 
 test "a right click clears nothing" {
   tab = open_page()
   tab.right_click(canvas)
-  expect counter(tab) == "3 moves left"
+  expect counter(tab) == "5 moves left"
 }

@@ -15,7 +15,7 @@ pub fn open_page() -> BrowserTab {
 
 // Returns where a point of a lesson's grid is on the canvas, before the bubble has been turned.
 pub fn place_of(tab: BrowserTab, across: F64, up: F64) -> (F64, F64) {
-  point = Globe { columns: 8, rows: 3, facing: 4.0 }.project(across, up)
+  point = Globe { columns: 10, rows: 4, facing: 5.0 }.project(across, up)
   scale = tab.bounding_box(canvas).width / 2.0 / reach
   ((point.x + reach) * scale, (point.y + reach) * scale)
 }
@@ -51,3 +51,8 @@ pub fn paint_at(tab: BrowserTab, across: F64, up: F64) -> Str {
 }
 
 pub fn counter(tab: BrowserTab) -> Text { tab.texts(css(".counter")).join("") }
+
+// This clears either of the first two lessons.
+pub fn clear_lesson(tab: BrowserTab) {
+  for (column, row) in [(2, 1), (4, 1), (7, 1), (4, 0)] { click_cell(tab, column, row) }
+}

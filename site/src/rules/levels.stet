@@ -9,6 +9,10 @@ pub const last_number = 24
 pub type Number = Int where 1 <= it <= last_number
 pub type Level = numbered(Number) | daily(Date)
 
+const falling_one_row = ["1001001001", "1001001001", "1221221221", "1111111111"]
+const falling_two_rows = ["0220110220", "0220220220", "0110220110", "0000000000"]
+const joined_at_the_back = ["0011111100", "0011111100", "2211111122", "2200000022"]
+
 table recipe_for(number: Number) -> Recipe {
   1..=6   => Recipe { columns: 8, rows: 3, cycle: 3, spare_moves: 2 }
   7..=9   => Recipe { columns: 8, rows: 3, cycle: 4, spare_moves: 2 }
@@ -23,9 +27,9 @@ const daily_recipe = Recipe { columns: 10, rows: 5, cycle: 4, spare_moves: 3 }
 
 pub fn Level.puzzle(self) -> Puzzle {
   match self {
-    :numbered(1) => lesson(["11000011", "11222211", "11111111"], [(3, 1), (3, 0)], spare_moves: 1)
-    :numbered(2) => lesson(["00111100", "00222200", "00222200"], [(3, 0), (3, 0)])
-    :numbered(3) => lesson(["00111100", "22111122", "22000022"], [(0, 0), (3, 0), (3, 0)])
+    :numbered(1) => lesson(falling_one_row, [(1, 1), (4, 1), (7, 1), (0, 0)], spare_moves: 1)
+    :numbered(2) => lesson(falling_two_rows, [(1, 1), (4, 1), (7, 1), (0, 0)])
+    :numbered(3) => lesson(joined_at_the_back, [(0, 0), (4, 0), (4, 0)])
     :numbered(number) => blow(recipe_for(number), number)
     :daily(date) => blow(daily_recipe, date.year * 10_000 + date.month * 100 + date.day)
   }
@@ -50,7 +54,7 @@ pub fn Level.next(self) -> Level? {
 }
 
 pub table advice_for(level: Level) -> Str {
-  :numbered(1)  => "Clear the middle patch, and watch the cells above it change color as they fall."
+  :numbered(1)  => "Empty the bubble. Clear a sky-blue patch, and the gold above it turns rose as it falls."
   :numbered(2)  => "A cell takes one step through the cycle for every row that it falls."
   :numbered(3)  => "Drag the bubble to turn it. Patches connect across the back."
   :numbered(7)  => "The cycle has four colors now."

@@ -7,11 +7,11 @@ fn is_won_by_its_solution(puzzle: Puzzle) -> Bool {
   game.outcome() == :cleared
 }
 
-test "every numbered bubble is won by its solution, and all but the first are lost in haste" {
+test "every numbered bubble is won by its solution, and lost in haste" {
   number = each(1..=last_number)
   puzzle = Level.numbered(number).puzzle()
   expect is_won_by_its_solution(puzzle)
-  expect number == 1 or hasty_move_count(puzzle.board) > puzzle.move_limit
+  expect hasty_move_count(puzzle.board) > puzzle.move_limit
 }
 
 test "each day has a bubble of its own" {

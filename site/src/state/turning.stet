@@ -1,6 +1,6 @@
 // Which way the bubble faces. Everything here is measured in columns.
 
-pub var facing = 4.0
+pub var facing = 5.0
 
 // The bubble glides through this much more of a turn.
 var glide = 0.0

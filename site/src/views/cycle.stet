@@ -10,7 +10,7 @@ pub view Cycle() {
       for tint in Tint.all[..play.game.board.cycle] {
         <li><Swatch tint={tint}/><Icon name={icons.chevron_right}/></li>
       }
-      <li class="again"><Swatch tint={tints.of(0)}/></li>
+      <li><Swatch tint={tints.of(0)}/></li>
     </ol>
   </div>
 }
