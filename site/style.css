@@ -145,6 +145,59 @@ canvas.aiming { cursor: pointer }
 .swatch { display: grid; place-items: center; width: 1.75rem; aspect-ratio: 1; border-radius: 50% }
 .mark { width: 50%; height: 50%; fill: rgb(14 12 44 / 0.55) }
 
+/* The maps */
+
+.maps { grid-area: maps; display: grid; gap: 0.7rem }
+.maps figure { margin: 0 }
+.maps figcaption { display: flex; justify-content: space-between; align-items: baseline; margin: 0 0 0.25rem; font-size: 0.85rem; color: var(--ink) }
+.maps small { color: var(--soft-ink); font-size: inherit }
+
+.map {
+  --seam: 1px;
+  --corner: 9px;
+  position: relative;
+  display: grid;
+  grid-auto-rows: 1fr;
+  height: clamp(6rem, 33dvh - 7.5rem, 12rem);
+}
+
+.map .cell {
+  position: relative;
+  min-width: 0;
+  min-height: 0;
+  padding: 0;
+  border-radius: 0;
+  background: radial-gradient(circle, rgb(255 255 255 / 0.2) 1.5px, transparent 2.5px);
+  touch-action: manipulation;
+}
+
+.map .cell:focus-visible { z-index: 1; outline: 2px solid white; outline-offset: 1px; border-radius: var(--corner) }
+.after .map { border-radius: var(--corner); background: var(--glass) }
+
+.tile {
+  position: absolute;
+  inset: var(--seam);
+  border: 0 solid white;
+  border-radius: var(--corner);
+}
+
+.cell .mark { position: absolute; inset: 30%; width: 40%; height: 40% }
+.tile.aimed { border-width: 3px }
+.tile.joins-up { top: 0; border-top-width: 0; border-top-left-radius: 0; border-top-right-radius: 0 }
+.tile.joins-down { bottom: 0; border-bottom-width: 0; border-bottom-left-radius: 0; border-bottom-right-radius: 0 }
+.tile.joins-left { left: 0; border-left-width: 0; border-top-left-radius: 0; border-bottom-left-radius: 0 }
+.tile.joins-right { right: 0; border-right-width: 0; border-top-right-radius: 0; border-bottom-right-radius: 0 }
+
+/* This points at the part of the map that's at the front of the bubble. */
+.front {
+  position: absolute;
+  top: calc(100% + 2px);
+  translate: -50%;
+  border: 5px solid transparent;
+  border-top: 0;
+  border-bottom-color: var(--soft-ink);
+}
+
 /* A phone has one column, with the bubble under the counter. */
 
 @media (max-width: 52rem) and (orientation: portrait), (max-width: 40rem) {
@@ -164,4 +217,8 @@ canvas.aiming { cursor: pointer }
   .advice, .forecast { font-size: 0.85rem; text-align: center }
   .cycle { justify-content: center }
   .swatch { width: 1.4rem }
+  .maps { grid-template-columns: 1fr 1fr }
+  .maps small { display: none }
+  .map { --corner: 5px; height: auto; aspect-ratio: 2 }
+  .tile.aimed { border-width: 2px }
 }

@@ -1,10 +1,12 @@
 import ./views/bubble { Bubble }
 import ./views/cycle { Cycle }
 import ./views/ending { Ending }
+import ./views/keys
+import ./views/maps { Maps }
 import ./views/panel { Advice, Controls, Forecast, Heading }
 
 view Page() {
-  <div class="page">
+  <div class="page" on.keydown={keys.press(event)}>
     <header>
       <h1>"Draining Bubble Colors"</h1>
     </header>
@@ -16,6 +18,7 @@ view Page() {
         <Ending/>
       </div>
       <Cycle/>
+      <Maps/>
       <Forecast/>
       <Controls/>
     </main>

@@ -56,3 +56,17 @@ pub fn counter(tab: BrowserTab) -> Text { tab.texts(css(".counter")).join("") }
 pub fn clear_lesson(tab: BrowserTab) {
   for (column, row) in [(2, 1), (4, 1), (7, 1), (4, 0)] { click_cell(tab, column, row) }
 }
+
+pub fn cell(column: Int, row: Int) -> Text { css("#cell-{column}-{row}") }
+
+pub fn click_on_map(tab: BrowserTab, column: Int, row: Int) {
+  tab.click(cell(column, row))
+  wait(2s)
+}
+
+// Reads a map that's ten columns wide, with the first letter of each color and a dot for no cell.
+pub fn map_rows(tab: BrowserTab, map: Str) -> List<Text> {
+  letters = tab.texts(css(".{map} .cell"))
+    .map(name => if name.is_empty() { "." } else { name.first_bytes(1) })
+  letters.chunks(10).map(row => row.join(""))
+}

@@ -99,7 +99,7 @@ fn paint_mark(pen: CanvasRenderingContext2D, tint: Tint, color: Color) {
 // A bead has the color that its cell will land with, and says how many rows it will fall.
 fn paint_bead(pen: CanvasRenderingContext2D, tint: Tint, rows: Int) {
   pen.begin_path()
-  pen.arc(0, 0, 0.38, 0, tau)
+  pen.arc(0, 0, 0.36, 0, tau)
   pen.fill_style = tint.color().css()
   pen.fill()
   pen.line_width = 0.04
@@ -114,10 +114,10 @@ fn paint_bead(pen: CanvasRenderingContext2D, tint: Tint, rows: Int) {
 
   // Browsers enlarge a tiny font, so this one is drawn large and scaled down.
   pen.scale(0.01, 0.01)
-  pen.font = "bold 25px system-ui, sans-serif"
+  pen.font = "bold 23px system-ui, sans-serif"
   pen.text_align = :center
   pen.fill_style = night.css()
-  pen.fill_text("↓{rows}", 0, 26)
+  pen.fill_text("↓{rows}", 0, 24)
 }
 
 // Runs `draw` with the pen lying flat on the middle of the tile, which is then about 1 across.

@@ -1,23 +1,14 @@
 // The canvas, and the pointer's work on it.
 import browser
 import extra/gestures
-import ../picture/globe { Globe, reach }
+import ../picture/globe { reach }
 import ../picture/scene { Scene }
-import ../picture/tiles
 import ../rules/board { Spot }
 import ../state/play
 import ../state/turning
 
 var pointers = gestures.Pointers.new()
 var flick = gestures.Flick.new()
-
-live shown = Globe { columns: play.columns, rows: play.rows, facing: turning.facing }
-
-live still_tiles = if play.preview is some(fall) {
-  tiles.previewing(fall)
-} else {
-  tiles.at_rest(play.game.board)
-}
 
 // A flick carries the bubble as far as it would go in this many milliseconds.
 const flick_time = 160.0
@@ -64,12 +55,12 @@ fn lift(event: PointerEvent) {
 
 // The scale keeps the cell at the front of the bubble under the pointer.
 fn columns_dragged(pixels: F64, event: PointerEvent) -> F64 {
-  -pixels / event.width * 2.0 * reach / @shown.column_width(F64(play.rows) / 2.0)
+  -pixels / event.width * 2.0 * reach / play.shown_globe.column_width(F64(play.rows) / 2.0)
 }
 
 fn spot_under(event: PointerEvent) -> Spot? {
   scale = 2.0 * reach / event.width
-  @shown.spot_under(event.x * scale - reach, event.y * scale - reach)
+  play.shown_globe.spot_under(event.x * scale - reach, event.y * scale - reach)
 }
 
 fn animate(canvas: HTMLCanvasElement) {
@@ -79,7 +70,10 @@ fn animate(canvas: HTMLCanvasElement) {
     now = await Window.next_frame()
     turning.advance((now - last_frame) / 1000.0)
     last_frame = now
-    Scene { globe: @shown, tiles: @still_tiles, seconds: now / 1000.0 }.paint(pen, fit(canvas))
+    Scene { globe: play.shown_globe, tiles: play.still_tiles, seconds: now / 1000.0 }.paint(
+      pen,
+      fit(canvas),
+    )
   }
 }
 

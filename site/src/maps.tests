@@ -1,0 +1,56 @@
+import test_tabs { css, wait }
+import ./helpers { cell, clear_lesson, click_on_map, counter, map_rows, open_page, paint_at }
+
+with test_tabs
+
+test "the map shows the whole bubble, and the second map shows what a move would leave" {
+  tab = open_page()
+  expect map_rows(tab, "now") == ["rggrggrggr", "rggrggrggr", "rssrssrssr", "rrrrrrrrrr"]
+  expect tab.count(css(".after .tile")) == 0
+
+  tab.hover(cell(1, 1))
+  after: List<Text> = ["r..rggrggr", "rrrrggrggr", "rrrrssrssr", "rrrrrrrrrr"]
+  expect map_rows(tab, "after") == after and tab.count(css(".now .aimed")) == 2
+  click_on_map(tab, 1, 1)
+  expect map_rows(tab, "now") == after and tab.name_of(cell(1, 3)) == "Column 2, row 4: empty"
+}
+
+test "a patch at one end of the map takes in its cells at the other" {
+  tab = open_page()
+  for _ in 0..2 {
+    clear_lesson(tab)
+    tab.click("Next bubble")
+  }
+
+  tab.hover(cell(9, 0))
+  expect tab.count(css(".now .aimed")) == 8
+  expect map_rows(tab, "after") == ["..rrrrrr..", "..rrrrrr..", "ssrrrrrrss", "ssggggggss"]
+}
+
+test "pointing at a cell that's out of sight turns the bubble to it" {
+  tab = open_page()
+  tab.hover(cell(0, 0))
+  wait(2s)
+  expect paint_at(tab, 5.3, 1.2) == "rose"
+}
+
+test "the keyboard can move round the back, preview, clear and undo" {
+  tab = open_page()
+  for _ in 0..7 { tab.press("right") }
+  expect tab.is_focused(cell(1, 1)) and tab.has_text(css(".forecast"), "Clears 2 sky cells")
+  tab.press("enter")
+  wait(2s)
+  expect counter(tab) == "4 moves left" and tab.is_focused(cell(1, 1))
+  tab.press("u")
+  expect counter(tab) == "5 moves left"
+  for _ in 0..5 { tab.press("up") }
+  expect tab.is_focused(cell(1, 3))
+}
+
+test "a finger previews on the map too, before it clears" {
+  tab = open_page()
+  tab.tap(cell(4, 1))
+  expect counter(tab) == "5 moves left" and tab.count(css(".now .aimed")) == 2
+  tab.tap(cell(5, 1))
+  expect counter(tab) == "4 moves left"
+}

@@ -1,0 +1,108 @@
+// The whole bubble laid flat, as it is now and as the previewed move would leave it.
+import ../picture/tiles { Tile }
+import ../rules/board { Spot }
+import ../state/play
+import ../state/turning
+import ./cycle { Mark }
+
+// The one cell of the map that Tab stops at. The arrow keys move it.
+var cursor = Spot { column: 4, row: 1 }
+
+live cursor_on_map = Spot {
+  column: min(@cursor.column, play.columns - 1),
+  row: min(@cursor.row, play.rows - 1),
+}
+
+pub fn move_cursor(right: Int, up: Int) {
+  spot = Spot {
+    column: (@cursor_on_map.column + right).floor_mod(play.columns),
+    row: (@cursor_on_map.row + up).clamp(0, play.rows - 1),
+  }
+
+  @cursor = spot
+  play.look_at(spot)
+  Window.focus("cell-{spot.column}-{spot.row}")
+}
+
+pub view Maps() {
+  <div class="maps">
+    <Unrolled/>
+    <AfterTheFall/>
+  </div>
+}
+
+// The spots of the grid in reading order, top row first.
+live reading_order = List.filled_by(play.columns * play.rows, i => Spot {
+  column: i % play.columns,
+  row: play.rows - 1 - i / play.columns,
+})
+
+view Unrolled() {
+  live front = turning.facing.floor_mod(F64(play.columns)) / F64(play.columns)
+
+  <figure class="now">
+    <figcaption>"Unrolled " <small>"The two ends meet"</small></figcaption>
+    <div
+      class="map"
+      role="group"
+      aria-label="The bubble, unrolled"
+      style.grid-template-columns="repeat({play.columns}, 1fr)"
+      on.pointerleave={if not event.touch { play.aim_at(none) }}
+    >
+      for i, spot in @reading_order key i { <CellButton spot={spot}/> }
+      <span class="front" style.left="{@front * 100.0}%"></span>
+    </div>
+  </figure>
+}
+
+view CellButton(spot: Spot) {
+  live tile = play.still_tiles.first_where(other => other.spot == spot)
+
+  <button
+    id="cell-{spot.column}-{spot.row}"
+    class="plain cell"
+    tabindex={if spot == @cursor_on_map { 0 } else { -1 }}
+    aria-label="Column {spot.column + 1}, row {spot.row + 1}: {@tile?.tint.name else "empty"}"
+    on.pointermove={if not event.touch { play.look_at(spot) }}
+    on.pointerdown={if not event.touch { play.aim_at(spot) }}
+    on.click={
+      @cursor = spot
+      play.choose(spot)
+      play.bring_into_view(spot)
+    }
+  >
+    if @tile is some(found) { <FlatTile tile={found}/> }
+  </button>
+}
+
+view AfterTheFall() {
+  live after = if play.preview is some(fall) { tiles.at_rest(fall.after) } else { [] }
+
+  <figure class="after" class.blank={play.preview is none}>
+    <figcaption>"After the fall"</figcaption>
+    <div class="map" aria-hidden="true" style.grid-template-columns="repeat({play.columns}, 1fr)">
+      for i, spot in @reading_order key i {
+        <div class="cell">
+          if @after.first_where(tile => tile.spot == spot) is some(tile) { <FlatTile tile={tile}/> }
+        </div>
+      }
+    </div>
+  </figure>
+}
+
+view FlatTile(tile: Tile) {
+  (top_right, bottom_left) = (tile.corners[0], tile.corners[2])
+
+  <span
+    class="tile"
+    class.aimed={tile.fate == :is_cleared}
+    class.joins-up={top_right.above_or_below}
+    class.joins-right={top_right.beside}
+    class.joins-down={bottom_left.above_or_below}
+    class.joins-left={bottom_left.beside}
+    style.background-color="rgb({tile.tint.red} {tile.tint.green} {tile.tint.blue})"
+  >
+    <span class="sr-only">{tile.tint.name}</span>
+  </span>
+  <Mark tint={tile.tint}/>
+}
