@@ -96,7 +96,7 @@ canvas.aiming { cursor: pointer }
   justify-items: center;
   gap: 0.6rem;
   text-align: center;
-  animation: appear 0.5s both;
+  animation: appear 0.4s;
 }
 
 .ending h2 { margin: 0; font-size: clamp(2.2rem, 6vw, 4rem); font-style: italic; font-weight: 500; line-height: 1.1 }

@@ -1,3 +1,4 @@
+import ./state/play
 import ./views/bubble { Bubble }
 import ./views/cycle { Cycle }
 import ./views/ending { Ending }
@@ -15,7 +16,7 @@ view Page() {
       <Advice/>
       <div class="stage">
         <Bubble/>
-        <Ending/>
+        if not play.is_draining { <Ending/> }
       </div>
       <Cycle/>
       <Maps/>

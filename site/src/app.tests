@@ -36,6 +36,7 @@ test "a bubble pops when its moves run out, and can be tried again" {
   expect counter(tab) == "1 move left"
   click_cell(tab, 4, 1)
   expect tab.is_visible("The moves ran out with 24 cells to go.") and tab.is_disabled("Undo")
+  expect paint_at(tab, 5.0, 0.5) == "nothing"
 
   tab.click("Try again")
   expect counter(tab) == "5 moves left" and not tab.is_visible("Pop!")
@@ -85,4 +86,30 @@ test "a right click clears nothing" {
   tab = open_page()
   tab.right_click(canvas)
   expect counter(tab) == "5 moves left"
+}
+
+test "a double click makes one move, though another patch falls under the pointer" {
+  tab = open_page()
+  point_at_cell(tab, 4, 1)
+  tab.double_click(canvas)
+  wait(2s)
+  expect counter(tab) == "4 moves left"
+}
+
+test "an undo in the middle of a fall puts everything back, and the next click counts" {
+  tab = open_page()
+  point_at_cell(tab, 4, 1)
+  tab.pointer_down()
+  tab.pointer_up()
+  tab.press("u")
+  expect counter(tab) == "5 moves left"
+  click_cell(tab, 4, 2)
+  expect counter(tab) == "4 moves left" and paint_at(tab, 5.0, 1.5) == "sky"
+}
+
+test "the game is the same with less motion" {
+  tab = open_page()
+  tab.set_reduced_motion(true)
+  click_cell(tab, 4, 1)
+  expect [3.5, 1.5].map(up => paint_at(tab, 5.0, up)) == ["nothing", "rose"]
 }

@@ -10,6 +10,7 @@ pub fn open_page() -> BrowserTab {
   tab.set_frame_rate(3)
   tab.resize(400, 800)
   tab.visit("/")
+  wait(1s)
   tab
 }
 

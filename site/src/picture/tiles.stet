@@ -41,7 +41,7 @@ fn fate_of(move: Fall, spot: Spot) -> Fate {
 }
 
 // A tile melts into the neighbors that have its color and that `may_join` allows.
-fn tile_at(board: Board, spot: Spot, may_join: fn(Spot) -> Bool) -> Tile {
+pub fn tile_at(board: Board, spot: Spot, may_join: fn(Spot) -> Bool) -> Tile {
   hue = board.columns[spot.column][spot.row]
   corners = corner_directions.map(((right, up)) => {
     column = (spot.column + right).floor_mod(board.width())

@@ -1,14 +1,21 @@
 // The game that's being played, and what the player is pointing at.
+import ../picture/draining
 import ../picture/globe { Globe }
+import ../picture/scene { Happening }
 import ../picture/tiles
 import ../rules/board { Spot }
-import ../rules/game { Game }
+import ../rules/game { Fall, Game }
 import ../rules/levels { Level }
 import ./turning
 
 pub var level = Level.numbered(1)
 pub var game = Game(@level.puzzle())
 var aim: Spot? = none
+
+// The game changes at once, and the picture catches up by animating what happened.
+pub var latest = Happening.blown
+pub var latest_at = Clock.monotonic()
+pub live is_draining = wait_for_drain.running
 
 pub live columns = @game.puzzle.board.width()
 pub live rows = @game.puzzle.board.height()
@@ -26,18 +33,35 @@ pub live still_tiles = if @preview is some(fall) {
 pub fn open(level: Level) {
   @level = level
   @game = Game(level.puzzle())
-  @aim = none
   turning.face_front(@columns)
+  show(:blown)
 }
 
 pub fn restart() {
   @game = Game(@game.puzzle)
-  @aim = none
+  show(:blown)
 }
 
 pub fn undo() {
+  if not @game.can_undo() { return }
   @game.undo()
+  show(:undone)
+}
+
+fn show(happening: Happening) {
   @aim = none
+  @latest = happening
+  @latest_at = Clock.monotonic()
+  if happening is :tapped(move) { wait_for_drain(move) } else { wait_for_drain.stop() }
+}
+
+action wait_for_drain(move: Fall) {
+  restart if running
+
+  await sleep(Duration.from_ms((draining.duration(move) * 1000.0).to_int_clamped(0, 10_000)))
+
+  // The result's buttons appear where the player has been clicking, so they wait a little longer.
+  if @outcome != :playing { await sleep(400ms) }
 }
 
 pub fn aim_at(spot: Spot?) { @aim = spot }
@@ -54,12 +78,11 @@ pub fn bring_into_view(spot: Spot) {
 }
 
 // A patch is only cleared once its fall has been previewed. A mouse has done that by hovering, and
-// a finger takes two taps.
+// a finger takes two taps. Nothing is cleared while cells are falling, or a double click would cost
+// two moves.
 pub fn choose(spot: Spot) {
+  if @is_draining { return }
   if @preview is some(fall) and fall.patch.has(spot) { tap(spot) } else { @aim = spot }
 }
 
-fn tap(spot: Spot) {
-  _ = @game.tap(spot)
-  @aim = none
-}
+fn tap(spot: Spot) { show(:tapped(@game.tap(spot) else return)) }

@@ -70,10 +70,20 @@ fn animate(canvas: HTMLCanvasElement) {
     now = await Window.next_frame()
     turning.advance((now - last_frame) / 1000.0)
     last_frame = now
-    Scene { globe: play.shown_globe, tiles: play.still_tiles, seconds: now / 1000.0 }.paint(
-      pen,
-      fit(canvas),
-    )
+    scene_at(now).paint(pen, fit(canvas))
+  }
+}
+
+fn scene_at(frame_time: F64) -> Scene {
+  Scene {
+    globe: play.shown_globe,
+    tiles: play.still_tiles,
+    outcome: play.outcome,
+    moves_left: play.game.moves_left(),
+    latest: play.latest,
+    age: F64((Clock.monotonic() - play.latest_at).ms()) / 1000.0,
+    clock: frame_time / 1000.0,
+    is_calm: Window.matches_media("(prefers-reduced-motion: reduce)"),
   }
 }
 
