@@ -130,6 +130,7 @@ canvas.aiming { cursor: pointer }
 /* These keep their height as their words change, so that nothing moves under the pointer. */
 .advice, .forecast { margin: 0; min-height: 2lh; line-height: 1.35 }
 .advice { grid-area: advice }
+.advice.hint { color: var(--gold) }
 .forecast { grid-area: forecast; color: var(--soft-ink); font-size: 0.9rem }
 
 @media (hover: none) { .for-mice { display: none } }
@@ -187,6 +188,20 @@ canvas.aiming { cursor: pointer }
 .tile.joins-down { bottom: 0; border-bottom-width: 0; border-bottom-left-radius: 0; border-bottom-right-radius: 0 }
 .tile.joins-left { left: 0; border-left-width: 0; border-top-left-radius: 0; border-bottom-left-radius: 0 }
 .tile.joins-right { right: 0; border-right-width: 0; border-top-right-radius: 0; border-bottom-right-radius: 0 }
+
+.cell.hinted::after {
+  content: "";
+  position: absolute;
+  inset: 50% auto auto 50%;
+  height: 68%;
+  max-width: 80%;
+  aspect-ratio: 1;
+  box-sizing: border-box;
+  translate: -50% -50%;
+  border: 2px solid white;
+  border-radius: 50%;
+  box-shadow: 0 0 0 1.5px #0e0c2c;
+}
 
 /* This points at the part of the map that's at the front of the bubble. */
 .front {

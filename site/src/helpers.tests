@@ -71,3 +71,10 @@ pub fn map_rows(tab: BrowserTab, map: Str) -> List<Text> {
     .map(name => if name.is_empty() { "." } else { name.first_bytes(1) })
   letters.chunks(10).map(row => row.join(""))
 }
+
+// Five of these moves pop the first lesson.
+pub fn waste_moves(tab: BrowserTab, count: Size) {
+  for (column, row) in [(1, 2), (4, 2), (7, 2), (1, 1), (4, 1)][..count] {
+    click_on_map(tab, column, row)
+  }
+}

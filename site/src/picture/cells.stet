@@ -120,6 +120,18 @@ fn paint_bead(pen: CanvasRenderingContext2D, tint: Tint, rows: Int) {
   pen.fill_text("↓{rows}", 0, 24)
 }
 
+pub fn paint_ring(pen: CanvasRenderingContext2D, globe: Globe, tile: Tile) {
+  on_tile(pen, globe, tile, () => {
+    pen.begin_path()
+    pen.arc(0, 0, 0.33, 0, tau)
+    for (color, width) in [(night, 0.12), (white, 0.07)] {
+      pen.stroke_style = color.css()
+      pen.line_width = width
+      pen.stroke()
+    }
+  })
+}
+
 // Runs `draw` with the pen lying flat on the middle of the tile, which is then about 1 across.
 fn on_tile(pen: CanvasRenderingContext2D, globe: Globe, tile: Tile, draw: fn()) {
   middle = globe.project(tile.across(), tile.up)

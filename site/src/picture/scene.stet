@@ -1,5 +1,6 @@
 // Paints one frame.
 import browser
+import ../rules/board { Spot }
 import ../rules/game { Fall, Outcome }
 import ./cells
 import ./draining { eased }
@@ -16,6 +17,7 @@ pub data Scene {
   globe: Globe,
   // What's on the bubble once it has finished draining.
   tiles: List<Tile>,
+  hinted: Spot?,
   outcome: Outcome,
   moves_left: Int,
   latest: Happening,
@@ -44,6 +46,9 @@ pub fn Scene.paint(self, pen: CanvasRenderingContext2D, size: F64) {
     cells.paint(pen, @globe, draining.tiles_at(move, @age))
   } else {
     cells.paint(pen, @globe, @tiles)
+    if @tiles.first_where(tile => @hinted == tile.spot) is some(tile) {
+      cells.paint_ring(pen, @globe, tile)
+    }
   }
 
   film.paint(pen, if @is_calm { 0.0 } else { @clock })

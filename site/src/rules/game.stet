@@ -18,6 +18,7 @@ pub type Game {
 }
   claim @earlier.size == @taps.size <= @puzzle.move_limit
   claim (@earlier.first() else @board) == @puzzle.board
+  claim every board in @earlier { not board.is_empty() }
 
 pub fn Game.new(take puzzle: Puzzle) -> Game {
   claim result.puzzle == puzzle and result.board == puzzle.board and result.taps.is_empty()

@@ -5,12 +5,21 @@ import ../picture/scene { Happening }
 import ../picture/tiles
 import ../rules/board { Spot }
 import ../rules/game { Fall, Game }
+import ../rules/hint { Hint }
 import ../rules/levels { Level }
+import ../rules/puzzle { Puzzle }
 import ./turning
+
+// How much the page has helped with this try.
+pub type Help = unaided | hinted | shown
 
 pub var level = Level.numbered(1)
 pub var game = Game(@level.puzzle())
 var aim: Spot? = none
+
+pub var clue: Hint? = none
+var promised: List<Spot> = []
+pub var help = Help.unaided
 
 // The game changes at once, and the picture catches up by animating what happened.
 pub var latest = Happening.blown
@@ -20,7 +29,19 @@ pub live is_draining = wait_for_drain.running
 pub live columns = @game.puzzle.board.width()
 pub live rows = @game.puzzle.board.height()
 pub live outcome = @game.outcome()
-pub live preview = if @aim is some(spot) { @game.preview(spot) } else { none }
+pub live hinted = if @clue is some(clue) and clue.undos == 0 { clue.route.first() } else { none }
+pub live is_showing_solution = show_solution.running
+pub live can_move = @outcome == :playing and not @is_showing_solution
+pub live can_undo = @can_move and @game.can_undo()
+
+// With nothing else to preview, the page previews the hint.
+pub live preview = if @is_showing_solution {
+  fall_at(@hinted)
+} else {
+  fall_at(@aim) else fall_at(@hinted)
+}
+
+fn fall_at(spot: Spot?) -> Fall? { @game.preview(try spot) }
 
 pub live shown_globe = Globe { columns: @columns, rows: @rows, facing: turning.facing }
 
@@ -32,24 +53,65 @@ pub live still_tiles = if @preview is some(fall) {
 
 pub fn open(level: Level) {
   @level = level
-  @game = Game(level.puzzle())
+  begin(level.puzzle())
+}
+
+pub fn restart() { begin(@game.puzzle) }
+
+fn begin(take puzzle: Puzzle) {
+  show_solution.stop()
+  @game = Game(puzzle)
+  @help = :unaided
+  @promised = []
   turning.face_front(@columns)
   show(:blown)
 }
 
-pub fn restart() {
-  @game = Game(@game.puzzle)
-  show(:blown)
-}
-
 pub fn undo() {
-  if not @game.can_undo() { return }
+  if not @can_undo { return }
+  given = copy @clue
   @game.undo()
   show(:undone)
+  if given is some(followed) and followed.undos > 0 {
+    offer(Hint { ..followed, undos: followed.undos - 1 })
+  }
+}
+
+pub fn ask_for_hint() {
+  if not @can_move { return }
+  found = hint.find(@game, @promised)
+  @promised = found.promise(@game)
+  @help = :hinted
+  offer(found)
+}
+
+fn offer(take clue: Hint) {
+  @clue = clue
+  @aim = none
+  if @hinted is some(spot) { bring_into_view(spot) }
+}
+
+pub fn watch_solution() {
+  restart()
+  @help = :shown
+  show_solution()
+}
+
+action show_solution() {
+  restart if running
+
+  solution = copy @game.puzzle.solution
+  for done, spot in solution {
+    offer(Hint { undos: 0, route: copy solution[done..] })
+    await sleep(1.2s)
+    tap(spot)
+    await until not @is_draining
+  }
 }
 
 fn show(happening: Happening) {
   @aim = none
+  @clue = none
   @latest = happening
   @latest_at = Clock.monotonic()
   if happening is :tapped(move) { wait_for_drain(move) } else { wait_for_drain.stop() }
@@ -67,6 +129,7 @@ action wait_for_drain(move: Fall) {
 pub fn aim_at(spot: Spot?) { @aim = spot }
 
 pub fn look_at(spot: Spot) {
+  if not @can_move { return }
   @aim = spot
   bring_into_view(spot)
 }
@@ -81,7 +144,7 @@ pub fn bring_into_view(spot: Spot) {
 // a finger takes two taps. Nothing is cleared while cells are falling, or a double click would cost
 // two moves.
 pub fn choose(spot: Spot) {
-  if @is_draining { return }
+  if @is_draining or not @can_move { return }
   if @preview is some(fall) and fall.patch.has(spot) { tap(spot) } else { @aim = spot }
 }
 

@@ -78,6 +78,7 @@ fn scene_at(frame_time: F64) -> Scene {
   Scene {
     globe: play.shown_globe,
     tiles: play.still_tiles,
+    hinted: play.hinted,
     outcome: play.outcome,
     moves_left: play.game.moves_left(),
     latest: play.latest,

@@ -1,9 +1,11 @@
 // What's shown in the bubble's place when a game is over.
 import ../state/play
+import ./wording { moves }
 
 pub view Ending() {
   match play.outcome {
     :playing => {}
+    :cleared if play.help == :shown => <Shown/>
     :cleared => <Cleared/>
     :popped => <Popped/>
   }
@@ -12,7 +14,7 @@ pub view Ending() {
 view Cleared() {
   <section class="ending" aria-label="Result">
     <h2>"Clear!"</h2>
-    <p>"You emptied it in {play.game.taps.size.with_noun("move", "moves")}."</p>
+    <p>"You emptied it in {moves(play.game.taps.size)}."</p>
     if play.level.next() is some(next) {
       <button class="primary" autofocus on.click={play.open(next)}>"Next bubble"</button>
     }
@@ -24,6 +26,15 @@ view Popped() {
   <section class="ending" aria-label="Result">
     <h2>"Pop!"</h2>
     <p>"The moves ran out with {play.game.board.cell_count().with_noun("cell", "cells")} to go."</p>
+    <button class="primary" autofocus on.click={play.restart()}>"Try again"</button>
+    <button class="ghost" on.click={play.watch_solution()}>"Watch a solution"</button>
+  </section>
+}
+
+view Shown() {
+  <section class="ending" aria-label="Result">
+    <h2>"Your turn"</h2>
+    <p>"That's one way, in {moves(play.game.taps.size)}."</p>
     <button class="primary" autofocus on.click={play.restart()}>"Try again"</button>
   </section>
 }

@@ -3,7 +3,7 @@ import widgets/shortcuts { Command }
 import ../state/play
 import ./maps
 
-pub type Shortcut = left | right | up | down | undo | restart
+pub type Shortcut = left | right | up | down | undo | hint | restart
 
 pub const commands: List<Command<Shortcut>> = [
   Command { id: :left, label: "Move left", keys: "left" },
@@ -11,6 +11,7 @@ pub const commands: List<Command<Shortcut>> = [
   Command { id: :up, label: "Move up", keys: "up" },
   Command { id: :down, label: "Move down", keys: "down" },
   Command { id: :undo, label: "Undo", keys: "u" },
+  Command { id: :hint, label: "Hint", keys: "h" },
   Command { id: :restart, label: "Restart", keys: "r" },
 ]
 
@@ -24,6 +25,7 @@ pub fn press(event: KeyEvent) {
     :up => maps.move_cursor(0, 1)
     :down => maps.move_cursor(0, -1)
     :undo => play.undo()
+    :hint => play.ask_for_hint()
     :restart => play.restart()
   }
 }

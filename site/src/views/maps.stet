@@ -61,6 +61,7 @@ view CellButton(spot: Spot) {
   <button
     id="cell-{spot.column}-{spot.row}"
     class="plain cell"
+    class.hinted={play.hinted == spot}
     tabindex={if spot == @cursor_on_map { 0 } else { -1 }}
     aria-label="Column {spot.column + 1}, row {spot.row + 1}: {@tile?.tint.name else "empty"}"
     on.pointermove={if not event.touch { play.look_at(spot) }}

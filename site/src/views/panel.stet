@@ -2,7 +2,7 @@
 import icons { Icon }
 import ../rules/levels { advice_for }
 import ../state/play
-import ./wording { forecast }
+import ./wording { forecast, hint_text }
 
 pub view Heading() {
   live left = play.game.moves_left()
@@ -25,15 +25,23 @@ pub view Heading() {
 }
 
 pub view Advice() {
-  <p class="advice">{advice_for(play.level)}</p>
+  <p class="advice" class.hint={play.clue is not none} role="status">
+    if play.is_showing_solution {
+      "Here's one way to empty it. Press Restart when you want to try for yourself."
+    } else if play.clue is some(clue) {
+      {hint_text(clue)}
+    } else {
+      {advice_for(play.level)}
+    }
+  </p>
 }
 
 pub view Forecast() {
   <p class="forecast" role="status">
     if play.preview is some(fall) {
       {forecast(fall, play.game.moves_left())}
-      <span class="for-fingers">" Tap it again to clear it."</span>
-    } else if play.outcome == :playing {
+      if play.can_move { <span class="for-fingers">" Tap it to go ahead."</span> }
+    } else if play.can_move {
       <span class="for-mice">"Point at a patch to preview its fall, and click to clear it."</span>
       <span class="for-fingers">"Tap a patch to preview its fall."</span>
     }
@@ -42,10 +50,13 @@ pub view Forecast() {
 
 pub view Controls() {
   <div class="controls">
-    <button disabled={not play.game.can_undo()} on.click={play.undo()}>
+    <button disabled={not play.can_undo} on.click={play.undo()}>
       <Icon name={icons.undo_2}/>"Undo"
     </button>
-    <button disabled={play.game.taps.is_empty()} on.click={play.restart()}>
+    <button disabled={not play.can_move} on.click={play.ask_for_hint()}>
+      <Icon name={icons.lightbulb}/>"Hint"
+    </button>
+    <button disabled={play.game.taps.is_empty() and play.can_move} on.click={play.restart()}>
       <Icon name={icons.rotate_ccw}/>"Restart"
     </button>
   </div>

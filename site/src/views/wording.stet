@@ -2,6 +2,7 @@
 import ../picture/tints
 import ../rules/fall { rows_fallen }
 import ../rules/game { Fall }
+import ../rules/hint { Hint }
 import ../rules/patch { all_patches }
 
 pub fn forecast(move: Fall, moves_left: Int) -> Text {
@@ -28,3 +29,14 @@ fn what_is_left(move: Fall, moves_left: Int) -> Text {
   if moves_left == 1 { return "Then the bubble pops!" }
   "That leaves {all_patches(move.after).size.with_noun("patch", "patches")}."
 }
+
+// The search can miss a route, so this never says that there is none.
+pub fn hint_text(clue: Hint) -> Text {
+  if clue.undos > 0 {
+    return "No way was found from here. Undo {moves(clue.undos)}, and there is one."
+  }
+
+  "Clear the ringed patch. The bubble can be emptied in {moves(clue.route.size)} from here."
+}
+
+pub fn moves(count: Int) -> Text { count.with_noun("move", "moves") }

@@ -1,0 +1,41 @@
+import ./levels { Level }
+
+fn lesson_after(taps: [(Int, Int)]) -> Game {
+  var game = Game(Level.numbered(1).puzzle())
+  game.follow(taps.map(((column, row)) => Spot { column, row }))
+  game
+}
+
+test "a new game's hint is its solution" {
+  game = lesson_after([])
+  expect find(game, []) == Hint { undos: 0, route: game.puzzle.solution }
+}
+
+test "a hint goes on from a move that the solution doesn't make" {
+  hint = find(lesson_after([(7, 1)]), [])
+  expect hint.undos == 0 and hint.route.size == 3
+}
+
+test "a hint takes back only as many moves as it must" {
+  // The first lesson has one move to spare, and each gold patch wastes one.
+  expect find(lesson_after([(1, 2)]), []).undos == 0
+  expect find(lesson_after([(1, 2), (4, 2)]), []).undos == 1
+  expect find(lesson_after([(1, 2), (4, 2), (7, 2)]), []).undos == 2
+}
+
+test "after any blunders, following hints wins without a second retreat" {
+  var game = Game(Level.numbered(each(5, 12, 16)).puzzle())
+  for _ in 0..each(1, 3, 6) { _ = game.tap(game.board.spots().last() else return) }
+
+  first = find(game, [])
+  var promised = first.promise(game)
+  for _ in 0..first.undos { game.undo() }
+  while game.outcome() == :playing {
+    hint = find(game, promised)
+    expect hint.undos == 0
+    promised = hint.promise(game)
+    _ = game.tap(hint.route[0])
+  }
+
+  expect game.outcome() == :cleared
+}
