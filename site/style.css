@@ -94,14 +94,15 @@ canvas.aiming { cursor: pointer }
   display: grid;
   place-content: center;
   justify-items: center;
-  gap: 0.6rem;
+  gap: 0.3rem;
   text-align: center;
   animation: appear 0.4s;
 }
 
 .ending h2 { margin: 0; font-size: clamp(2.2rem, 6vw, 4rem); font-style: italic; font-weight: 500; line-height: 1.1 }
-.ending p { margin: 0 0 0.4rem; color: var(--soft-ink) }
-.ending .primary { padding-inline: 1.75rem; min-height: 2.75rem; border-radius: 2rem }
+.ending p { margin: 0; color: var(--soft-ink); font-size: 1rem }
+.ending .stars { font-size: clamp(1.5rem, 4vw, 2.4rem) }
+.ending .primary { margin-top: 0.7rem; padding-inline: 1.75rem; min-height: 2.75rem; border-radius: 2rem }
 
 @keyframes appear { from { opacity: 0; scale: 0.92 } }
 
@@ -212,6 +213,42 @@ canvas.aiming { cursor: pointer }
   border-top: 0;
   border-bottom-color: var(--soft-ink);
 }
+
+/* Dialogs, and the shelf of bubbles */
+
+dialog { color: var(--ink); background: #1b1848; border: 1px solid var(--glass-edge) }
+dialog::backdrop { background: rgb(8 6 28 / 0.7) }
+dialog header { display: flex; justify-content: space-between; align-items: start }
+dialog h2 { font-size: 1.6rem; font-weight: 500 }
+dialog small, dialog hgroup p { color: var(--soft-ink) }
+
+.stars { display: inline-flex; gap: 0.1em; line-height: 0; color: rgb(255 255 255 / 0.3) }
+.stars svg { width: 1em; height: 1em }
+.stars .earned { color: var(--gold) }
+.stars .earned svg { fill: currentColor }
+
+.daily { width: 100%; min-height: 3.25rem; font-size: 1rem }
+.daily small { margin-left: 0.4rem }
+.daily .stars { margin-left: auto }
+
+.levels { display: grid; grid-template-columns: repeat(auto-fill, minmax(4rem, 1fr)); gap: 0.6rem }
+
+.levels .level {
+  display: grid;
+  place-content: center;
+  justify-items: center;
+  aspect-ratio: 1;
+  border-radius: 50%;
+  font-size: 0.7rem;
+  background: radial-gradient(circle at 35% 25%, rgb(255 255 255 / 0.12), transparent 55%);
+  box-shadow: inset 0 0 0 1px rgb(220 210 255 / 0.35);
+  transition: scale 0.15s;
+}
+
+.level strong { font-size: 1.25rem; font-weight: 400 }
+.levels .level.done { box-shadow: inset 4px 4px 12px rgb(77 184 255 / 0.6), inset -4px -4px 12px rgb(255 112 166 / 0.6) }
+.levels .level[aria-current] { outline: 2px solid var(--ink) }
+.levels .level:hover, .levels .level:focus-visible { scale: 1.1 }
 
 /* A phone has one column, with the bubble under the counter. */
 

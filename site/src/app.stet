@@ -1,3 +1,4 @@
+import icons { Icon }
 import ./state/play
 import ./views/bubble { Bubble }
 import ./views/cycle { Cycle }
@@ -5,11 +6,13 @@ import ./views/ending { Ending }
 import ./views/keys
 import ./views/maps { Maps }
 import ./views/panel { Advice, Controls, Forecast, Heading }
+import ./views/shelf { Shelf }
 
 view Page() {
   <div class="page" on.keydown={keys.press(event)}>
     <header>
       <h1>"Draining Bubble Colors"</h1>
+      <button class="ghost" on.click={shelf.open()}><Icon name={icons.bubbles}/>"Bubbles"</button>
     </header>
     <main>
       <Heading/>
@@ -23,5 +26,6 @@ view Page() {
       <Forecast/>
       <Controls/>
     </main>
+    <Shelf/>
   </div>
 }

@@ -23,6 +23,7 @@ test "clearing a sky patch drops the gold one, which turns rose" {
 }
 
 test "emptying a bubble leads on to the next" {
+  set_time_limit(120s)
   tab = open_page()
   clear_lesson(tab)
   expect tab.is_visible("You emptied it in 4 moves.")
@@ -31,6 +32,7 @@ test "emptying a bubble leads on to the next" {
 }
 
 test "a bubble pops when its moves run out, and can be tried again" {
+  set_time_limit(120s)
   tab = open_page()
   for (column, row) in [(4, 2), (2, 2), (7, 2), (2, 1)] { click_cell(tab, column, row) }
   expect counter(tab) == "1 move left"

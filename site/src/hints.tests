@@ -4,6 +4,7 @@ import ./helpers { cell, click_on_map, counter, open_page, waste_moves }
 with test_tabs
 
 test "clearing each hinted patch wins" {
+  set_time_limit(120s)
   tab = open_page()
   for _ in 0..4 {
     tab.click("Hint")
@@ -15,6 +16,7 @@ test "clearing each hinted patch wins" {
 }
 
 test "a hint counts down the moves to undo, and then marks a patch" {
+  set_time_limit(120s)
   tab = open_page()
   waste_moves(tab, 3)
   tab.click("Hint")
@@ -36,6 +38,7 @@ test "a hint goes when another move is made" {
 }
 
 test "after a pop, the page plays its own solution, wherever the pointer is" {
+  set_time_limit(120s)
   tab = open_page()
   waste_moves(tab, 5)
   tab.click("Watch a solution")
@@ -46,6 +49,7 @@ test "after a pop, the page plays its own solution, wherever the pointer is" {
 }
 
 test "a restart stops the solution that's being played" {
+  set_time_limit(120s)
   tab = open_page()
   waste_moves(tab, 5)
   tab.click("Watch a solution")

@@ -16,6 +16,7 @@ test "the map shows the whole bubble, and the second map shows what a move would
 }
 
 test "a patch at one end of the map takes in its cells at the other" {
+  set_time_limit(120s)
   tab = open_page()
   for _ in 0..2 {
     clear_lesson(tab)

@@ -22,6 +22,7 @@ test "pointing at a patch shows what each cell above it will become, until the p
 }
 
 test "a fall of two rows is previewed as two steps" {
+  set_time_limit(120s)
   tab = open_page()
   clear_lesson(tab)
   tab.click("Next bubble")

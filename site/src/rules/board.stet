@@ -1,4 +1,5 @@
 // The grid that's wrapped around a bubble.
+import json { Json }
 
 // How many colors a bubble's cycle has. The page has five to paint with.
 pub type Cycle = Int where 2 <= it <= 5
@@ -8,6 +9,7 @@ pub type Hue = Int where 0 <= it < 5
 
 // Rows are counted up from the bottom, and both numbers start at 0.
 pub data Spot { column: Int, row: Int }
+Spot is Json
 
 // Each column lists its cells from the bottom up, so a cell can never hang over a gap.
 pub data Board { cycle: Cycle, columns: List<List<Hue>> }

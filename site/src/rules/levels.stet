@@ -48,6 +48,19 @@ pub fn Level.title(self) -> Text {
   }
 }
 
+// The name that a level is saved under.
+pub fn Level.key(self) -> Text {
+  match self {
+    :numbered(number) => "{number}"
+    :daily(date) => "{date}"
+  }
+}
+
+pub fn Level.from_key(key: Str) -> Level? {
+  if Date.parse(key) is some(date) { return :daily(date) }
+  :numbered(try Number.of(try key.to_int()))
+}
+
 pub fn Level.next(self) -> Level? {
   :numbered(number) = self else return none
   :numbered(try Number.of(number + 1))

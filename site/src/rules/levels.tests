@@ -26,3 +26,9 @@ test "the ladder ends at its last bubble" {
   expect Level.numbered(23).next() == some(Level.numbered(24))
   expect Level.numbered(24).next() is none
 }
+
+test "a level is found again by its key" {
+  key = each("1", "24", "2027-01-08")
+  expect Level.from_key(key)?.key() == key
+  expect Level.from_key(each("", "0", "25", "2027-02-30")) is none
+}

@@ -7,11 +7,10 @@ import ../rules/board { Spot }
 import ../rules/game { Fall, Game }
 import ../rules/hint { Hint }
 import ../rules/levels { Level }
+import ../rules/progress { Bookmark, Help, stars_for }
 import ../rules/puzzle { Puzzle }
+import ./saved
 import ./turning
-
-// How much the page has helped with this try.
-pub type Help = unaided | hinted | shown
 
 pub var level = Level.numbered(1)
 pub var game = Game(@level.puzzle())
@@ -29,6 +28,7 @@ pub live is_draining = wait_for_drain.running
 pub live columns = @game.puzzle.board.width()
 pub live rows = @game.puzzle.board.height()
 pub live outcome = @game.outcome()
+pub live stars = stars_for(@game, @help)
 pub live hinted = if @clue is some(clue) and clue.undos == 0 { clue.route.first() } else { none }
 pub live is_showing_solution = show_solution.running
 pub live can_move = @outcome == :playing and not @is_showing_solution
@@ -49,6 +49,22 @@ pub live still_tiles = if @preview is some(fall) {
   tiles.previewing(fall)
 } else {
   tiles.at_rest(@game.board)
+}
+
+task resume {
+  place = saved.last_place()
+  @level = Level.from_key(place.level) else return
+  @game = Game(@level.puzzle())
+  turning.face_front(@columns)
+
+  // A solution that was being shown isn't the player's game.
+  if place.help == :shown { return }
+  @game.follow(place.taps)
+  @help = place.help
+}
+
+fn save() {
+  saved.keep_place(Bookmark { level: @level.key(), taps: @game.taps, help: @help })
 }
 
 pub fn open(level: Level) {
@@ -82,6 +98,7 @@ pub fn ask_for_hint() {
   found = hint.find(@game, @promised)
   @promised = found.promise(@game)
   @help = :hinted
+  save()
   offer(found)
 }
 
@@ -114,6 +131,7 @@ fn show(happening: Happening) {
   @clue = none
   @latest = happening
   @latest_at = Clock.monotonic()
+  save()
   if happening is :tapped(move) { wait_for_drain(move) } else { wait_for_drain.stop() }
 }
 
@@ -148,4 +166,7 @@ pub fn choose(spot: Spot) {
   if @preview is some(fall) and fall.patch.has(spot) { tap(spot) } else { @aim = spot }
 }
 
-fn tap(spot: Spot) { show(:tapped(@game.tap(spot) else return)) }
+fn tap(spot: Spot) {
+  show(:tapped(@game.tap(spot) else return))
+  if @stars > 0 { saved.award(@level, @stars) }
+}

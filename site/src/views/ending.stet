@@ -1,5 +1,6 @@
 // What's shown in the bubble's place when a game is over.
 import ../state/play
+import ./shelf { StarRow }
 import ./wording { moves }
 
 pub view Ending() {
@@ -13,13 +14,26 @@ pub view Ending() {
 
 view Cleared() {
   <section class="ending" aria-label="Result">
+    <StarRow stars={play.stars}/>
     <h2>"Clear!"</h2>
     <p>"You emptied it in {moves(play.game.taps.size)}."</p>
+    <p>{verdict()}</p>
     if play.level.next() is some(next) {
       <button class="primary" autofocus on.click={play.open(next)}>"Next bubble"</button>
+    } else {
+      <button class="primary" autofocus on.click={shelf.open()}>"Choose another"</button>
     }
     <button class="ghost" on.click={play.restart()}>"Play again"</button>
   </section>
+}
+
+fn verdict() -> Text {
+  par = play.game.puzzle.par()
+  match play.stars {
+    3 => if play.game.taps.size < par { "That beats par!" } else { "That's par." }
+    2 => "Do it in {par} for the third star."
+    else => "Do it without a hint for more stars."
+  }
 }
 
 view Popped() {

@@ -1,0 +1,95 @@
+import test_tabs { css, open_tab, role, wait }
+import ./helpers { clear_lesson, click_on_map, counter, map_rows, open_page, waste_moves }
+
+with test_tabs
+
+test "three stars are kept through a worse try and a reload" {
+  set_time_limit(120s)
+  tab = open_page()
+  clear_lesson(tab)
+  expect tab.name_of(css(".ending .stars")) == "3 of 3 stars"
+  tab.click("Play again")
+  for (column, row) in [(1, 2), (1, 1), (4, 1), (7, 1), (0, 0)] { click_on_map(tab, column, row) }
+  expect tab.name_of(css(".ending .stars")) == "2 of 3 stars"
+  expect tab.is_visible("Do it in 4 for the third star.")
+
+  tab.reload()
+  tab.click("Bubbles")
+  expect tab.is_visible("3 of 72 stars") and tab.is_visible("Bubble 1, 3 stars")
+}
+
+test "a reload keeps the moves, and doesn't forget a hint" {
+  set_time_limit(120s)
+  tab = open_page()
+  click_on_map(tab, 1, 1)
+  tab.click("Hint")
+  tab.reload()
+  expect counter(tab) == "4 moves left" and map_rows(tab, "now")[0] == "r..rggrggr"
+  tab.click("Undo")
+  tab.reload()
+  expect counter(tab) == "5 moves left"
+  wait(1s)
+  clear_lesson(tab)
+  expect tab.name_of(css(".ending .stars")) == "1 of 3 stars"
+}
+
+test "watching a solution earns nothing, and a reload in the middle starts afresh" {
+  set_time_limit(120s)
+  tab = open_page()
+  waste_moves(tab, 5)
+  tab.click("Watch a solution")
+  wait(10s)
+  tab.click("Bubbles")
+  expect tab.is_visible("0 of 72 stars")
+  tab.reload()
+  expect counter(tab) == "5 moves left" and tab.is_enabled("Hint")
+}
+
+test "any bubble can be chosen, and choosing the current one keeps its moves" {
+  tab = open_page()
+  click_on_map(tab, 1, 1)
+  tab.click("Bubbles")
+  tab.click("Bubble 1, 0 stars")
+  expect counter(tab) == "4 moves left"
+
+  tab.click("Bubbles")
+  tab.click("Bubble 24, 0 stars")
+  tab.reload()
+  expect tab.is_visible("Bubble 24") and tab.count(css(".now .tile")) == 60
+  expect tab.texts(css(".cycle li")) == ["gold", "rose", "sky", "mint", "violet", "gold"]
+}
+
+test "the daily bubble is the same after a reload" {
+  tab = open_page()
+  tab.click("Bubbles")
+  tab.click(css(".daily"))
+  first = map_rows(tab, "now")
+  tab.reload()
+  expect tab.is_visible("Daily bubble") and first.size == 5 and map_rows(tab, "now") == first
+}
+
+test "a saved game that makes no sense is played as far as the rules allow" {
+  tab = open_page()
+  taps = `[{"column":-4,"row":99},{"column":1,"row":1}]`
+  tab.store(:local, "bookmark", `{"level":"1","help":"unaided","taps":` + taps + "}")
+  tab.reload()
+  expect counter(tab) == "4 moves left"
+  tab.store(:local, "bookmark", `{"level":"99","help":"unaided","taps":` + taps + "}")
+  tab.reload()
+  expect tab.is_visible("Bubble 1") and counter(tab) == "5 moves left"
+}
+
+test "two tabs play their own games, and pool their stars" {
+  set_time_limit(120s)
+  tab = open_page()
+  other = open_page()
+  other.click("Bubbles")
+  other.click("Bubble 2, 0 stars")
+  for (column, row) in [(1, 1), (4, 1), (7, 1), (0, 0)] {
+    click_on_map(tab, column, row)
+    click_on_map(other, column, row)
+  }
+
+  tab.click("Bubbles")
+  expect tab.is_visible("6 of 72 stars")
+}

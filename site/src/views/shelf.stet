@@ -1,0 +1,69 @@
+// The dialog in which a bubble is chosen.
+import icons { Icon }
+import locale
+import time { Date }
+import widgets/dialog { Dialog }
+import ../rules/levels { Level, last_number }
+import ../rules/progress { Stars }
+import ../state/play
+import ../state/saved
+
+// The day is read each time the shelf opens, since the page may have been left up overnight.
+var opened_on: Date? = none
+
+pub fn open() { @opened_on = locale.local_date(Clock.now()) }
+
+fn close() { @opened_on = none }
+
+// Choosing the bubble that's being played goes back to it, and keeps its moves.
+fn choose(level: Level) {
+  if level != play.level or not play.can_move { play.open(level) }
+  close()
+}
+
+pub view Shelf() {
+  live total = List.filled_by(last_number, i => Int(saved.stars_at(:numbered(i + 1)))).sum()
+
+  if @opened_on is some(today) {
+    <Dialog class="shelf" aria-label="Choose a bubble" on.close={close()}>
+      <header>
+        <hgroup><h2>"Choose a bubble"</h2><p>"{@total} of {last_number * 3} stars"</p></hgroup>
+        <button class="ghost icon" aria-label="Close" on.click={close()}>
+          <Icon name={icons.x}/>
+        </button>
+      </header>
+      <button class="daily" on.click={choose(:daily(today))}>
+        <Icon name={icons.calendar_days}/>
+        <span>"Daily bubble " <small>{locale.date(today)}</small></span>
+        <StarRow stars={saved.stars_at(:daily(today))}/>
+      </button>
+      <div class="levels">
+        for number in 1..=last_number { <LevelButton level={:numbered(number)} number={number}/> }
+      </div>
+    </Dialog>
+  }
+}
+
+view LevelButton(level: Level, number: Int) {
+  live stars = saved.stars_at(level)
+
+  <button
+    class="plain level"
+    class.done={@stars > 0}
+    aria-label="{level.title()}, {Int(@stars).with_noun("star", "stars")}"
+    aria-current={if level == play.level { "true" }}
+    autofocus={level == play.level}
+    on.click={choose(level)}
+  >
+    <strong>{number}</strong>
+    <StarRow stars={@stars}/>
+  </button>
+}
+
+pub view StarRow(stars: Stars) {
+  <span class="stars" role="img" aria-label="{stars} of 3 stars">
+    for star in 0..3 {
+      <span class.earned={star < stars}><Icon name={icons.star}/></span>
+    }
+  </span>
+}
