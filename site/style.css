@@ -216,7 +216,7 @@ canvas.aiming { cursor: pointer }
 
 /* Dialogs, and the shelf of bubbles */
 
-dialog { color: var(--ink); background: #1b1848; border: 1px solid var(--glass-edge) }
+dialog { width: 32rem; color: var(--ink); background: #1b1848; border: 1px solid var(--glass-edge) }
 dialog::backdrop { background: rgb(8 6 28 / 0.7) }
 dialog header { display: flex; justify-content: space-between; align-items: start }
 dialog h2 { font-size: 1.6rem; font-weight: 500 }
@@ -231,7 +231,7 @@ dialog small, dialog hgroup p { color: var(--soft-ink) }
 .daily small { margin-left: 0.4rem }
 .daily .stars { margin-left: auto }
 
-.levels { display: grid; grid-template-columns: repeat(auto-fill, minmax(4rem, 1fr)); gap: 0.6rem }
+.levels { display: grid; grid-template-columns: repeat(6, 1fr); gap: 0.6rem }
 
 .levels .level {
   display: grid;
@@ -250,27 +250,42 @@ dialog small, dialog hgroup p { color: var(--soft-ink) }
 .levels .level[aria-current] { outline: 2px solid var(--ink) }
 .levels .level:hover, .levels .level:focus-visible { scale: 1.1 }
 
-/* A phone has one column, with the bubble under the counter. */
+/* A small screen has the two maps side by side. */
 
-@media (max-width: 52rem) and (orientation: portrait), (max-width: 40rem) {
-  .page > header { padding: 0.4rem 0.5rem 0 1rem }
+@media (max-width: 52rem), (max-height: 36rem) {
+  .page > header { padding: 0.25rem 0.5rem 0 1rem; gap: 0 }
   h1 { font-size: 1.05rem }
-
-  main {
-    grid-template: "heading" "advice" "stage" "cycle" "maps" "forecast" "controls" / minmax(0, 34rem);
-    gap: 0.5rem;
-  }
-
-  .stage { justify-self: center; width: min(100% + 1rem, max(100dvh - 27rem, 19rem)); margin: -0.5rem }
+  main { gap: 0.4rem 1.5rem; padding-bottom: 0.5rem }
   .heading { gap: 0.3rem }
   .heading h2 { font-size: 1.35rem }
   .counter strong { font-size: 2.2rem }
   .pips span { flex-basis: 0.7rem }
-  .advice, .forecast { font-size: 0.85rem; text-align: center }
-  .cycle { justify-content: center }
+  .advice, .forecast, .ending p { font-size: 0.85rem }
   .swatch { width: 1.4rem }
   .maps { grid-template-columns: 1fr 1fr }
   .maps small { display: none }
   .map { --corner: 5px; height: auto; aspect-ratio: 2 }
   .tile.aimed { border-width: 2px }
+}
+
+/* A phone on its side keeps the bubble in view while the rest scrolls. */
+
+@media (max-height: 36rem) and (min-width: 40.01rem) {
+  main { --stage-size: min(100dvh - 3rem, 100vw - 26rem); grid-template-columns: var(--stage-size) 22rem; row-gap: 0.15rem }
+  .stage { position: sticky; top: 1rem; align-self: start }
+  .pips { display: none }
+  .controls button { min-height: 2.25rem }
+}
+
+/* An upright phone has one column, with the bubble under the counter. */
+
+@media (max-width: 52rem) and (orientation: portrait), (max-width: 40rem) {
+  main { grid-template: "heading" "advice" "stage" "cycle" "maps" "forecast" "controls" / minmax(0, 34rem) }
+  .stage { justify-self: center; width: min(100% + 1rem, max(100dvh - 24.5rem, 19rem)); margin: -0.5rem }
+  .advice, .forecast { text-align: center }
+  .cycle { justify-content: center }
+}
+
+@media (max-width: 30rem) {
+  .levels { grid-template-columns: repeat(4, 1fr) }
 }

@@ -115,3 +115,17 @@ test "the game is the same with less motion" {
   click_cell(tab, 4, 1)
   expect [3.5, 1.5].map(up => paint_at(tab, 5.0, up)) == ["nothing", "rose"]
 }
+
+test "the largest bubble and its buttons fit on the screen" {
+  set_time_limit(120s)
+  (width, height) = each((360, 740), (844, 390), (820, 1100), (1366, 660))
+  tab = open_page()
+  tab.click("Bubbles")
+  tab.click("Bubble 24, 0 stars")
+  tab.resize(width, height)
+  expect not tab.overflows_horizontally(css("html"))
+  for part in [canvas, css(".controls")] {
+    box = tab.bounding_box(part)
+    expect box.y >= 0.0 and box.y + box.height <= F64(height)
+  }
+}
