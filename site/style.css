@@ -222,6 +222,11 @@ dialog header { display: flex; justify-content: space-between; align-items: star
 dialog h2 { font-size: 1.6rem; font-weight: 500 }
 dialog small, dialog hgroup p { color: var(--soft-ink) }
 
+.help p { color: var(--soft-ink) }
+.help strong { color: var(--ink) }
+.help .cycle { grid-area: auto }
+.help .shortcuts { margin-top: 0.5rem }
+
 .stars { display: inline-flex; gap: 0.1em; line-height: 0; color: rgb(255 255 255 / 0.3) }
 .stars svg { width: 1em; height: 1em }
 .stars .earned { color: var(--gold) }
@@ -287,5 +292,6 @@ dialog small, dialog hgroup p { color: var(--soft-ink) }
 }
 
 @media (max-width: 30rem) {
+  h1 { font-size: 0.95rem }
   .levels { grid-template-columns: repeat(4, 1fr) }
 }

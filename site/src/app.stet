@@ -1,4 +1,3 @@
-import icons { Icon }
 import ./state/play
 import ./views/bubble { Bubble }
 import ./views/cycle { Cycle }
@@ -7,13 +6,11 @@ import ./views/keys
 import ./views/maps { Maps }
 import ./views/panel { Advice, Controls, Forecast, Heading }
 import ./views/shelf { Shelf }
+import ./views/toolbar { Toolbar }
 
 view Page() {
   <div class="page" on.keydown={keys.press(event)}>
-    <header>
-      <h1>"Draining Bubble Colors"</h1>
-      <button class="ghost" on.click={shelf.open()}><Icon name={icons.bubbles}/>"Bubbles"</button>
-    </header>
+    <Toolbar/>
     <main>
       <Heading/>
       <Advice/>

@@ -10,6 +10,7 @@ import ../rules/levels { Level }
 import ../rules/progress { Bookmark, Help, stars_for }
 import ../rules/puzzle { Puzzle }
 import ./saved
+import ./sound
 import ./turning
 
 pub var level = Level.numbered(1)
@@ -167,6 +168,8 @@ pub fn choose(spot: Spot) {
 }
 
 fn tap(spot: Spot) {
-  show(:tapped(@game.tap(spot) else return))
+  move = @game.tap(spot) else return
+  show(:tapped(move))
+  sound.play_move(move, @outcome)
   if @stars > 0 { saved.award(@level, @stars) }
 }

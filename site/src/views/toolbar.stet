@@ -1,0 +1,70 @@
+// The top of the page, and the help that it opens.
+import icons { Icon }
+import widgets/dialog { Dialog }
+import widgets/shortcuts
+import widgets/tooltips
+import ../state/sound
+import ./cycle { Cycle }
+import ./keys
+import ./shelf
+
+pub view Toolbar() {
+  var shows_help = false
+
+  <header>
+    <h1>"Draining Bubble Colors"</h1>
+    <button class="ghost" on.click={shelf.open()}><Icon name={icons.bubbles}/>"Bubbles"</button>
+    <button
+      class="ghost icon"
+      aria-label={if sound.is_on { "Mute" } else { "Unmute" }}
+      data-tip={if sound.is_on { "Mute" } else { "Unmute" }}
+      on.click={sound.toggle()}
+    >
+      <Icon name={if sound.is_on { icons.volume_2 } else { icons.volume_x }}/>
+    </button>
+    <button
+      class="ghost icon"
+      aria-label="How to play"
+      data-tip="How to play"
+      on.click={@shows_help = true}
+    >
+      <Icon name={icons.circle_question_mark}/>
+    </button>
+  </header>
+  <tooltips.Tooltips/>
+  if @shows_help { <Help on.close={@shows_help = false}/> }
+}
+
+view Help(on.close) {
+  <Dialog class="help" aria-label="How to play" on.close={on.close()}>
+    <header>
+      <h2>"How to play"</h2>
+      <button class="ghost icon" aria-label="Close" on.click={on.close()}>
+        <Icon name={icons.x}/>
+      </button>
+    </header>
+    <p>
+      <strong>"Empty the bubble before your moves run out."</strong>
+      " A move clears one patch of a single color, even if that's just one cell."
+    </p>
+    <p>
+      <strong>"Falling changes color."</strong>
+      " The cells above drain into the gap, and each takes one step through the cycle for every row"
+      " that it falls. The preview's beads show how far each will fall, and what it will become."
+    </p>
+    <Cycle/>
+    <p>
+      <strong>"Patches connect across the back."</strong>
+      " Drag the bubble to turn it, or play on the unrolled map."
+    </p>
+    <p>
+      <strong>"Every bubble can be emptied in time."</strong>
+      " Par is the length of the way that this page knows. You earn one star for clearing a bubble,"
+      " two if you took no hint, and three if you also made par."
+    </p>
+    <div class="for-mice">
+      <p>"On the keyboard, Enter clears the patch that you've moved to."</p>
+      <shortcuts.Sheet commands={keys.commands}/>
+    </div>
+  </Dialog>
+}
