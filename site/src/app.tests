@@ -129,3 +129,14 @@ test "the largest bubble and its buttons fit on the screen" {
     expect box.y >= 0.0 and box.y + box.height <= F64(height)
   }
 }
+
+test "a bubble whose front has been emptied turns to show what's left" {
+  set_time_limit(120s)
+  tab = open_page()
+  tab.click("Bubbles")
+  tab.click("Bubble 3, 0 stars")
+  wait(1s)
+  for (column, row) in [(4, 2), (4, 0)] { click_cell(tab, column, row) }
+  wait(1s)
+  expect paint_at(tab, 5.25, 2.5) == "gold" and paint_at(tab, 5.25, 1.5) == "sky"
+}

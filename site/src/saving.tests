@@ -33,7 +33,7 @@ test "a reload keeps the moves, and doesn't forget a hint" {
   expect tab.name_of(css(".ending .stars")) == "1 of 3 stars"
 }
 
-test "watching a solution earns nothing, and a reload in the middle starts afresh" {
+test "watching a solution earns nothing, and a reload after it starts afresh" {
   set_time_limit(120s)
   tab = open_page()
   waste_moves(tab, 5)

@@ -9,11 +9,16 @@ type Side = front | back
 
 // Paints onto an empty canvas, since it thins out whatever is near the rim.
 pub fn paint(pen: CanvasRenderingContext2D, globe: Globe, tiles: [Tile]) {
+  pen.save()
+  pen.begin_path()
+  pen.arc(0, 0, 1.005, 0, tau)
+  pen.clip()
   paint_front(pen, globe, tiles.filter(tile => tile.fate != :is_cleared), is_aimed_at: false)
   paint_front(pen, globe, tiles.filter(tile => tile.fate == :is_cleared), is_aimed_at: true)
   for tile in tiles { paint_face(pen, globe, tile) }
   thin_toward_rim(pen)
   paint_back(pen, globe, tiles)
+  pen.restore()
 }
 
 // Every edge is stroked before any tile is filled, which leaves a line only around each patch.

@@ -32,3 +32,9 @@ test "a level is found again by its key" {
   expect Level.from_key(key)?.key() == key
   expect Level.from_key(each("", "0", "25", "2027-02-30")) is none
 }
+
+// Saved stars and games only name their level, so a change to the blower would change what they
+// mean.
+test "the numbered bubbles stay as they are" {
+  expect [4, 12, 18, 24].map(number => Level.numbered(number).puzzle().par()) == [5, 9, 9, 16]
+}

@@ -62,6 +62,7 @@ task resume {
   if place.help == :shown { return }
   @game.follow(place.taps)
   @help = place.help
+  face_what_is_left()
 }
 
 fn save() {
@@ -140,6 +141,7 @@ action wait_for_drain(move: Fall) {
   restart if running
 
   await sleep(Duration.from_ms((draining.duration(move) * 1000.0).to_int_clamped(0, 10_000)))
+  face_what_is_left()
 
   // The result's buttons appear where the player has been clicking, so they wait a little longer.
   if @outcome != :playing { await sleep(400ms) }
@@ -157,6 +159,12 @@ pub fn look_at(spot: Spot) {
 pub fn bring_into_view(spot: Spot) {
   turn = @shown_globe.turn_toward(spot.column)
   if turn.abs() > F64(@columns) / 6.0 { turning.glide_by(turn) }
+}
+
+// Cells can't be tapped through the bubble, so it turns once its front has been emptied.
+fn face_what_is_left() {
+  nearest = @game.board.spots().min_by(spot => @shown_globe.turn_toward(spot.column).abs())
+  bring_into_view(@hinted else nearest else return)
 }
 
 // A patch is only cleared once its fall has been previewed. A mouse has done that by hovering, and

@@ -13,7 +13,7 @@ pub view Ending() {
 }
 
 view Cleared() {
-  <section class="ending" aria-label="Result">
+  <section class="ending" role="alert">
     <StarRow stars={play.stars}/>
     <h2>"Clear!"</h2>
     <p>"You emptied it in {moves(play.game.taps.size)}."</p>
@@ -37,7 +37,7 @@ fn verdict() -> Text {
 }
 
 view Popped() {
-  <section class="ending" aria-label="Result">
+  <section class="ending" role="alert">
     <h2>"Pop!"</h2>
     <p>"The moves ran out with {play.game.board.cell_count().with_noun("cell", "cells")} to go."</p>
     <button class="primary" autofocus on.click={play.restart()}>"Try again"</button>
@@ -46,7 +46,7 @@ view Popped() {
 }
 
 view Shown() {
-  <section class="ending" aria-label="Result">
+  <section class="ending" role="alert">
     <h2>"Your turn"</h2>
     <p>"That's one way, in {moves(play.game.taps.size)}."</p>
     <button class="primary" autofocus on.click={play.restart()}>"Try again"</button>
