@@ -55,3 +55,9 @@ test "a finger previews on the map too, before it clears" {
   tab.tap(cell(5, 1))
   expect counter(tab) == "4 moves left"
 }
+
+test "a cell on the map melts into the neighbors of its own color" {
+  tab = open_page()
+  expect tab.count(css("#cell-1-2 .joins-up.joins-right:not(.joins-down, .joins-left)")) == 1
+  expect tab.count(css("#cell-0-3 .joins-down.joins-left:not(.joins-up, .joins-right)")) == 1
+}

@@ -93,3 +93,14 @@ test "two tabs play their own games, and pool their stars" {
   tab.click("Bubbles")
   expect tab.is_visible("6 of 72 stars")
 }
+
+test "a hint on one bubble costs no stars on the next" {
+  set_time_limit(120s)
+  tab = open_page()
+  tab.click("Hint")
+  tab.click("Bubbles")
+  tab.click("Bubble 2, 0 stars")
+  wait(1s)
+  clear_lesson(tab)
+  expect tab.name_of(css(".ending .stars")) == "3 of 3 stars"
+}
