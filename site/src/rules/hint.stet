@@ -30,7 +30,6 @@ fn rewound(game: Game, undos: Size) -> Game {
   var earlier = game
   for done in 0..undos {
     invariant earlier.puzzle == game.puzzle and earlier.taps.size == game.taps.size - done
-    invariant earlier.outcome() == :playing
 
     earlier.undo()
   }

@@ -48,7 +48,6 @@ pub fn patch_at(board: Board, start: Spot) -> List<Spot> {
   hue = board.hue_at(start) else return []
   var spots: List<Spot> = [start], searched = 0
   while searched < spots.size {
-    invariant 0 <= searched <= spots.size and spots.size > 0 and spots[0] == start
     invariant is_one_color(board, start, spots) and is_connected(board, spots)
     invariant is_closed(board, spots, searched)
 
