@@ -31,8 +31,14 @@ pub fn Level.puzzle(self) -> Puzzle {
     :numbered(2) => lesson(falling_two_rows, [(1, 1), (4, 1), (7, 1), (0, 0)])
     :numbered(3) => lesson(joined_at_the_back, [(0, 0), (4, 0), (4, 0)])
     :numbered(number) => blow(recipe_for(number), number)
-    :daily(date) => blow(daily_recipe, date.year * 10_000 + date.month * 100 + date.day)
+    :daily(date) => blow(daily_recipe, seed_for(date))
   }
+}
+
+fn seed_for(date: Date) -> Int { date.year * 10_000 + date.month * 100 + date.day }
+
+pub proof fn each_day_has_its_own_seed(one: Date, other: Date) {
+  claim (seed_for(one) == seed_for(other)) == (one == other)
 }
 
 fn lesson(rows: [Str], taps: [(Int, Int)], spare_moves: Int = 0) -> Puzzle {

@@ -1,3 +1,5 @@
+import codec
+import sha256
 import ./game { Game }
 import ./solver { hasty_move_count }
 
@@ -15,11 +17,10 @@ test "every numbered bubble is won by its solution, and lost in haste" {
 }
 
 test "each day has a bubble of its own" {
-  day = Date.parse(each("2027-01-08", "2027-12-31", "2028-02-28", "9999-12-30"))
-    else panic("no date")
-  puzzle = Level.daily(day).puzzle()
+  date = day(each("2027-01-08", "2027-12-31", "2028-02-28", "9999-12-30"))
+  puzzle = Level.daily(date).puzzle()
   expect is_won_by_its_solution(puzzle)
-  expect puzzle.board != Level.daily(day.plus_days(1) else day).puzzle().board
+  expect puzzle.board != Level.daily(date.plus_days(1) else date).puzzle().board
 }
 
 test "the ladder ends at its last bubble" {
@@ -33,8 +34,41 @@ test "a level is found again by its key" {
   expect Level.from_key(each("", "0", "25", "2027-02-30")) is none
 }
 
-// Saved stars and games only name their level, so a change to the blower would change what they
-// mean.
-test "the numbered bubbles stay as they are" {
-  expect [4, 12, 18, 24].map(number => Level.numbered(number).puzzle().par()) == [5, 9, 9, 16]
+// So no two levels share their stars.
+test "any level's key leads back to that level" (level: Level) {
+  expect Level.from_key(level.key()) == some(level)
+}
+
+// Saved stars and games only name their level, so a change to the blower, the solver or the random
+// numbers would change what they mean. If one of the next two tests fails, undo the change, or give
+// the new bubbles new keys.
+const offered: Str = embed "golden/offered.txt"
+
+test "every numbered bubble stays as it is, and so do some daily ones" {
+  lines = offered.lines()
+  expect lines.size > last_number
+  for i, line in lines {
+    level = Level.from_key(line.cut(':').0) else panic("a line names no level")
+    if i < last_number { expect level == :numbered(i + 1) }
+    expect described(level) == line
+  }
+}
+
+// The days run on into a second January, so that a bubble which repeats each year is seen too.
+test "thirteen months of daily bubbles are all different, and stay as they are" {
+  set_time_limit(120s)
+  lines = day("2027-01-01").through(day("2028-01-31")).map(date => described(:daily(date)))
+  expect Set.of(lines.map(line => line.cut_last(':').1 else "")).size == 396
+  expect codec.hex(sha256.sha256(lines.join("\n"))[..8]) == "c8596ded7eff1809"
+}
+
+fn day(text: Str) -> Date { Date.parse(text) else panic("that's no date") }
+
+// Gives a bubble as a line of offered.txt, with its rows from the top down.
+fn described(level: Level) -> Text {
+  puzzle = level.puzzle()
+  board = puzzle.board
+  rows = List.filled_by(board.height(), row => board.columns.map(hues => "{hues[row]}").join(""))
+  terms = "{board.cycle} colors, par {puzzle.par()} of {puzzle.move_limit}"
+  "{level.key()}: {terms}: {rows.reversed().join(" ")}"
 }
