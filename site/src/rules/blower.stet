@@ -39,7 +39,7 @@ fn tightened(puzzle: Puzzle, spare_moves: Int) -> Puzzle? {
 
 // Returns a full board and the taps that clear it, or none if it ran into a dead end.
 fn fill(recipe: Recipe, edit rng: Rng) -> (Board, List<Spot>)? {
-  var board = Board { cycle: recipe.cycle, columns: List.filled(recipe.columns, List<Hue>()) }
+  var board = Board(recipe.cycle, List.filled(recipe.columns, List<Hue>()))
   var taps = List<Spot>()
   while board.cell_count() < recipe.columns * recipe.rows {
     (fuller, tap) = try add_patch(board, recipe.rows, edit rng)
@@ -89,13 +89,16 @@ fn random_shape(board: Board, rows: Int, edit rng: Rng) -> List<Run> {
 }
 
 // This is a fall in reverse, so the cells that are pushed up step backward through the cycle.
-fn with_runs(take board: Board, runs: [Run], hue: Hue) -> Board {
+fn with_runs(board: Board, runs: [Run], hue: Hue) -> Board {
+  require hue < board.cycle
+
   cycle = board.cycle
+  var columns = board.columns
   for run in runs {
-    edit hues = board.columns[run.column]
+    edit hues = columns[run.column]
     for row in run.row..hues.size { hues[row] = (hues[row] - run.length).floor_mod(cycle) }
     for _ in 0..run.length { hues.insert(run.row, hue) }
   }
 
-  board
+  Board(cycle, columns)
 }

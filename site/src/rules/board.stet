@@ -12,7 +12,29 @@ pub data Spot { column: Int, row: Int }
 Spot is Json
 
 // Each column lists its cells from the bottom up, so a cell can never hang over a gap.
-pub data Board { cycle: Cycle, columns: List<List<Hue>> }
+pub type Board { pub readonly cycle: Cycle, pub readonly columns: List<List<Hue>> }
+  // A color from outside the cycle would change in a fall of no rows.
+  claim is_in_cycle(@cycle, @columns)
+
+pub spec fn is_in_cycle(cycle: Int, columns: [List<Hue>]) -> Bool {
+  every hues in columns {
+    every hue in hues { hue < cycle }
+  }
+}
+
+pub fn Board.new(cycle: Cycle, take columns: List<List<Hue>>) -> Board {
+  proved require is_in_cycle(cycle, columns)
+
+  Board { cycle, columns }
+}
+
+// Returns none if a color is outside the cycle.
+pub fn Board.checked(cycle: Cycle, take columns: List<List<Hue>>) -> Board? {
+  claim (result is not none) == is_in_cycle(cycle, columns)
+
+  if columns.any(hues => hues.any(hue => hue >= cycle)) { return none }
+  Board { cycle, columns }
+}
 
 pub fn Board.width(self) -> Size { @columns.size }
 
@@ -70,5 +92,5 @@ pub fn Board.drawn(cycle: Cycle, rows: [Str]) -> Board {
     }
   }
 
-  Board { cycle, columns }
+  Board.checked(cycle, columns) else panic("a color is outside the cycle")
 }

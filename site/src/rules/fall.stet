@@ -42,6 +42,7 @@ spec fn is_drained(before: [Hue], after: [Hue], column: Int, removed: [Spot], cy
 
 fn drain_column(hues: [Hue], column: Int, removed: [Spot], cycle: Cycle) -> List<Hue> {
   claim is_drained(hues, result, column, removed, cycle)
+  claim every hue in result { hue < cycle }
 
   var kept = List<Hue>()
   for row, hue in hues {
@@ -63,7 +64,7 @@ pub fn drain(board: Board, removed: [Spot]) -> Board {
     columns.push(drain_column(hues, column, removed, board.cycle))
   }
 
-  Board { cycle: board.cycle, columns }
+  Board(board.cycle, columns)
 }
 
 // Returns the board that's left when the patch at this spot is tapped.
@@ -71,7 +72,7 @@ pub fn after_tap(board: Board, spot: Spot) -> Board { drain(board, patch_at(boar
 
 // The harm to rule out is a surprise: a cell that had no gap below it moves, or changes color.
 pub proof fn resting_cells_are_left_alone(board: Board, removed: [Spot], spot: Spot) {
-  require board.has(spot) and board.columns[spot.column][spot.row] < board.cycle
+  require board.has(spot)
   require every row in 0..=spot.row { not removed.has(Spot { column: spot.column, row }) }
   claim drain(board, removed).hue_at(spot) == board.hue_at(spot)
 }

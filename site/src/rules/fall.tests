@@ -1,3 +1,5 @@
+import ./samples { Sketch }
+
 fn tapped(cycle: Cycle, rows: [Str], column: Int, row: Int) -> Board {
   after_tap(Board.drawn(cycle, rows), Spot { column, row })
 }
@@ -22,7 +24,8 @@ test "a patch across the back drains the columns at both ends" {
   expect tapped(3, ["1221", "0120"], 3, 0) == Board.drawn(3, [".22.", "2122"])
 }
 
-test "a tap removes as many cells as its patch has" (board: Board) {
+test "a tap removes as many cells as its patch has" (sketch: Sketch) {
+  board = sketch.board()
   for spot in board.spots() {
     expect after_tap(board, spot).cell_count() == board.cell_count() - patch_at(board, spot).size
   }
@@ -54,6 +57,6 @@ test "draining matches a fall of one row at a time" (cycle: Cycle, cells: List<(
     if is_removed { removed.push(Spot { column: 0, row }) }
   }
 
-  board = Board { cycle, columns: [hues] }
+  board = Board(cycle, [hues])
   expect drain(board, removed).columns[0] == fall_slowly(hues, 0, removed, cycle)
 }

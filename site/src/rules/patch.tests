@@ -1,3 +1,5 @@
+import ./samples { Sketch }
+
 fn size_at(rows: [Str], column: Int, row: Int) -> Int {
   patch_at(Board.drawn(3, rows), Spot { column, row }).size
 }
@@ -27,7 +29,8 @@ test "an empty column breaks a patch, and is no patch itself" {
   expect size_at(["1.10"], 9, -1) == 0
 }
 
-test "every cell is in just one of a board's patches" (board: Board) {
+test "every cell is in just one of a board's patches" (sketch: Sketch) {
+  board = sketch.board()
   members = all_patches(board).flat_map(patch => patch)
   expect members.sorted_by(spot => (spot.column, spot.row)) == board.spots()
 }

@@ -18,11 +18,7 @@ test "scatter counts the patches of a board that has no rings" {
 }
 
 test "with a move for each cell, the solver clears any board" (columns: [[Bool; 3]; 4]) {
-  board = Board {
-    cycle: 3,
-    columns: columns.map(cells => cells.map(is_on => if is_on { 1 } else { 0 })),
-  }
-
+  board = Board(3, columns.map(cells => cells.map(is_on => if is_on { 1 } else { 0 })))
   route = find_route(board, 12, 2) else panic("no route was found")
   expect clears(board, route)
 }
