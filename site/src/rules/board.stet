@@ -36,15 +36,25 @@ pub fn Board.checked(cycle: Cycle, take columns: List<List<Hue>>) -> Board? {
   Board { cycle, columns }
 }
 
+// Claims read a board with this, so that they don't share a slip in `has` or `hue_at`.
+pub spec fn cell_at(board: Board, spot: Spot) -> Hue? {
+  hues = try board.columns.get(spot.column)
+  hues.get(spot.row)
+}
+
 pub fn Board.width(self) -> Size { @columns.size }
 
 pub fn Board.height(self) -> Size { @columns.map(hues => hues.size).max() else 0 }
 
 pub fn Board.has(self, spot: Spot) -> Bool {
+  claim result == (cell_at(self, spot) is not none)
+
   0 <= spot.column < @columns.size and 0 <= spot.row < @columns[spot.column].size
 }
 
 pub fn Board.hue_at(self, spot: Spot) -> Hue? {
+  claim result == cell_at(self, spot)
+
   if @has(spot) { @columns[spot.column][spot.row] } else { none }
 }
 
@@ -58,9 +68,20 @@ pub fn Board.is_empty(self) -> Bool {
 
 // Lists the spots that have a cell.
 pub fn Board.spots(self) -> List<Spot> {
+  claim every spot: Spot { result.has(spot) == (cell_at(self, spot) is not none) }
+
   var spots = List<Spot>()
   for column, hues in @columns {
-    for row in 0..hues.size { spots.push(Spot { column, row }) }
+    invariant every spot: Spot { spots.has(spot) == (@has(spot) and spot.column < column) }
+
+    for row in 0..hues.size {
+      invariant every spot: Spot {
+        spots.has(spot)
+          == (@has(spot) and (spot.column < column or (spot.column == column and spot.row < row)))
+      }
+
+      spots.push(Spot { column, row })
+    }
   }
 
   spots

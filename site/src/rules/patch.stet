@@ -1,5 +1,5 @@
 // Which cells go together when one of them is tapped.
-import ./board { Board, Spot }
+import ./board { Board, Spot, cell_at }
 
 // Two spots touch if they share a side, which may be the one at the back of the bubble.
 pub spec fn touches(width: Int, a: Spot, b: Spot) -> Bool {
@@ -8,10 +8,11 @@ pub spec fn touches(width: Int, a: Spot, b: Spot) -> Bool {
     or (a.row == b.row and (across == 1 or across == width - 1))
 }
 
-// These spots are the whole patch that `start` is in, and nothing else.
+// These spots are the whole patch that `start` is in, each once, and nothing else.
 pub spec fn is_patch(board: Board, start: Spot, spots: [Spot]) -> Bool {
   spots.size > 0
     and spots[0] == start
+    and spots.all_distinct(spot => spot)
     and is_one_color(board, start, spots)
     and is_connected(board, spots)
     and is_closed(board, spots, spots.size)
@@ -19,14 +20,14 @@ pub spec fn is_patch(board: Board, start: Spot, spots: [Spot]) -> Bool {
 
 spec fn is_one_color(board: Board, start: Spot, spots: [Spot]) -> Bool {
   every i in 0..spots.size {
-    board.has(spots[i]) and board.hue_at(spots[i]) == board.hue_at(start)
+    cell_at(board, spots[i]) is not none and cell_at(board, spots[i]) == cell_at(board, start)
   }
 }
 
 // Each spot touches an earlier one, so a path leads from it back to the first.
 spec fn is_connected(board: Board, spots: [Spot]) -> Bool {
   every i in 1..spots.size {
-    any earlier in 0..i { touches(board.width(), spots[earlier], spots[i]) }
+    any earlier in 0..i { touches(board.columns.size, spots[earlier], spots[i]) }
   }
 }
 
@@ -34,22 +35,51 @@ spec fn is_connected(board: Board, spots: [Spot]) -> Bool {
 spec fn is_closed(board: Board, spots: [Spot], count: Int) -> Bool {
   every i in 0..min(count, spots.size) {
     every other: Spot {
-      if touches(board.width(), spots[i], other) and board.hue_at(other) == board.hue_at(spots[i]) {
+      if touches(board.columns.size, spots[i], other)
+          and cell_at(board, other) == cell_at(board, spots[i]) {
         spots.has(other)
       }
     }
   }
 }
 
+// Lists the cells of the first `count` columns.
+spec fn cells_in(board: Board, count: Int) -> [Spot] {
+  require 0 <= count <= board.columns.size
+  claim every spot: Spot {
+    if spot.column < count and cell_at(board, spot) is not none { result.has(spot) }
+  }
+
+  if count == 0 { return [] }
+  column = count - 1
+  last = range_list(0, board.columns[column].size).map(row => Spot { column, row })
+  prove every spot: Spot {
+    if spot.column == column and cell_at(board, spot) is not none { last[spot.row] == spot }
+  }
+
+  cells_in(board, column) + last
+}
+
 // Returns the patch that `start` is in, nearest cells first. It's empty if there's no cell there.
 pub fn patch_at(board: Board, start: Spot) -> List<Spot> {
-  claim if board.has(start) { is_patch(board, start, result) } else { result.is_empty() }
+  claim if cell_at(board, start) is none {
+    result.is_empty()
+  } else {
+    is_patch(board, start, result)
+  }
+
+  claim terminates
+  claim never panics
 
   hue = board.hue_at(start) else return []
   var spots: List<Spot> = [start], searched = 0
   while searched < spots.size {
     invariant is_one_color(board, start, spots) and is_connected(board, spots)
-    invariant is_closed(board, spots, searched)
+    invariant is_closed(board, spots, searched) and spots.all_distinct(spot => spot)
+    decreases cells_in(board, board.columns.size).size - searched
+
+    // No cell is listed twice, so the list can't outgrow the board.
+    proof pigeonhole(spots, spot => spot, cells_in(board, board.columns.size))
 
     for next in board.around(spots[searched]) {
       if board.hue_at(next) == hue and not spots.has(next) { spots.push(next) }
