@@ -1,6 +1,6 @@
 // What happens when a patch is removed: the cells above it fall, and change color on the way.
 import ./board { Board, Cycle, Hue, Spot }
-import ./patch { patch_at }
+import ./patch { is_same_from_any_cell, patch_at }
 
 // Returns the color that a cell has after falling this many rows.
 pub fn advance(hue: Hue, rows: Size, cycle: Cycle) -> Hue { (hue + rows) % cycle }
@@ -69,6 +69,52 @@ pub fn drain(board: Board, removed: [Spot]) -> Board {
 
 // Returns the board that's left when the patch at this spot is tapped.
 pub fn after_tap(board: Board, spot: Spot) -> Board { drain(board, patch_at(board, spot)) }
+
+// A finger previews a patch at one cell, and may clear it at another.
+pub proof fn any_cell_of_a_patch_makes_the_same_move(board: Board, previewed: Spot, tapped: Spot) {
+  require patch_at(board, previewed).has(tapped)
+  claim after_tap(board, tapped) == after_tap(board, previewed)
+
+  is_same_from_any_cell(
+    board,
+    previewed,
+    patch_at(board, previewed),
+    tapped,
+    patch_at(board, tapped),
+  )
+  order_is_ignored(board, patch_at(board, previewed), patch_at(board, tapped))
+}
+
+proof fn order_is_ignored(board: Board, one: [Spot], other: [Spot]) {
+  require every spot: Spot { one.has(spot) == other.has(spot) }
+  claim drain(board, one) == drain(board, other)
+
+  (left, right) = (drain(board, one).columns, drain(board, other).columns)
+  prove every column, hues in board.columns { left[column] == right[column] } by {
+    agree_below(hues, column, board.cycle, (one, left[column]), (other, right[column]), hues.size)
+  }
+}
+
+// Each pair is the cells that were removed, and what's left of the column.
+proof fn agree_below(
+  hues: [Hue],
+  column: Int,
+  cycle: Cycle,
+  one: ([Spot], [Hue]),
+  other: ([Spot], [Hue]),
+  rows: Int,
+) {
+  require every spot: Spot { one.0.has(spot) == other.0.has(spot) }
+  require is_drained(hues, one.1, column, one.0, cycle)
+    and is_drained(hues, other.1, column, other.0, cycle)
+  require 0 <= rows <= hues.size
+  claim gaps_below(one.0, column, rows) == gaps_below(other.0, column, rows)
+  claim every row in 0..rows - gaps_below(one.0, column, rows) {
+    one.1.get(row) == other.1.get(row)
+  }
+
+  if rows > 0 { agree_below(hues, column, cycle, one, other, rows - 1) }
+}
 
 // The harm to rule out is a surprise: a cell that had no gap below it moves, or changes color.
 pub proof fn resting_cells_are_left_alone(board: Board, removed: [Spot], spot: Spot) {

@@ -91,6 +91,49 @@ pub fn patch_at(board: Board, start: Spot) -> List<Spot> {
   spots
 }
 
+// Whichever of its cells is tapped, a patch has the same cells.
+pub proof fn is_same_from_any_cell(
+  board: Board,
+  start: Spot,
+  spots: [Spot],
+  member: Spot,
+  others: [Spot],
+) {
+  require is_patch(board, start, spots) and spots.has(member) and is_patch(board, member, others)
+  claim every spot: Spot { spots.has(spot) == others.has(spot) }
+
+  prove every i in 0..spots.size { others.has(spots[i]) == others.has(start) } by {
+    is_all_in_or_all_out(board, start, spots, member, others, i)
+  }
+
+  prove every i in 0..others.size { spots.has(others[i]) == spots.has(member) } by {
+    is_all_in_or_all_out(board, member, others, start, spots, i)
+  }
+}
+
+// Follows the path back from a patch's cell to its first. No step enters or leaves another patch.
+proof fn is_all_in_or_all_out(
+  board: Board,
+  start: Spot,
+  spots: [Spot],
+  other_start: Spot,
+  others: [Spot],
+  at: Int,
+) {
+  require is_patch(board, start, spots) and is_patch(board, other_start, others)
+  require 0 <= at < spots.size
+  claim others.has(spots[at]) == others.has(start)
+  decreases at
+
+  if at > 0 {
+    earlier = range_list(0, at).first_where(i => touches(board.columns.size, spots[i], spots[at]))
+      else return
+    is_all_in_or_all_out(board, start, spots, other_start, others, earlier)
+    prove touches(board.columns.size, spots[at], spots[earlier])
+    prove cell_at(board, spots[at]) == cell_at(board, spots[earlier])
+  }
+}
+
 // Lists each of the board's patches once.
 pub fn all_patches(board: Board) -> List<List<Spot>> {
   var patches = List<List<Spot>>()
