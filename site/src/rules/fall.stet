@@ -59,6 +59,9 @@ pub fn drain(board: Board, removed: [Spot]) -> Board {
     is_drained(board.columns[column], result.columns[column], column, removed, board.cycle)
   }
 
+  claim terminates
+  claim never panics
+
   var columns = List<List<Hue>>()
   for column, hues in board.columns {
     columns.push(drain_column(hues, column, removed, board.cycle))

@@ -27,7 +27,11 @@ pub fn Game.new(take puzzle: Puzzle) -> Game {
   Game { board: puzzle.board, taps: [], earlier: [], puzzle }
 }
 
-pub fn Game.moves_left(self) -> Int { @puzzle.move_limit - @taps.size }
+pub fn Game.moves_left(self) -> Int {
+  claim result >= 0 and result + @taps.size == @puzzle.move_limit
+
+  @puzzle.move_limit - @taps.size
+}
 
 // A bubble that's emptied by the very last move is cleared, and doesn't pop.
 pub fn Game.outcome(self) -> Outcome {
@@ -64,6 +68,9 @@ pub fn Game.tap(edit self, spot: Spot) -> Fall? {
     identical(self, old self)
   }
 
+  claim terminates
+  claim never panics
+
   fall = try @preview(spot)
   @taps.push(spot)
   @earlier.push(@board)
@@ -75,13 +82,15 @@ pub fn Game.can_undo(self) -> Bool { @outcome() == :playing and not @taps.is_emp
 
 // Takes back the last tap, and gives back its move. A game that has ended stays ended.
 pub fn Game.undo(edit self) {
-  claim if (old self).can_undo() {
+  claim if (old self).outcome() == :playing and old @taps.size > 0 {
     @earlier + [@board] == old @earlier
       and @taps == (old @taps)[..@taps.size]
       and @puzzle == old @puzzle
   } else {
     identical(self, old self)
   }
+
+  claim never panics
 
   if not @can_undo() { return }
   @board = @earlier.pop() else return

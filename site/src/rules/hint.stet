@@ -14,6 +14,7 @@ pub data Hint { undos: Size, route: List<Spot> }
 pub fn find(game: Game, promised: [Spot]) -> Hint {
   require game.outcome() == :playing
   claim rewound(game, result.undos).is_won_by(result.route)
+  claim terminates
 
   for undos in 0..game.taps.size {
     if winning_route(rewound(game, undos), promised) is some(route) { return Hint { undos, route } }

@@ -4,6 +4,9 @@ import ./fall { after_tap }
 
 // Returns true if each tap in turn lands on a cell, and they leave the board empty.
 pub fn clears(board: Board, taps: [Spot]) -> Bool {
+  claim terminates
+  claim never panics except ["deep recursion"]
+
   first = taps.first() else return board.is_empty()
   board.has(first) and clears(after_tap(board, first), taps[1..])
 }
