@@ -79,6 +79,24 @@ test "a saved game that makes no sense is played as far as the rules allow" {
   expect tab.is_visible("Bubble 1") and counter(tab) == "5 moves left"
 }
 
+test "a saved game with thousands of stray taps still opens" {
+  set_time_limit(120s)
+  tab = open_page()
+  taps = "[" + `{"column":-4,"row":99},`.repeat(20_000) + `{"column":1,"row":1}]`
+  tab.store(:local, "bookmark", `{"level":"1","help":"unaided","taps":` + taps + "}")
+  tab.reload()
+  expect counter(tab) == "4 moves left"
+}
+
+test "a bubble can still be won when the browser's storage is full" {
+  set_time_limit(120s)
+  tab = open_page()
+  tab.set_storage_full(true)
+  clear_lesson(tab)
+  expect tab.name_of(css(".ending .stars")) == "3 of 3 stars"
+  expect tab.has_text(css("body"), "couldn't be saved")
+}
+
 test "two tabs play their own games, and pool their stars" {
   set_time_limit(120s)
   tab = open_page()

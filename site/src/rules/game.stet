@@ -1,6 +1,6 @@
 // One try at a puzzle, with its move counter.
 import ./board { Board, Spot }
-import ./fall { drain }
+import ./fall { after_tap, drain }
 import ./patch { is_patch, patch_at }
 import ./puzzle { Puzzle, clears }
 
@@ -19,6 +19,10 @@ pub type Game {
   claim @earlier.size == @taps.size <= @puzzle.move_limit
   claim (@earlier.first() else @board) == @puzzle.board
   claim every board in @earlier { not board.is_empty() }
+  // Nothing changes the board but the taps, so they're all that has to be saved.
+  claim every i, board in @earlier {
+    board.has(@taps[i]) and (@earlier.get(i + 1) else @board) == after_tap(board, @taps[i])
+  }
 
 pub fn Game.new(take puzzle: Puzzle) -> Game {
   claim result.puzzle == puzzle and result.board == puzzle.board and result.taps.is_empty()
@@ -102,12 +106,34 @@ pub fn Game.is_won_by(self, route: [Spot]) -> Bool {
   route.size <= @moves_left() and clears(@board, route)
 }
 
-// Makes each of these taps in turn.
+// Makes each of these taps in turn. A saved game can list any number of them.
 pub fn Game.follow(edit self, route: [Spot]) {
   // The harm to rule out is a bubble that can't be won by playing the solution that came with it.
   claim if (old self).is_won_by(route) { @outcome() == :cleared }
 
-  first = route.first() else return
-  _ = @tap(first)
-  @follow(route[1..])
+  // A game that's played again from its taps comes back as it was, with all that can be undone.
+  claim every saved: Game {
+    if old @taps.is_empty() and saved.puzzle == old @puzzle and saved.taps == route {
+      self == saved
+    }
+  }
+
+  claim terminates
+  claim never panics
+
+  for done, spot in route {
+    invariant if (old self).is_won_by(route) {
+      clears(@board, route[done..]) returns _ and @is_won_by(route[done..])
+    }
+
+    invariant every saved: Game {
+      if old @taps.is_empty() and saved.puzzle == old @puzzle and saved.taps == route {
+        @taps == route[..done]
+          and @earlier == saved.earlier[..done]
+          and @board == (saved.earlier.get(done) else saved.board)
+      }
+    }
+
+    _ = @tap(spot)
+  }
 }
