@@ -1,5 +1,5 @@
-import test_tabs { css }
-import ./helpers { clear_lesson, open_page, paint_at, point_at_cell, touch_cell }
+import test_tabs { BrowserTab, css, wait }
+import ./helpers { canvas, clear_lesson, open_page, paint_at, place_of, point_at_cell, touch_cell }
 
 with test_tabs
 
@@ -28,4 +28,31 @@ test "a fall of two rows is previewed as two steps" {
   tab.click("Next bubble")
   touch_cell(tab, 4, 1)
   expect paint_at(tab, 5.0, 3.5) == "rose" and paint_at(tab, 4.75, 3.5) == "gold"
+}
+
+// Says which points are dark, in a small square over the number on the top middle cell's bead.
+fn ink_on_bead(tab: BrowserTab) -> List<Bool> {
+  wait(400ms)
+  (x, y) = place_of(tab, 4.5, 3.5)
+  step = tab.bounding_box(canvas).width / 370.0
+  List.filled_by(81, i => {
+    color = tab.color_at(canvas, x + step * F64(i % 9), y + step * F64(2 + i / 9))
+    max(color.r, color.b) < 140
+  })
+}
+
+// What a bead says is proved. Fonts vary, so this only sees that it gets to the canvas.
+test "the bead for a fall of two rows has another number than the bead for one" {
+  set_time_limit(120s)
+  tab = open_page()
+  tab.set_reduced_motion(true)
+  tab.click("Bubbles")
+  tab.click("Bubble 2, 0 stars")
+  tab.resize(1200, 900)
+  point_at_cell(tab, 4, 0)
+  one = ink_on_bead(tab)
+  point_at_cell(tab, 4, 1)
+  two = ink_on_bead(tab)
+  expect one.has(true) and two.has(true)
+  expect List.filled_by(one.size, i => one[i] != two[i]).count(differs => differs) >= 5
 }

@@ -89,6 +89,8 @@ fn side_of(point: Point) -> Side {
 }
 
 fn paint_face(pen: CanvasRenderingContext2D, globe: Globe, tile: Tile) {
+  claim before paint_bead(_, tint, rows) { tile.fate == :falls(rows, tint) }
+
   on_tile(pen, globe, tile, () => match tile.fate {
     :falls(rows, tint) => paint_bead(pen, tint, rows)
     else => paint_mark(pen, tile.tint, tile.color)
@@ -103,6 +105,9 @@ fn paint_mark(pen: CanvasRenderingContext2D, tint: Tint, color: Color) {
 
 // A bead has the color that its cell will land with, and says how many rows it will fall.
 fn paint_bead(pen: CanvasRenderingContext2D, tint: Tint, rows: Int) {
+  claim before write_on_bead(_, label) { label == "↓{rows}" }
+  claim write_on_bead called
+
   pen.begin_path()
   pen.arc(0, 0, 0.36, 0, tau)
   pen.fill_style = tint.color().css()
@@ -116,13 +121,16 @@ fn paint_bead(pen: CanvasRenderingContext2D, tint: Tint, rows: Int) {
   pen.scale(0.75, 0.75)
   paint_mark(pen, tint, tint.color())
   pen.restore()
+  write_on_bead(pen, "↓{rows}")
+}
 
-  // Browsers enlarge a tiny font, so this one is drawn large and scaled down.
+// Browsers enlarge a tiny font, so this one is drawn large and scaled down.
+fn write_on_bead(pen: CanvasRenderingContext2D, label: Str) {
   pen.scale(0.01, 0.01)
   pen.font = "bold 23px system-ui, sans-serif"
   pen.text_align = :center
   pen.fill_style = night.css()
-  pen.fill_text("↓{rows}", 0, 24)
+  pen.fill_text(label, 0, 24)
 }
 
 pub fn paint_ring(pen: CanvasRenderingContext2D, globe: Globe, tile: Tile) {

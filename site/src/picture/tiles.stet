@@ -1,6 +1,6 @@
 // Turns a board into the tiles that are drawn for it.
-import ../rules/board { Board, Spot }
-import ../rules/fall { rows_fallen }
+import ../rules/board { Board, Spot, cell_at }
+import ../rules/fall { drain, gaps_below, rows_fallen }
 import ../rules/game { Fall }
 import ./tints { Color, Tint }
 
@@ -25,11 +25,37 @@ pub data Tile {
 }
 
 pub fn at_rest(board: Board) -> List<Tile> {
+  claim result.map(tile => tile.spot) == board.spots()
+  claim every tile in result { has_its_color(board, tile) and tile.fate == :stays }
+
   board.spots().map(spot => tile_at(board, spot, _ => true))
 }
 
+spec fn has_its_color(board: Board, tile: Tile) -> Bool {
+  cell_at(board, tile.spot) == some(Int(tile.tint))
+}
+
 pub fn previewing(move: Fall) -> List<Tile> {
+  claim result.map(tile => tile.spot) == move.before.spots()
+  claim every tile in result { has_its_color(move.before, tile) }
+  claim if move.after == drain(move.before, move.patch) {
+    every tile in result { is_foretold(move, tile) }
+  }
+
   at_rest(move.before).map(tile => Tile { ..tile, fate: fate_of(move, tile.spot) })
+}
+
+// A bead gives the rows that its cell will fall, and the color that's as many steps on.
+spec fn is_foretold(move: Fall, tile: Tile) -> Bool {
+  fell = gaps_below(move.patch, tile.spot.column, tile.spot.row)
+  is_in_patch = move.patch.has(tile.spot)
+  match tile.fate {
+    :is_cleared => is_in_patch
+    :stays => not is_in_patch and fell == 0
+    :falls(rows, tint) => not is_in_patch
+      and 0 < rows == fell
+      and Int(tint) == (Int(tile.tint) + fell) % move.before.cycle
+  }
 }
 
 // The new color is read from the board that the move leaves, so the two can't disagree.

@@ -26,7 +26,7 @@ pub fn rows_fallen(removed: [Spot], spot: Spot) -> Size {
   gaps
 }
 
-spec fn gaps_below(removed: [Spot], column: Int, row: Int) -> Int {
+pub spec fn gaps_below(removed: [Spot], column: Int, row: Int) -> Int {
   range_list(0, row).count(below => removed.has(Spot { column, row: below }))
 }
 
