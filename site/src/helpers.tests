@@ -79,3 +79,12 @@ pub fn waste_moves(tab: BrowserTab, count: Size) {
     click_on_map(tab, column, row)
   }
 }
+
+// Opens a game part of the way through, which is quicker than playing it.
+pub fn open_game(level: Str, taps: [(Int, Int)]) -> BrowserTab {
+  tab = open_page()
+  spots = taps.map(((column, row)) => "\{\"column\":{column},\"row\":{row}}").join(",")
+  tab.store(:local, "bookmark", "\{\"level\":\"{level}\",\"help\":\"unaided\",\"taps\":[{spots}]}")
+  tab.reload()
+  tab
+}

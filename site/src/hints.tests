@@ -1,5 +1,7 @@
-import test_tabs { css, wait }
-import ./helpers { cell, click_on_map, counter, open_page, waste_moves }
+import test_tabs { BrowserTab, css, wait }
+import ./helpers {
+  canvas, cell, click_on_map, counter, open_game, open_page, place_of, waste_moves,
+}
 
 with test_tabs
 
@@ -58,4 +60,36 @@ test "a restart stops the solution that's being played" {
   tab.click("Restart")
   wait(4s)
   expect counter(tab) == "5 moves left"
+}
+
+fn is_ringed(tab: BrowserTab, column: Int, row: Int) -> Bool {
+  wait(400ms)
+  (x, y) = place_of(tab, F64(column) + 0.5, F64(row) + 0.5)
+  step = tab.bounding_box(canvas).width / 400.0
+
+  // The ring has a dark edge. This looks between the cell's mark and its border.
+  List
+    .filled_by(12, i => tab.color_at(canvas, x + step * F64(15 + i), y))
+    .any(color => color.b < 130)
+}
+
+test "the H key rings a patch on the bubble" {
+  tab = open_game("1", [(1, 1)])
+  tab.set_reduced_motion(true)
+  tab.hover(cell(4, 1))
+  expect not is_ringed(tab, 4, 1)
+  tab.press("h")
+  expect is_ringed(tab, 4, 1) and not is_ringed(tab, 5, 1)
+}
+
+test "no click, hint or undo gets into the solution that's being played" {
+  set_time_limit(120s)
+  tab = open_game("1", [(1, 2), (4, 2), (7, 2), (1, 1), (4, 1)])
+  tab.click("Watch a solution")
+  wait(2s)
+  for key in ["u", "h"] { tab.press(key) }
+  tab.click(cell(4, 1))
+  expect counter(tab) == "4 moves left"
+  wait(8s)
+  expect tab.is_visible("That's one way, in 4 moves.")
 }

@@ -46,6 +46,8 @@ test "the keyboard can move round the back, preview, clear and undo" {
   expect counter(tab) == "5 moves left"
   for _ in 0..5 { tab.press("up") }
   expect tab.is_focused(cell(1, 3))
+  for key in ["down", "left", "left"] { tab.press(key) }
+  expect tab.is_focused(cell(9, 2))
 }
 
 test "a finger previews on the map too, before it clears" {

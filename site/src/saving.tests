@@ -1,5 +1,7 @@
 import test_tabs { css, open_tab, role, wait }
-import ./helpers { clear_lesson, click_on_map, counter, map_rows, open_page, waste_moves }
+import ./helpers {
+  cell, clear_lesson, click_on_map, counter, map_rows, open_game, open_page, waste_moves,
+}
 
 with test_tabs
 
@@ -121,4 +123,68 @@ test "a hint on one bubble costs no stars on the next" {
   wait(1s)
   clear_lesson(tab)
   expect tab.name_of(css(".ending .stars")) == "3 of 3 stars"
+}
+
+test "the game that was played last is the one that's resumed" {
+  set_time_limit(120s)
+  tab = open_page()
+  other = open_page()
+  other.click("Bubbles")
+  other.click("Bubble 2, 0 stars")
+  expect tab.is_visible("Bubble 1")
+  click_on_map(tab, 1, 1)
+  other.reload()
+  expect other.is_visible("Bubble 1") and counter(other) == "4 moves left"
+}
+
+test "the last move is warned of, and its pop is final, through an undo and a reload" {
+  set_time_limit(120s)
+  tab = open_game("1", [(1, 2), (4, 2), (7, 2), (1, 1)])
+  tab.hover(cell(4, 1))
+  expect tab.has_text(css(".forecast"), "Then the bubble pops!")
+  click_on_map(tab, 4, 1)
+  tab.press("u")
+  tab.reload()
+  expect tab.is_visible("Pop!") and counter(tab) == "0 moves left"
+
+  tab.click("Bubbles")
+  expect tab.is_visible("0 of 72 stars")
+  tab.click("Bubble 1, 0 stars")
+  expect counter(tab) == "5 moves left"
+}
+
+test "an undo doesn't wipe out a hint, but a restart does" {
+  set_time_limit(120s)
+  (way_back, stars) = each(("Undo", 1), ("Restart", 3))
+  tab = open_game("1", [(1, 1)])
+  tab.click("Hint")
+  tab.click(way_back)
+  for (column, row) in [(1, 1), (4, 1), (7, 1), (0, 0)] { click_on_map(tab, column, row) }
+  tab.click("Bubbles")
+  expect tab.is_visible("{stars} of 72 stars")
+}
+
+test "beating par earns three stars, and says so" {
+  set_time_limit(120s)
+  tab = open_game("21", [(2, 2), (5, 0), (8, 0), (0, 0), (8, 2), (0, 0), (0, 0), (1, 0), (6, 0)])
+  click_on_map(tab, 7, 0)
+  expect tab.is_visible("You emptied it in 10 moves.") and tab.is_visible("That beats par!")
+  tab.click("Bubbles")
+  expect tab.is_visible("Bubble 21, 3 stars") and tab.is_visible("3 of 72 stars")
+}
+
+test "a daily bubble's stars belong to its day" {
+  set_time_limit(120s)
+  taps = [(7, 2), (4, 0), (7, 3), (4, 0), (9, 2), (4, 0), (0, 0), (1, 2), (5, 0)]
+  tab = open_game("2027-03-01", taps)
+  click_on_map(tab, 0, 0)
+  tab.click("Choose another")
+  expect tab.name_of(css(".daily .stars")) == "3 of 3 stars" and tab.is_visible("0 of 72 stars")
+
+  tab.click("Close")
+  tab.hide()
+  wait(24h)
+  tab.show()
+  tab.click("Bubbles")
+  expect tab.name_of(css(".daily .stars")) == "0 of 3 stars"
 }

@@ -30,8 +30,8 @@ Record is Json
 pub fn Record.stars_at(self, key: Str) -> Stars { @stars.get(key) else 0 }
 
 pub fn Record.add(edit self, key: Str, stars: Stars) {
-  claim @stars_at(key) == max(stars, (old self).stars_at(key))
-  claim every other, earned in old @stars { other == key or @stars_at(other) == earned }
+  claim (@stars.get(key) else 0) == max(stars, (old @stars).get(key) else 0)
+  claim every other: Text { other == key or @stars.get(other) == (old @stars).get(other) }
 
   if stars > @stars_at(key) { @stars[key] = stars }
 }

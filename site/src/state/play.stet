@@ -21,6 +21,13 @@ pub var clue: Hint? = none
 var promised: List<Spot> = []
 pub var help = Help.unaided
 
+// A hint is never shown for free, and the patch that it rings begins a way to win.
+tested claim if @clue is not none { @help != :unaided }
+tested claim if @clue is some(clue) and clue.undos == 0 { @game.is_won_by(clue.route) }
+
+// The hint that's shown is the one that the next will keep to.
+tested claim if @clue is some(clue) and @help == :hinted { @promised == clue.promise(@game) }
+
 // The game changes at once, and the picture catches up by animating what happened.
 pub var latest = Happening.blown
 pub var latest_at = Clock.monotonic()
