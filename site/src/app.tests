@@ -1,7 +1,7 @@
 import test_tabs { css, wait }
 import ./helpers {
-  canvas, clear_lesson, click_cell, counter, open_page, paint_at, place_of, point_at_cell,
-  touch_cell,
+  canvas, clear_lesson, click_cell, counter, map_rows, open_game, open_page, paint_at, place_of,
+  point_at_cell, touch_cell,
 }
 
 with test_tabs
@@ -60,6 +60,33 @@ test "a finger has to tap a patch twice" {
   expect counter(tab) == "5 moves left"
   touch_cell(tab, 5, 1)
   expect counter(tab) == "4 moves left"
+}
+
+test "after a finger's move, the patch that falls into its place has to be previewed too" {
+  tab = open_page()
+  for _ in 0..3 { touch_cell(tab, 4, 1) }
+  expect counter(tab) == "4 moves left" and tab.has_text(css(".forecast"), "rose cells")
+}
+
+test "the canvas shows a fall on its way" {
+  set_time_limit(120s)
+  tab = open_page()
+  point_at_cell(tab, 4, 1)
+  tab.set_frame_rate(30)
+  tab.pointer_down()
+  tab.pointer_up()
+
+  // By the time that this looks, the gold patch has left the top of its row, but not the bottom.
+  expect paint_at(tab, 5.0, 3.85) == "nothing"
+  (x, y) = place_of(tab, 5.0, 3.1)
+  expect tab.color_at(canvas, x, y).a > 150
+}
+
+test "the grid keeps its rows when the top one has been emptied" {
+  tab = open_game("1", [(0, 0)])
+  expect map_rows(tab, "now") == ["..........", ".rr.rr.rr.", ".rr.rr.rr.", ".gg.gg.gg."]
+  wait(1s)
+  expect [3.5, 2.5, 0.5].map(up => paint_at(tab, 5.0, up)) == ["nothing", "rose", "gold"]
 }
 
 test "a drag turns the bubble, and clears nothing" {

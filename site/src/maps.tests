@@ -1,5 +1,8 @@
 import test_tabs { css, wait }
-import ./helpers { cell, clear_lesson, click_on_map, counter, map_rows, open_page, paint_at }
+import ./helpers {
+  cell, clear_lesson, click_on_map, counter, map_rows, open_game, open_page, paint_at,
+}
+import ./picture/tints { Tint }
 
 with test_tabs
 
@@ -62,4 +65,25 @@ test "a cell on the map melts into the neighbors of its own color" {
   tab = open_page()
   expect tab.count(css("#cell-1-2 .joins-up.joins-right:not(.joins-down, .joins-left)")) == 1
   expect tab.count(css("#cell-0-3 .joins-down.joins-left:not(.joins-up, .joins-right)")) == 1
+}
+
+test "the map and the key give each color its paint and its mark" {
+  tab = open_game("24", [])
+  for i, (column, row) in [(1, 0), (3, 2), (2, 1), (0, 0), (0, 1)] {
+    tint = Tint.all[i]
+    paint = "background-color: rgb({tint.red}, {tint.green}, {tint.blue});"
+    for part in ["#cell-{column}-{row}", ".cycle li:nth-child({i + 1})"] {
+      expect tab.attribute(css("{part} > span"), "style") == paint
+      expect tab.attribute(css("{part} .mark path"), "d") == tint.mark
+    }
+  }
+}
+
+test "the keyboard's place is brought onto a smaller bubble" {
+  tab = open_game("24", [])
+  for key in ["left", "left", "left", "left", "left", "up", "up", "up"] { tab.press(key) }
+  expect tab.is_focused(cell(11, 4))
+  tab.click("Bubbles")
+  tab.click("Bubble 4, 0 stars")
+  expect tab.attribute(cell(7, 2), "tabindex") == "0"
 }

@@ -13,6 +13,7 @@ test "three stars are kept through a worse try and a reload" {
   tab.click("Play again")
   for (column, row) in [(1, 2), (1, 1), (4, 1), (7, 1), (0, 0)] { click_on_map(tab, column, row) }
   expect tab.name_of(css(".ending .stars")) == "2 of 3 stars"
+  expect tab.count(css(".ending .earned")) == 2
   expect tab.is_visible("Do it in 4 for the third star.")
 
   tab.reload()
@@ -187,4 +188,16 @@ test "a daily bubble's stars belong to its day" {
   tab.show()
   tab.click("Bubbles")
   expect tab.name_of(css(".daily .stars")) == "0 of 3 stars"
+}
+
+test "the last bubble's stars count toward the total" {
+  set_time_limit(120s)
+  taps = [
+    (6, 4), (4, 1), (6, 2), (5, 4), (5, 3), (9, 3), (7, 3), (7, 2), (9, 1), (11, 2), (7, 0), (0, 4),
+    (1, 0), (11, 2), (8, 0),
+  ]
+  tab = open_game("24", taps)
+  click_on_map(tab, 2, 0)
+  tab.click("Choose another")
+  expect tab.is_visible("3 of 72 stars")
 }

@@ -66,3 +66,16 @@ test "a bubble of another size is previewed where it's drawn, in a larger window
   tab.point_at(canvas, middle, middle)
   expect tab.count(css("#cell-10-2 .aimed")) == 1
 }
+
+test "a flick carries the bubble on in the same direction" {
+  set_time_limit(120s)
+  tab = open_page()
+  (right, y) = place_of(tab, 5.25, 1.2)
+  (left, _) = place_of(tab, 4.75, 1.2)
+  tab.finger_down(canvas, right, y)
+  tab.finger_move(canvas, left, y)
+  dragged_to = tab.bounding_box(css(".front")).x
+  tab.finger_up()
+  wait(2s)
+  expect tab.bounding_box(css(".front")).x > dragged_to + 1.0
+}

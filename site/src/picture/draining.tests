@@ -18,6 +18,8 @@ test "a cell is seen in each color on its way down" {
   expect duration(move).is_near(0.72, 0.001)
   expect looks(tiles_at(move, 0.24)) == [(0, 2.5, Tint.mint)]
   expect looks(tiles_at(move, 0.48)) == [(0, 1.5, Tint.gold)]
+  expect [0.3, 0.42, 0.54, 0.66].map(seconds => tiles_at(move, seconds)[0].tint)
+    == [Tint.mint, Tint.gold, Tint.gold, Tint.rose]
   expect looks(tiles_at(move, 0.73)) == [(0, 0.5, Tint.rose)]
 }
 

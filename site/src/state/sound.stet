@@ -20,7 +20,8 @@ pub fn play_move(move: Fall, outcome: Outcome) {
   blip = 900.0 / F64(move.patch.size + 2).sqrt()
   ring(0.0, blip, blip * 2.2, 0.14)
   for row in 0..draining.longest_drop(move) {
-    ring(fizz_seconds + row_seconds * (F64(row) + 0.7), scale[row], scale[row], 0.35)
+    pitch = scale[min(row, scale.size - 1)]
+    ring(fizz_seconds + row_seconds * (F64(row) + 0.7), pitch, pitch, 0.35)
   }
 
   end = draining.duration(move)

@@ -18,3 +18,6 @@ expect forecast_for(["1..", "102"], 1)
   == "Clears 2 rose cells, and nothing falls. Then the bubble pops!"
 
 expect forecast_for(["2.2"], 1) == "Clears 2 sky cells, and nothing falls. That empties the bubble!"
+
+expect forecast_for(["21.", "12.", "01.", "002"], 2)
+  .starts_with("Clears 3 gold cells, and 5 cells fall.")
