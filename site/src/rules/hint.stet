@@ -10,10 +10,23 @@ const search_breadth = 24
 // After taking back this many moves, the route wins.
 pub data Hint { undos: Size, route: List<Spot> }
 
+// Finds a hint that keeps to the last one's promise, and replaces that with its own.
+pub fn give(game: Game, edit promised: List<Spot>) -> Hint {
+  require game.outcome() == :playing
+  claim rewound(game, result.undos).is_won_by(result.route)
+  claim is_on_course(rewound(game, result.undos), promised)
+  claim promised[game.taps.size - result.undos..] == result.route
+  claim if is_on_course(game, old promised) { result.undos == 0 }
+
+  hint = find(game, promised)
+  promised = hint.promise(game)
+  hint
+}
+
 // Goes back one move at a time until it finds a way to win, which at the start it always has.
 // `promised` is every tap of the game that the last hint foresaw, so that whoever follows one hint
 // isn't turned back by the next.
-pub fn find(game: Game, promised: [Spot]) -> Hint {
+fn find(game: Game, promised: [Spot]) -> Hint {
   require game.outcome() == :playing
   claim rewound(game, result.undos).is_won_by(result.route)
   claim result.undos <= game.taps.size and result.route.size > 0

@@ -27,13 +27,12 @@ test "after any blunders, following hints wins without a second retreat" {
   var game = Game(Level.numbered(each(5, 12, 16)).puzzle())
   for _ in 0..each(1, 3, 6) { _ = game.tap(game.board.spots().last() else return) }
 
-  first = find(game, [])
-  var promised = first.promise(game)
+  var promised = List<Spot>()
+  first = give(game, edit promised)
   for _ in 0..first.undos { game.undo() }
   while game.outcome() == :playing {
-    hint = find(game, promised)
+    hint = give(game, edit promised)
     expect hint.undos == 0
-    promised = hint.promise(game)
     _ = game.tap(hint.route[0])
   }
 

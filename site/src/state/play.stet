@@ -104,8 +104,7 @@ pub fn undo() {
 
 pub fn ask_for_hint() {
   if not @can_move { return }
-  found = hint.find(@game, @promised)
-  @promised = found.promise(@game)
+  found = hint.give(@game, edit @promised)
   @help = :hinted
   save()
   offer(found)
