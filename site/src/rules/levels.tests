@@ -23,6 +23,13 @@ test "each day has a bubble of its own" {
   expect puzzle.board != Level.daily(date.plus_days(1) else date).puzzle().board
 }
 
+// That the blower ends isn't proved.
+test "any date has a full bubble, with three moves to spare" (date: Date) {
+  set_time_limit(120s)
+  puzzle = Level.daily(date).puzzle()
+  expect puzzle.board.cell_count() == 50 and puzzle.move_limit == puzzle.par() + 3
+}
+
 test "the ladder ends at its last bubble" {
   expect Level.numbered(23).next() == some(Level.numbered(24))
   expect Level.numbered(24).next() is none
