@@ -72,8 +72,6 @@ pub fn Board.spots(self) -> List<Spot> {
 
   var spots = List<Spot>()
   for column, hues in @columns {
-    invariant every spot: Spot { spots.has(spot) == (@has(spot) and spot.column < column) }
-
     for row in 0..hues.size {
       invariant every spot: Spot {
         spots.has(spot)

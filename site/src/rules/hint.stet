@@ -57,7 +57,6 @@ fn rewound(game: Game, undos: Size) -> Game {
   var earlier = game
   for done in 0..undos {
     invariant earlier.puzzle == game.puzzle and earlier.taps == game.taps[..game.taps.size - done]
-    invariant if done == 0 { identical(earlier, game) }
 
     earlier.undo()
   }

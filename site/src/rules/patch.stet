@@ -130,7 +130,6 @@ proof fn is_all_in_or_all_out(
       else return
     is_all_in_or_all_out(board, start, spots, other_start, others, earlier)
     prove touches(board.columns.size, spots[at], spots[earlier])
-    prove cell_at(board, spots[at]) == cell_at(board, spots[earlier])
   }
 }
 
