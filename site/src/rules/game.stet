@@ -94,6 +94,7 @@ pub fn Game.undo(edit self) {
     identical(self, old self)
   }
 
+  claim terminates
   claim never panics
 
   if not @can_undo() { return }

@@ -75,14 +75,29 @@ pub fn patch_at(board: Board, start: Spot) -> List<Spot> {
   var spots: List<Spot> = [start], searched = 0
   while searched < spots.size {
     invariant is_one_color(board, start, spots) and is_connected(board, spots)
-    invariant is_closed(board, spots, searched) and spots.all_distinct(spot => spot)
+    invariant is_closed(board, spots, searched)
+    invariant spots.all_distinct(spot => spot)
     decreases cells_in(board, board.columns.size).size - searched
 
     // No cell is listed twice, so the list can't outgrow the board.
     proof pigeonhole(spots, spot => spot, cells_in(board, board.columns.size))
 
+    // The four spots around this one include every cell that it touches.
+    prove every other: Spot {
+      if touches(board.columns.size, spots[searched], other) and cell_at(board, other) is not none {
+        board.around(spots[searched]).has(other)
+      }
+    }
+
+    spec before = spots
     for next in board.around(spots[searched]) {
       if board.hue_at(next) == hue and not spots.has(next) { spots.push(next) }
+    }
+
+    prove every i, spot in before { spots[i] == spot }
+    prove is_closed(board, spots, searched)
+    prove every spot in board.around(before[searched]) {
+      if cell_at(board, spot) == hue { spots.has(spot) }
     }
 
     searched += 1
