@@ -74,6 +74,8 @@ pub fn patch_at(board: Board, start: Spot) -> List<Spot> {
   hue = board.hue_at(start) else return []
   var spots: List<Spot> = [start], searched = 0
   while searched < spots.size {
+    // All of `is_patch` holds already, except that the spots not yet searched may have more
+    // neighbors.
     invariant is_one_color(board, start, spots) and is_connected(board, spots)
     invariant is_closed(board, spots, searched)
     invariant spots.all_distinct(spot => spot)
@@ -94,8 +96,6 @@ pub fn patch_at(board: Board, start: Spot) -> List<Spot> {
       if board.hue_at(next) == hue and not spots.has(next) { spots.push(next) }
     }
 
-    prove every i, spot in before { spots[i] == spot }
-    prove is_closed(board, spots, searched)
     prove every spot in board.around(before[searched]) {
       if cell_at(board, spot) == hue { spots.has(spot) }
     }
