@@ -17,18 +17,29 @@ It's written in Stet, whose pages are experimental. This one has only been tried
 
 ## The rules, and what's proved
 
-These are proved for every board, of calls that return. That the calls do return is only tested.
+These are proved for every board and every game. The proofs cover the code in rules/ and the preview's tiles, and not the handlers that call it.
 
-- **A cell's color advances by exactly the number of rows that it fell,** wrapping around the cycle. It falls one row for each cleared cell below it, and a cell with none below it keeps its place and its color.
-- **A tap clears exactly one patch:** every cell of that color that's joined to the tapped one by a side, including across the back, and no other. The claim reads the board with the same three small helpers as the code (`has`, `hue_at` and `width`), which are only tested.
-- **Every bubble holds a sequence that clears it in time,** and playing that sequence wins. This is checked on every call: the only way to make a `Puzzle` plays its solution through, and refuses it if it fails. That the generator comes up with a bubble at all is only tested.
-- **A move does just what its preview worked out,** and costs one move. A tap on no cell, or after the game has ended, changes nothing. Drawing the preview is only tested.
+- **A cell's color advances by exactly the number of rows that it fell,** wrapping around the cycle. It falls one row for each cleared cell below it, and a cell with none below it keeps its place and its color. No board can hold a color from outside its cycle.
+- **A tap clears exactly one patch:** every cell of that color that's joined to the tapped one by a side, including across the back, and no other. The patch lists each cell once, and a tap on any of them leaves the same board.
+- **Every bubble holds a sequence that clears it in time,** and playing that sequence wins. This is checked on every call: the only way to make a `Puzzle` plays its solution through, and refuses it if it fails.
+- **A move does just what its preview worked out,** and costs one move. A tap on no cell, or after the game has ended, changes nothing.
+- **A preview's beads are right.** A cell is given one exactly when it will fall, with the number of rows and the color that it will land with, and the painter writes that number. That the beads reach the canvas is only tested.
 - **The bubble pops** exactly when the moves are used up and cells remain, so the last move can still win.
-- **Undo** brings back the board from before the last tap, and gives back the move.
-- **A hint's route wins,** once the moves that it names have been taken back. That a second hint never turns back someone who followed the first is only tested.
-- **Stars** follow the rule below, and recording a result never lowers any bubble's best.
+- **Undo** brings back the board from before the last tap, and gives back the move. It works whenever there's a tap to take back and the game hasn't ended, and never afterward.
+- **A hint's route wins,** once the moves that it names have been taken back. A later hint never turns back someone who has followed it. That a hint asks for few undos is only tested.
+- **Stars** follow the rule below, given how much help a try had. Recording a result keeps that bubble's best, and changes no other's.
+- **A game that's played again from its taps comes back as it was,** with all that can be undone. Writing the taps to the browser and reading them back is only tested.
+- **No two days have the same seed.** That their bubbles differ is only tested, for thirteen months.
 
-The rest is only tested: where a click lands, the colors on the canvas, the animation, the maps, the wording, gestures, keys, saving and the layout. The sounds are played in the tests, but nothing listens to them.
+Finding a patch, a fall, a tap, an undo and playing a saved game again are proved to end without a panic. The search for a hint is proved to end. The other claims are about calls that return. Many assume that playing a solution through returns, which is proved too, unless it runs out of stack. It goes one call deeper for each tap.
+
+## What's only tested
+
+- **That the generator comes up with a bubble.** It tries at random until it has enough, and nothing proves that it ends. The tests try every numbered bubble, and several hundred dates.
+- **That the bubbles stay the same.** Saved stars and games name only their bubble, so site/src/rules/golden/offered.txt pins all 24 and some daily ones, and a hash pins every day from January 2027 to January 2028. Three of them are checked in the browser too.
+- **What the page does with the rules:** where a click lands, however the bubble is turned, the colors on the canvas, the animation, the maps, the wording, gestures, keys, saving and the layout. After every event of a page test, three claims check that a hint on the screen has been counted against the stars, that its ringed patch begins a way to win, and that its route has been remembered.
+
+Nothing checks the shape of the marks on the canvas, the film or the spray. The sounds are played in the tests, but nothing listens to them, or to their muting.
 
 ## What the brief left open
 
@@ -38,6 +49,7 @@ The rest is only tested: where a click lands, the colors on the canvas, the anim
 - Par is the length of the page's own solution, which isn't always the shortest. A hint's search can miss a route too, so it may ask for an undo that wasn't needed.
 - Each numbered bubble is lost by always clearing the largest patch. The daily one is chosen to punish that too, but it's not guaranteed to.
 - Clicks are ignored while cells are falling, so that a double click costs one move.
+- The daily bubble changes at the player's own midnight, and its stars aren't part of the total.
 - The stars, the current game and the sound setting are kept in the browser. Tabs share their stars, and the game that was last played is the one that's resumed.
 
 ## The code
