@@ -17,7 +17,7 @@ It's written in Stet, whose pages are experimental. This one has only been tried
 
 ## The rules, and what's proved
 
-These are proved for every board and every game. The proofs cover the code in rules/ and the preview's tiles, and not the handlers that call it.
+These are proved for every board and every game. The proofs stop at the rules and the preview, and don't cover the handlers that call them.
 
 - **A cell's color advances by exactly the number of rows that it fell,** wrapping around the cycle. It falls one row for each cleared cell below it, and a cell with none below it keeps its place and its color. No board can hold a color from outside its cycle.
 - **A tap clears exactly one patch:** every cell of that color that's joined to the tapped one by a side, including across the back, and no other. The patch lists each cell once, and a tap on any of them leaves the same board.
