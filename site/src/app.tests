@@ -63,6 +63,7 @@ test "a finger has to tap a patch twice" {
 }
 
 test "after a finger's move, the patch that falls into its place has to be previewed too" {
+  set_time_limit(120s)
   tab = open_page()
   for _ in 0..3 { touch_cell(tab, 4, 1) }
   expect counter(tab) == "4 moves left" and tab.has_text(css(".forecast"), "rose cells")

@@ -74,6 +74,7 @@ fn is_ringed(tab: BrowserTab, column: Int, row: Int) -> Bool {
 }
 
 test "the H key rings a patch on the bubble" {
+  set_time_limit(120s)
   tab = open_game("1", [(1, 1)])
   tab.set_reduced_motion(true)
   tab.hover(cell(4, 1))

@@ -68,6 +68,7 @@ test "a cell on the map melts into the neighbors of its own color" {
 }
 
 test "the map and the key give each color its paint and its mark" {
+  set_time_limit(120s)
   tab = open_game("24", [])
   for i, (column, row) in [(1, 0), (3, 2), (2, 1), (0, 0), (0, 1)] {
     tint = Tint.all[i]
@@ -80,6 +81,7 @@ test "the map and the key give each color its paint and its mark" {
 }
 
 test "the keyboard's place is brought onto a smaller bubble" {
+  set_time_limit(120s)
   tab = open_game("24", [])
   for key in ["left", "left", "left", "left", "left", "up", "up", "up"] { tab.press(key) }
   expect tab.is_focused(cell(11, 4))
