@@ -1,5 +1,8 @@
 import test_tabs { BrowserTab, css, wait }
-import ./helpers { canvas, clear_lesson, open_page, paint_at, place_of, point_at_cell, touch_cell }
+import ./helpers {
+  canvas, clear_lesson, click_cell, counter, open_page, paint_at, place_of, point_at_cell,
+  touch_cell,
+}
 
 with test_tabs
 
@@ -55,4 +58,41 @@ test "the bead for a fall of two rows has another number than the bead for one" 
   two = ink_on_bead(tab)
   expect one.has(true) and two.has(true)
   expect List.filled_by(one.size, i => one[i] != two[i]).count(differs => differs) >= 5
+}
+
+fn click_without_moving(tab: BrowserTab) {
+  tab.pointer_down()
+  tab.pointer_up()
+  wait(2s)
+}
+
+test "while a hint is previewed, a click on another patch previews that one before it clears it" {
+  set_time_limit(120s)
+  tab = open_page()
+  point_at_cell(tab, 4, 0)
+  tab.press("h")
+  expect tab.has_text(css(".forecast"), "Clears 2 sky cells")
+  click_without_moving(tab)
+  expect counter(tab) == "5 moves left" and tab.has_text(css(".forecast"), "Clears 22 rose cells")
+  click_without_moving(tab)
+  expect counter(tab) == "4 moves left"
+}
+
+test "a patch that falls under a resting mouse is previewed before it's cleared" {
+  set_time_limit(120s)
+  tab = open_page()
+  click_cell(tab, 4, 1)
+  click_without_moving(tab)
+  expect counter(tab) == "4 moves left" and tab.has_text(css(".forecast"), "Clears 26 rose cells")
+}
+
+test "a click that slips off the previewed patch doesn't clear its neighbor" {
+  tab = open_page()
+  (x, y) = place_of(tab, 5.0, 1.0)
+  tab.point_at(canvas, x, y - 1.5)
+  expect tab.has_text(css(".forecast"), "Clears 2 sky cells")
+  tab.pointer_down()
+  tab.point_at(canvas, x, y + 1.5)
+  tab.pointer_up()
+  expect counter(tab) == "5 moves left"
 }
