@@ -1,0 +1,70 @@
+// No claim reaches the handlers, so this draws ways of playing and watches the screen.
+import test_tabs { BrowserTab, css, wait }
+import ./helpers { canvas, cell, counter, map_rows, open_game, place_of }
+
+with test_tabs
+
+type Column = Int where 3 <= it <= 6
+type Row = Int where 0 <= it <= 3
+
+// What comes before a press. Each of these changes the preview, or leaves it behind.
+type Approach =
+  | rest
+  | point_on_bubble(Column, Row)
+  | point_on_map(Column, Row)
+  | hint
+  | arrow
+  | undo
+
+type Press = click | enter | touch_bubble(Column, Row) | touch_map(Column, Row)
+type Turns = List<(Approach, Press)> where 4 <= it.size <= 8
+
+fn middle_of(tab: BrowserTab, column: Column, row: Row) -> (F64, F64) {
+  place_of(tab, F64(column) + 0.5, F64(row) + 0.5)
+}
+
+fn approach(tab: BrowserTab, how: Approach) {
+  match how {
+    :rest => {}
+    :point_on_bubble(column, row) => {
+      (x, y) = middle_of(tab, column, row)
+      tab.point_at(canvas, x, y)
+    }
+    :point_on_map(column, row) => tab.hover(cell(column, row))
+    :hint => tab.press("h")
+    :arrow => tab.press("left")
+    :undo => tab.press("u")
+  }
+
+  wait(1s)
+}
+
+fn press(tab: BrowserTab, how: Press) {
+  match how {
+    :click => {
+      tab.pointer_down()
+      tab.pointer_up()
+    }
+    :enter => tab.press("enter")
+    :touch_bubble(column, row) => {
+      (x, y) = middle_of(tab, column, row)
+      tab.finger_down(canvas, x, y)
+      tab.finger_up()
+    }
+    :touch_map(column, row) => tab.tap(cell(column, row))
+  }
+
+  wait(2s)
+}
+
+test "a press that costs a move leaves the board that was previewed before it" (turns: Turns) {
+  set_time_limit(300s)
+  tab = open_game("18", [])
+  approach(tab, :point_on_bubble(4, 0))
+  for (lead_up, how) in turns {
+    approach(tab, lead_up)
+    (moves, board, foretold) = (counter(tab), map_rows(tab, "now"), map_rows(tab, "after"))
+    press(tab, how)
+    expect map_rows(tab, "now") == if counter(tab) == moves { board } else { foretold }
+  }
+}
