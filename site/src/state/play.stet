@@ -173,9 +173,9 @@ fn face_what_is_left() {
   bring_into_view(@hinted else nearest else return)
 }
 
-// A patch is only cleared once its fall has been previewed. A mouse has done that by hovering, and
-// a finger takes two taps. Nothing is cleared while cells are falling, or a double click would cost
-// two moves.
+// A patch is only cleared once its fall has been previewed, and choosing any other previews that.
+// So a press mustn't aim before it calls this. Nothing is cleared while cells are falling, or a
+// double click would cost two moves.
 pub fn choose(spot: Spot) {
   if @is_draining or not @can_move { return }
   if @preview is some(fall) and fall.patch.has(spot) { tap(spot) } else { @aim = spot }

@@ -23,7 +23,7 @@ pub view Bubble() {
     on.pointermove={move(event)}
     on.pointerup={lift(event)}
     on.pointercancel={@pointers.cancel(event)}
-    on.pointerleave={if not event.touch { play.aim_at(none) }}
+    on.pointerleave={leave(event)}
   ></canvas>
 }
 
@@ -45,12 +45,15 @@ fn move(event: PointerEvent) {
 
 fn lift(event: PointerEvent) {
   if @pointers.lift(event) {
-    spot = spot_under(event)
-    if not event.touch or spot is none { play.aim_at(spot) }
-    play.choose(spot else return)
+    if spot_under(event) is some(spot) { play.choose(spot) } else { play.aim_at(none) }
   } else if @flick.speed(event.time_stamp) is some((across, _)) {
     turning.glide_by(columns_dragged(across * flick_time, event))
   }
+}
+
+// A finger leaves each time that it's lifted, and so may a pen, so their previews have to stay.
+pub fn leave(event: PointerEvent) {
+  if not event.touch and not event.pen { play.aim_at(none) }
 }
 
 // The scale keeps the cell at the front of the bubble under the pointer.

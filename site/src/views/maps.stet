@@ -3,6 +3,7 @@ import ../picture/tiles { Tile }
 import ../rules/board { Spot }
 import ../state/play
 import ../state/turning
+import ./bubble
 import ./cycle { Mark }
 
 // The one cell of the map that Tab stops at. The arrow keys move it.
@@ -47,13 +48,16 @@ view Unrolled() {
       role="group"
       aria-label="The bubble, unrolled"
       style.grid-template-columns="repeat({play.columns}, 1fr)"
-      on.pointerleave={if not event.touch { play.aim_at(none) }}
+      on.pointerleave={bubble.leave(event)}
     >
       for i, spot in @reading_order key i { <CellButton spot={spot}/> }
       <span class="front" style.left="{@front * 100.0}%"></span>
     </div>
   </figure>
 }
+
+// A pointer that's pressed doesn't aim, or a click would be its own preview.
+fn is_hovering(event: PointerEvent) -> Bool { not event.touch and event.pressure == 0.0 }
 
 view CellButton(spot: Spot) {
   live tile = play.still_tiles.first_where(other => other.spot == spot)
@@ -64,8 +68,7 @@ view CellButton(spot: Spot) {
     class.hinted={play.hinted == spot}
     tabindex={if spot == @cursor_on_map { 0 } else { -1 }}
     aria-label="Column {spot.column + 1}, row {spot.row + 1}: {@tile?.tint.name else "empty"}"
-    on.pointermove={if not event.touch { play.look_at(spot) }}
-    on.pointerdown={if not event.touch { play.aim_at(spot) }}
+    on.pointermove={if is_hovering(event) { play.look_at(spot) }}
     on.click={
       @cursor = spot
       play.choose(spot)
