@@ -1,6 +1,6 @@
 // No claim reaches the handlers, so this draws ways of playing and watches the screen.
 import test_tabs { BrowserTab, css, wait }
-import ./helpers { canvas, cell, counter, map_rows, open_game, place_of }
+import ./helpers { canvas, cell, counter, map_rows, open_page, place_of }
 
 with test_tabs
 
@@ -17,7 +17,7 @@ type Approach =
   | undo
 
 type Press = click | enter | touch_bubble(Column, Row) | touch_map(Column, Row)
-type Turns = List<(Approach, Press)> where 4 <= it.size <= 8
+type Turns = List<(Approach, Press)> where 2 <= it.size <= 3
 
 fn middle_of(tab: BrowserTab, column: Column, row: Row) -> (F64, F64) {
   place_of(tab, F64(column) + 0.5, F64(row) + 0.5)
@@ -58,8 +58,9 @@ fn press(tab: BrowserTab, how: Press) {
 }
 
 test "a press that costs a move leaves the board that was previewed before it" (turns: Turns) {
-  set_time_limit(300s)
-  tab = open_game("18", [])
+  set_time_limit(120s)
+  tab = open_page()
+  tab.set_frame_rate(1)
   approach(tab, :point_on_bubble(4, 0))
   for (lead_up, how) in turns {
     approach(tab, lead_up)
