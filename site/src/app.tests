@@ -126,6 +126,18 @@ test "a double click makes one move, though another patch falls under the pointe
   expect counter(tab) == "4 moves left"
 }
 
+test "a double click on Next bubble makes no move in that bubble, though the mouse shifts" {
+  set_time_limit(120s)
+  tab = open_game("1", [(1, 1), (4, 1), (7, 1), (0, 0)])
+  (button, bubble) = (tab.bounding_box("Next bubble"), tab.bounding_box(canvas))
+  tab.click("Next bubble")
+  wait(150ms)
+  tab.point_at(canvas, bubble.width / 2.0 + 1.0, button.y + button.height / 2.0 - bubble.y)
+  tab.pointer_down()
+  tab.pointer_up()
+  expect tab.is_visible("Bubble 2") and counter(tab) == "4 moves left"
+}
+
 test "an undo in the middle of a fall puts everything back, and the next click counts" {
   tab = open_page()
   point_at_cell(tab, 4, 1)
