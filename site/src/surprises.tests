@@ -1,6 +1,6 @@
-// No claim reaches the handlers, so this draws ways of playing and watches the screen.
+// No claim reaches the handlers, so these watch the screen for a move that wasn't meant.
 import test_tabs { BrowserTab, css, wait }
-import ./helpers { canvas, cell, counter, map_rows, open_page, place_of }
+import ./helpers { canvas, cell, counter, map_rows, open_game, open_page, place_of, point_at_cell }
 
 with test_tabs
 
@@ -68,4 +68,35 @@ test "a press that costs a move leaves the board that was previewed before it" (
     press(tab, how)
     expect map_rows(tab, "now") == if counter(tab) == moves { board } else { foretold }
   }
+}
+
+// These buttons go away when they're clicked, which leaves the board under the mouse. What lies
+// under each depends on the window, so this tries both the bubble and the map.
+test "whatever uncovers the board, a click just after it makes no move, and a later one does" {
+  set_time_limit(120s)
+  won: List<(Int, Int)> = [(1, 1), (4, 1), (7, 1), (0, 0)]
+  popped: List<(Int, Int)> = [(1, 2), (4, 2), (7, 2), (1, 1), (4, 1)]
+  ways: List<(List<(Int, Int)>, List<Text>)> = [
+    (won, ["Next bubble"]),
+    (won, ["Play again"]),
+    (popped, ["Try again"]),
+    ([], ["Bubbles", "Bubble 2, 0 stars"]),
+    ([], ["Bubbles", "Bubble 1, 0 stars"]),
+    ([], ["Bubbles", css(".daily")]),
+    ([], ["Bubbles", "Close"]),
+    ([], ["How to play", "Close"]),
+  ]
+  (taps, buttons) = ways[each(0..ways.size)]
+  tab = open_game("1", taps)
+  for button in buttons { tab.click(button) }
+  moves = counter(tab)
+  wait(300ms)
+  point_at_cell(tab, 4, 1)
+  tab.pointer_down()
+  tab.pointer_up()
+  tab.click(cell(4, 1))
+  expect counter(tab) == moves
+  wait(300ms)
+  tab.click(cell(4, 1))
+  expect counter(tab) != moves
 }
