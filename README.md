@@ -49,7 +49,7 @@ Nothing checks the shape of the marks on the canvas, the film or the spray. The 
 - Par is the length of the page's own solution, which isn't always the shortest. A hint's search can miss a route too, so it may ask for an undo that wasn't needed.
 - Each numbered bubble is lost by always clearing the largest patch. The daily one is chosen to punish that too, but it's not guaranteed to.
 - Only the patch that's being previewed can be cleared. A click, a tap or Enter on any other previews it, as when it has just fallen under a resting mouse.
-- Clicks are ignored while cells are falling, so that a double click costs one move.
+- Clicks are ignored while cells are falling, so that a double click costs one move. They're also ignored for half a second after a bubble appears or a dialog closes, so that a double click on a button costs none.
 - The daily bubble changes at the player's own midnight, and its stars aren't part of the total.
 - The stars, the current game and the sound setting are kept in the browser. Tabs share their stars, and the game that was last played is the one that's resumed.
 

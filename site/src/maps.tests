@@ -24,6 +24,7 @@ test "a patch at one end of the map takes in its cells at the other" {
   for _ in 0..2 {
     clear_lesson(tab)
     tab.click("Next bubble")
+    wait(1s)
   }
 
   tab.hover(cell(9, 0))

@@ -29,6 +29,7 @@ test "a fall of two rows is previewed as two steps" {
   tab = open_page()
   clear_lesson(tab)
   tab.click("Next bubble")
+  wait(1s)
   touch_cell(tab, 4, 1)
   expect paint_at(tab, 5.0, 3.5) == "rose" and paint_at(tab, 4.75, 3.5) == "gold"
 }

@@ -11,6 +11,7 @@ test "three stars are kept through a worse try and a reload" {
   clear_lesson(tab)
   expect tab.name_of(css(".ending .stars")) == "3 of 3 stars"
   tab.click("Play again")
+  wait(1s)
   for (column, row) in [(1, 2), (1, 1), (4, 1), (7, 1), (0, 0)] { click_on_map(tab, column, row) }
   expect tab.name_of(css(".ending .stars")) == "2 of 3 stars"
   expect tab.count(css(".ending .earned")) == 2
@@ -160,6 +161,7 @@ test "an undo doesn't wipe out a hint, but a restart does" {
   tab = open_game("1", [(1, 1)])
   tab.click("Hint")
   tab.click(way_back)
+  wait(1s)
   for (column, row) in [(1, 1), (4, 1), (7, 1), (0, 0)] { click_on_map(tab, column, row) }
   tab.click("Bubbles")
   expect tab.is_visible("{stars} of 72 stars")

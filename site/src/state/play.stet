@@ -90,6 +90,7 @@ fn begin(take puzzle: Puzzle) {
   @promised = []
   turning.face_front(@columns)
   show(:blown)
+  wait_out_double_click()
 }
 
 pub fn undo() {
@@ -153,6 +154,13 @@ action wait_for_drain(move: Fall) {
   if @outcome != :playing { await sleep(400ms) }
 }
 
+// When a button that lay over the board goes away, a second click on it would land on the board.
+pub action wait_out_double_click() {
+  restart if running
+
+  await sleep(500ms)
+}
+
 pub fn aim_at(spot: Spot?) { @aim = spot }
 
 pub fn look_at(spot: Spot) {
@@ -177,7 +185,7 @@ fn face_what_is_left() {
 // So a press mustn't aim before it calls this. Nothing is cleared while cells are falling, or a
 // double click would cost two moves.
 pub fn choose(spot: Spot) {
-  if @is_draining or not @can_move { return }
+  if @is_draining or wait_out_double_click.running or not @can_move { return }
   if @preview is some(fall) and fall.patch.has(spot) { tap(spot) } else { @aim = spot }
 }
 

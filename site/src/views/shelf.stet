@@ -13,7 +13,10 @@ var opened_on: Date? = none
 
 pub fn open() { @opened_on = locale.local_date(Clock.now()) }
 
-fn close() { @opened_on = none }
+fn close() {
+  @opened_on = none
+  play.wait_out_double_click()
+}
 
 // Choosing the bubble that's being played goes back to it, and keeps its moves.
 fn choose(level: Level) {

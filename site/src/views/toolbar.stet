@@ -3,6 +3,7 @@ import icons { Icon }
 import widgets/dialog { Dialog }
 import widgets/shortcuts
 import widgets/tooltips
+import ../state/play
 import ../state/sound
 import ./cycle { Cycle }
 import ./keys
@@ -10,6 +11,11 @@ import ./shelf
 
 pub view Toolbar() {
   var shows_help = false
+
+  fn close_help() {
+    @shows_help = false
+    play.wait_out_double_click()
+  }
 
   <header>
     <h1>"Draining Bubble Colors"</h1>
@@ -32,7 +38,7 @@ pub view Toolbar() {
     </button>
   </header>
   <tooltips.Tooltips/>
-  if @shows_help { <Help on.close={@shows_help = false}/> }
+  if @shows_help { <Help on.close={close_help()}/> }
 }
 
 view Help(on.close) {
