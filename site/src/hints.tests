@@ -31,6 +31,19 @@ test "a hint counts down the moves to undo, and then marks a patch" {
   expect tab.count(css(".hinted")) == 1
 }
 
+// The search finds this route from the second move, and misses it from the third.
+test "a reload doesn't make the next hint take back the last one's move" {
+  set_time_limit(120s)
+  tab = open_game("20", [(9, 1), (6, 0)])
+  tab.click("Hint")
+  expect tab.is_visible("Clear the ringed patch. The bubble can be emptied in 13 moves from here.")
+  tab.click(css(".cell.hinted"))
+  tab.reload()
+  tab.click("Hint")
+  expect tab.texts(css(".advice"))
+    == ["Clear the ringed patch. The bubble can be emptied in 12 moves from here."]
+}
+
 test "a hint goes when another move is made" {
   tab = open_page()
   tab.click("Hint")
