@@ -2,6 +2,7 @@
 import json { Json }
 import ./board { Spot }
 import ./game { Game }
+import ./puzzle { Puzzle }
 
 pub type Stars = Int where 0 <= it <= 3
 
@@ -36,7 +37,29 @@ pub fn Record.add(edit self, key: Str, stars: Stars) {
   if stars > @stars_at(key) { @stars[key] = stars }
 }
 
+// All that the page has to remember about a try. `promised` is the game that the last hint foresaw.
+pub data Try { game: Game, help: Help = :unaided, promised: List<Spot> = [] }
+
 // Only the taps are kept. They're played again on the next visit, so no saved game can break a
 // rule.
 pub data Bookmark { level: Text = "1", taps: List<Spot> = [], help: Help = :unaided }
 Bookmark is Json
+
+pub fn Try.bookmark(self, level: Str) -> Bookmark {
+  Bookmark { level, taps: @game.taps, help: @help }
+}
+
+pub fn Bookmark.resumed(self, take puzzle: Puzzle) -> Try {
+  var game = Game(puzzle)
+
+  // A solution that was being shown isn't the player's game.
+  if @help == :shown { return Try { game } }
+  game.follow(@taps)
+  Try { game, help: @help }
+}
+
+// This compares the whole try, so a field that's added to it has to be saved too.
+pub proof fn a_reload_forgets_nothing(left: Try, level: Str) {
+  require left.help != :shown
+  claim left.bookmark(level).resumed(left.game.puzzle) == left
+}

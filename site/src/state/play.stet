@@ -7,26 +7,28 @@ import ../rules/board { Spot }
 import ../rules/game { Fall, Game }
 import ../rules/hint { Hint }
 import ../rules/levels { Level }
-import ../rules/progress { Bookmark, Help, stars_for }
+import ../rules/progress { Try, stars_for }
 import ../rules/puzzle { Puzzle }
 import ./saved
 import ./sound
 import ./turning
 
 pub var level = Level.numbered(1)
-pub var game = Game(@level.puzzle())
-var aim: Spot? = none
+var current = Try { game: Game(@level.puzzle()) }
+pub live game = @current.game
+pub live help = @current.help
 
+var aim: Spot? = none
 pub var clue: Hint? = none
-var promised: List<Spot> = []
-pub var help = Help.unaided
 
 // A hint is never shown for free, and the patch that it rings begins a way to win.
 tested claim if @clue is not none { @help != :unaided }
 tested claim if @clue is some(clue) and clue.undos == 0 { @game.is_won_by(clue.route) }
 
 // The hint that's shown is the one that the next will keep to.
-tested claim if @clue is some(clue) and @help == :hinted { @promised == clue.promise(@game) }
+tested claim if @clue is some(clue) and @help == :hinted {
+  @current.promised == clue.promise(@game)
+}
 
 // The game changes at once, and the picture catches up by animating what happened.
 pub var latest = Happening.blown
@@ -62,19 +64,12 @@ pub live still_tiles = if @preview is some(fall) {
 task resume {
   place = saved.last_place()
   @level = Level.from_key(place.level) else return
-  @game = Game(@level.puzzle())
+  @current = place.resumed(@level.puzzle())
   turning.face_front(@columns)
-
-  // A solution that was being shown isn't the player's game.
-  if place.help == :shown { return }
-  @game.follow(place.taps)
-  @help = place.help
   face_what_is_left()
 }
 
-fn save() {
-  saved.keep_place(Bookmark { level: @level.key(), taps: @game.taps, help: @help })
-}
+fn save() { saved.keep_place(@current.bookmark(@level.key())) }
 
 pub fn open(level: Level) {
   @level = level
@@ -85,9 +80,7 @@ pub fn restart() { begin(@game.puzzle) }
 
 fn begin(take puzzle: Puzzle) {
   show_solution.stop()
-  @game = Game(puzzle)
-  @help = :unaided
-  @promised = []
+  @current = Try { game: Game(puzzle) }
   turning.face_front(@columns)
   show(:blown)
   wait_out_double_click()
@@ -96,7 +89,7 @@ fn begin(take puzzle: Puzzle) {
 pub fn undo() {
   if not @can_undo { return }
   given = copy @clue
-  @game.undo()
+  @current.game.undo()
   show(:undone)
   if given is some(followed) and followed.undos > 0 {
     offer(Hint { ..followed, undos: followed.undos - 1 })
@@ -105,8 +98,8 @@ pub fn undo() {
 
 pub fn ask_for_hint() {
   if not @can_move { return }
-  found = hint.give(@game, edit @promised)
-  @help = :hinted
+  found = hint.give(@game, edit @current.promised)
+  @current.help = :hinted
   save()
   offer(found)
 }
@@ -119,7 +112,7 @@ fn offer(take clue: Hint) {
 
 pub fn watch_solution() {
   restart()
-  @help = :shown
+  @current.help = :shown
   show_solution()
 }
 
@@ -190,7 +183,7 @@ pub fn choose(spot: Spot) {
 }
 
 fn tap(spot: Spot) {
-  move = @game.tap(spot) else return
+  move = @current.game.tap(spot) else return
   show(:tapped(move))
   sound.play_move(move, @outcome)
   if @stars > 0 { saved.award(@level, @stars) }
