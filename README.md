@@ -28,7 +28,7 @@ These are proved for every board and every game. The proofs stop at the rules an
 - **Undo** brings back the board from before the last tap, and gives back the move. It works whenever there's a tap to take back and the game hasn't ended, and never afterward.
 - **A hint's route wins,** once the moves that it names have been taken back. A later hint never turns back someone who has followed it. That a hint asks for few undos is only tested.
 - **Stars** follow the rule below, given how much help a try had. Recording a result keeps that bubble's best, and changes no other's.
-- **A game that's played again from its taps comes back as it was,** with all that can be undone. Writing the taps to the browser and reading them back is only tested.
+- **A saved game comes back as it was,** with all that can be undone, the help that it had and the last hint's route. The exception is a solution that was being shown, which starts afresh. Writing it to the browser and reading it back is only tested.
 - **No two days have the same seed.** That their bubbles differ is only tested, for thirteen months.
 
 Finding a patch, a fall, a tap, an undo and playing a saved game again are proved to end without a panic. The search for a hint is proved to end. The other claims are about calls that return. Many assume that playing a solution through returns, which is proved too, unless it runs out of stack. It goes one call deeper for each tap.

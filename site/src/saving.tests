@@ -92,6 +92,18 @@ test "a saved game with thousands of stray taps still opens" {
   expect counter(tab) == "4 moves left"
 }
 
+test "a saved promise that makes no sense doesn't mislead a hint" {
+  set_time_limit(120s)
+  tab = open_page()
+  taps = `"taps":[{"column":7,"row":1}]`
+  promised =
+    `"promised":[` + `{"column":-4,"row":99},`.repeat(each(2, 20_000)) + `{"column":0,"row":0}]`
+  tab.store(:local, "bookmark", "\{\"level\":\"1\",\"help\":\"hinted\",{taps},{promised}}")
+  tab.reload()
+  tab.click("Hint")
+  expect tab.is_visible("Clear the ringed patch. The bubble can be emptied in 3 moves from here.")
+}
+
 test "a bubble can still be won when the browser's storage is full" {
   set_time_limit(120s)
   tab = open_page()

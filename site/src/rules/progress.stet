@@ -40,13 +40,19 @@ pub fn Record.add(edit self, key: Str, stars: Stars) {
 // All that the page has to remember about a try. `promised` is the game that the last hint foresaw.
 pub data Try { game: Game, help: Help = :unaided, promised: List<Spot> = [] }
 
-// Only the taps are kept. They're played again on the next visit, so no saved game can break a
-// rule.
-pub data Bookmark { level: Text = "1", taps: List<Spot> = [], help: Help = :unaided }
+// No board is kept. The taps are played again on the next visit, and a hint plays a promise through
+// before it relies on it, so no saved game can break a rule.
+pub data Bookmark {
+  level: Text = "1",
+  taps: List<Spot> = [],
+  help: Help = :unaided,
+  promised: List<Spot> = [],
+}
+
 Bookmark is Json
 
 pub fn Try.bookmark(self, level: Str) -> Bookmark {
-  Bookmark { level, taps: @game.taps, help: @help }
+  Bookmark { level, taps: @game.taps, help: @help, promised: @promised }
 }
 
 pub fn Bookmark.resumed(self, take puzzle: Puzzle) -> Try {
@@ -55,7 +61,7 @@ pub fn Bookmark.resumed(self, take puzzle: Puzzle) -> Try {
   // A solution that was being shown isn't the player's game.
   if @help == :shown { return Try { game } }
   game.follow(@taps)
-  Try { game, help: @help }
+  Try { game, help: @help, promised: @promised }
 }
 
 // This compares the whole try, so a field that's added to it has to be saved too.
