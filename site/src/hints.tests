@@ -1,6 +1,6 @@
 import test_tabs { BrowserTab, css, wait }
 import ./helpers {
-  canvas, cell, click_on_map, counter, open_game, open_page, place_of, waste_moves,
+  canvas, cell, clear_lesson, click_on_map, counter, open_game, open_page, place_of, waste_moves,
 }
 
 with test_tabs
@@ -106,4 +106,15 @@ test "no click, hint or undo gets into the solution that's being played" {
   expect counter(tab) == "4 moves left"
   wait(8s)
   expect tab.is_visible("That's one way, in 4 moves.")
+}
+
+test "Restart begins an unaided try, though the hinted one has had no move" {
+  set_time_limit(120s)
+  tab = open_page()
+  tab.click("Hint")
+  expect tab.is_enabled("Restart")
+  tab.click("Restart")
+  wait(1s)
+  clear_lesson(tab)
+  expect tab.name_of(css(".ending .stars")) == "3 of 3 stars"
 }
