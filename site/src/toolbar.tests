@@ -1,5 +1,5 @@
-import test_tabs
-import ./helpers { click_on_map, counter, open_page }
+import test_tabs { wait }
+import ./helpers { click_on_map, counter, open_page, waste_moves }
 
 with test_tabs
 
@@ -27,4 +27,20 @@ test "muting lasts through a reload" {
 test "nothing that's pressed at random breaks the page" {
   set_time_limit(120s)
   open_page().run_random_steps(60)
+}
+
+// All that a try remembers is saved, so the bookmark shows whether a key did anything.
+test "a button is grayed out only when its key would change nothing" {
+  set_time_limit(120s)
+  (button, key) = each(("Undo", "u"), ("Hint", "h"), ("Restart", "r"))
+  tab = open_page()
+  for (moves, keys) in [(0, ""), (0, "h"), (1, ""), (1, "u"), (1, "h"), (1, "h u"), (5, "")] {
+    tab.press("r")
+    wait(1s)
+    waste_moves(tab, moves)
+    for earlier in keys.words() { tab.press(earlier) }
+    (was_disabled, before) = (tab.is_disabled(button), tab.stored(:local, "bookmark"))
+    tab.press(key)
+    if was_disabled { expect tab.stored(:local, "bookmark") == before }
+  }
 }
