@@ -111,6 +111,7 @@ test "no click, hint or undo gets into the solution that's being played" {
 test "Restart begins an unaided try, though the hinted one has had no move" {
   set_time_limit(120s)
   tab = open_page()
+  expect tab.is_disabled("Restart")
   tab.click("Hint")
   expect tab.is_enabled("Restart")
   tab.click("Restart")

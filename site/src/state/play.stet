@@ -43,6 +43,7 @@ pub live hinted = if @clue is some(clue) and clue.undos == 0 { clue.route.first(
 pub live is_showing_solution = show_solution.running
 pub live can_move = @outcome == :playing and not @is_showing_solution
 pub live can_undo = @can_move and @game.can_undo()
+pub live can_restart = @current != Try { game: Game(@game.puzzle) }
 
 // With nothing else to preview, the page previews the hint.
 pub live preview = if @is_showing_solution {

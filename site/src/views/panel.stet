@@ -56,7 +56,7 @@ pub view Controls() {
     <button disabled={not play.can_move} on.click={play.ask_for_hint()}>
       <Icon name={icons.lightbulb}/>"Hint"
     </button>
-    <button disabled={play.game.taps.is_empty() and play.can_move} on.click={play.restart()}>
+    <button disabled={not play.can_restart} on.click={play.restart()}>
       <Icon name={icons.rotate_ccw}/>"Restart"
     </button>
   </div>
