@@ -158,7 +158,7 @@ test "the game is the same with less motion" {
 
 test "the largest bubble and its buttons fit on the screen" {
   set_time_limit(120s)
-  (width, height) = each((360, 740), (844, 390), (820, 1100), (1366, 660))
+  (width, height) = each((360, 740), (844, 390), (820, 1100), (1366, 660), (683, 650))
   tab = open_page()
   tab.click("Bubbles")
   tab.click("Bubble 24, 0 stars")
