@@ -170,6 +170,17 @@ test "the largest bubble and its buttons fit on the screen" {
   }
 }
 
+// The style sheet changes its layout at whole numbers of rems, so this looks just past each one.
+test "no window that's 320 pixels wide or more has to be scrolled sideways" {
+  set_time_limit(120s)
+  height = each(360, 577, 720, 1100)
+  tab = open_game("24", [])
+  for width in [320] + List.filled_by(36, i => 321 + 16 * i) {
+    tab.resize(width, height)
+    expect not tab.overflows_horizontally(css("html"))
+  }
+}
+
 test "a bubble whose front has been emptied turns to show what's left" {
   set_time_limit(120s)
   tab = open_page()
