@@ -58,7 +58,7 @@ main {
     "stage forecast" auto
     "stage controls" auto
     "stage ." 1fr
-    / max(var(--stage-size), 18rem) 24rem;
+    / max(var(--stage-size), 18rem) minmax(0, 24rem);
   gap: 0.9rem 2.5rem;
   place-content: center;
   padding: 0 1rem 1rem;
