@@ -23,7 +23,7 @@ These are proved for every board and every game. The proofs stop at the rules an
 - **A tap clears exactly one patch:** every cell of that color that's joined to the tapped one by a side, including across the back, and no other. The patch lists each cell once, and a tap on any of them leaves the same board.
 - **Every bubble holds a sequence that clears it in time,** and playing that sequence wins. This is checked on every call: the only way to make a `Puzzle` plays its solution through, and refuses it if it fails.
 - **A move does just what its preview worked out,** and costs one move. A tap on no cell, or after the game has ended, changes nothing.
-- **A preview's beads are right.** A cell is given one exactly when it will fall, with the number of rows and the color that it will land with, and the painter writes that number. That the beads reach the canvas is only tested.
+- **A preview's beads are right.** A cell is given one exactly when it will fall, with the number of rows and the color that it will land with, and the painter writes that number. Any mark that's painted is for its cell's color, or on a bead for the color that it will land with. That the beads and the marks reach the canvas is only tested.
 - **The bubble pops** exactly when the moves are used up and cells remain, so the last move can still win.
 - **Undo** brings back the board from before the last tap, and gives back the move. It works whenever there's a tap to take back and the game hasn't ended, and never afterward.
 - **A hint's route wins,** once the moves that it names have been taken back. A later hint never turns back someone who has followed it. That a hint asks for few undos is only tested.
@@ -37,9 +37,9 @@ Finding a patch, a fall, a tap, an undo and playing a saved game again are prove
 
 - **That the generator comes up with a bubble.** It tries at random until it has enough, and nothing proves that it ends. The tests try every numbered bubble, and several hundred dates.
 - **That the bubbles stay the same.** Saved stars and games name only their bubble, so site/src/rules/golden/offered.txt pins all 24 and some daily ones, and a hash pins every day from January 2027 to January 2028. Three of them are checked in the browser too.
-- **What the page does with the rules:** where a click lands, however the bubble is turned, the colors on the canvas, the animation, the maps, the wording, gestures, keys, saving and the layout. After every event of a page test, three claims check that a hint on the screen has been counted against the stars, that its ringed patch begins a way to win, and that its route has been remembered.
+- **What the page does with the rules:** where a click lands, however the bubble is turned, the colors and the marks' shapes on the canvas, the animation, the maps, the wording, gestures, keys, saving and the layout. After every event of a page test, three claims check that a hint on the screen has been counted against the stars, that its ringed patch begins a way to win, and that its route has been remembered.
 
-Nothing checks the shape of the marks on the canvas, the film or the spray. The sounds are played in the tests, but nothing listens to them, or to their muting.
+Nothing checks the film or the spray. The sounds are played in the tests, but nothing listens to them, or to their muting.
 
 ## What the brief left open
 

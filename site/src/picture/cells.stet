@@ -91,6 +91,11 @@ fn side_of(point: Point) -> Side {
 fn paint_face(pen: CanvasRenderingContext2D, globe: Globe, tile: Tile) {
   claim before paint_bead(_, tint, rows) { tile.fate == :falls(rows, tint) }
 
+  // Someone who can't tell the colors apart plays by the marks alone.
+  claim before paint_mark(_, tint, _) {
+    tint == if tile.fate is :falls(_, landed) { landed } else { tile.tint }
+  }
+
   on_tile(pen, globe, tile, () => match tile.fate {
     :falls(rows, tint) => paint_bead(pen, tint, rows)
     else => paint_mark(pen, tile.tint, tile.color)
