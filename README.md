@@ -47,7 +47,7 @@ Nothing checks the film or the spray. The sounds are played in the tests, but no
 - Undo is free during a game, but a pop is final. After one, the page offers to play its solution.
 - Clearing a bubble earns one star, two if that try took no hint, and three if it also made par. Watching the solution earns none.
 - Par is the length of the page's own solution, which isn't always the shortest. A hint's search can miss a route too, so it may ask for an undo that wasn't needed.
-- Each numbered bubble is lost by always clearing the largest patch. The daily one is chosen to punish that too, but it's not guaranteed to.
+- Always clearing the largest patch loses every numbered bubble but 6, 7, 8 and 11, which can be won that way by breaking the ties well. The daily one is chosen to punish it too, but it's not guaranteed to.
 - Only the patch that's being previewed can be cleared. A click, a tap or Enter on any other previews it, as when it has just fallen under a resting mouse.
 - Clicks are ignored while cells are falling, so that a double click costs one move. They're also ignored for half a second after a bubble appears or a dialog closes, so that a double click on a button costs none.
 - The daily bubble changes at the player's own midnight, and its stars aren't part of the total.

@@ -1,6 +1,8 @@
 import codec
 import sha256
+import ./fall { drain }
 import ./game { Game }
+import ./patch { all_patches }
 import ./solver { hasty_move_count }
 
 fn is_won_by_its_solution(puzzle: Puzzle) -> Bool {
@@ -14,6 +16,31 @@ test "every numbered bubble is won by its solution, and lost in haste" {
   puzzle = Level.numbered(number).puzzle()
   expect is_won_by_its_solution(puzzle)
   expect hasty_move_count(puzzle.board) > puzzle.move_limit
+}
+
+// `hasty_move_count` takes one of the patches that tie for largest, and a player may take any.
+fn is_won_by_largest_patches(start: Board, moves: Int) -> Bool {
+  var boards = Set.of([start])
+  for _ in 0..moves {
+    var next = Set<Board>()
+    for board in boards {
+      patches = all_patches(board)
+      largest = patches.map(patch => patch.size).max() else return true
+      for patch in patches {
+        if patch.size == largest { _ = next.add(drain(board, patch)) }
+      }
+    }
+
+    boards = next
+  }
+
+  boards.any(board => board.is_empty())
+}
+
+test "just four numbered bubbles can be won by always clearing a largest patch" {
+  number = each(1..=last_number)
+  puzzle = Level.numbered(number).puzzle()
+  expect is_won_by_largest_patches(puzzle.board, puzzle.move_limit) == [6, 7, 8, 11].has(number)
 }
 
 test "each day has a bubble of its own" {
