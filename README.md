@@ -37,6 +37,7 @@ Finding a patch, a fall, a tap, an undo and playing a saved game again are prove
 
 - **That the generator comes up with a bubble.** It tries at random until it has enough, and nothing proves that it ends. The tests try every numbered bubble, and several hundred dates.
 - **That the bubbles stay the same.** Saved stars and games name only their bubble, so site/src/rules/golden/offered.txt pins all 24 and some daily ones, and a hash pins every day from January 2027 to January 2028. Three of them are checked in the browser too.
+- **That the move which is made is the one on the screen.** Generated mixes of mouse, finger and keyboard compare each move with the preview from before it. No test has a pen.
 - **What the page does with the rules:** where a click lands, however the bubble is turned, the colors and the marks' shapes on the canvas, the animation, the maps, the wording, gestures, keys, saving and the layout. After every event of a page test, three claims check that a hint on the screen has been counted against the stars, that its ringed patch begins a way to win, and that its route has been remembered.
 
 Nothing checks the film or the spray. The sounds are played in the tests, but nothing listens to them, or to their muting.
@@ -53,11 +54,21 @@ Nothing checks the film or the spray. The sounds are played in the tests, but no
 - The daily bubble changes at the player's own midnight, and its stars aren't part of the total.
 - The stars, the current game and the sound setting are kept in the browser. Tabs share their stars, and the game that was last played is the one that's resumed.
 
+## Questions for the owner
+
+The brief doesn't settle these, so each stays as it was built.
+
+- **Should help outlast a restart?** A restart begins an unaided try, so someone can take hints or watch the solution, and then copy it for three stars. The help could stay with the bubble until it's cleared.
+- **Should a game be harder to throw away?** R, Restart and choosing another bubble drop it at once, with no undo, and R is near H and U. The page could ask first, or keep a game for each bubble.
+- **What should become of yesterday's daily bubble?** It's resumed under the title "Daily bubble", with no date, and the shelf never shows the stars that it then earns. It could show its date, or give way to today's.
+- **Should a hint search longer?** After random openings, about one in twenty of the hints that asked for an undo didn't need one. A wider search would miss fewer, and take longer.
+- **Should bubbles 6, 7, 8 and 11 be replaced,** since the largest patch can win them? New ones would need new keys, and would lose their stars.
+
 ## The code
 
 | In site/src | What it has |
 |-|-|
-| rules/ | The board, patches, falls, the game, hints and stars, with their claims. `blower` makes puzzles by playing backward from an empty bubble, and `solver` looks for shorter ways. |
+| rules/ | The board, patches, falls, the game, hints, stars and what's saved of a try, with their claims. `blower` makes puzzles by playing backward from an empty bubble, and `solver` looks for shorter ways. |
 | picture/ | The projection onto the bubble, the timeline of a fall, and the painting. |
 | state/ | The game that's being played, the bubble's turning, storage and sound. |
 | views/ | The canvas and its pointer, the maps, the panel and the dialogs. |
