@@ -24,7 +24,10 @@ test "a patch across the back drains the columns at both ends" {
   expect tapped(3, ["1221", "0120"], 3, 0) == Board.drawn(3, [".22.", "2122"])
 }
 
-test "a tap removes as many cells as its patch has" (sketch: Sketch) {
+// Tapping every cell takes time with the cube of their number. The largest bubble has 60.
+type SmallSketch = Sketch where it.board().cell_count() <= 200
+
+test "a tap removes as many cells as its patch has" (sketch: SmallSketch) {
   board = sketch.board()
   for spot in board.spots() {
     expect after_tap(board, spot).cell_count() == board.cell_count() - patch_at(board, spot).size
