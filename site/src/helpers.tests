@@ -88,3 +88,18 @@ pub fn open_game(level: Str, taps: [(Int, Int)]) -> BrowserTab {
   tab.reload()
   tab
 }
+
+pub fn make_moves(tab: BrowserTab, taps: [(Int, Int)]) {
+  for (column, row) in taps { click_on_map(tab, column, row) }
+}
+
+// The board ignores clicks for a moment after this button has uncovered it.
+pub fn click_and_wait(tab: BrowserTab, button: Str) {
+  tab.click(button)
+  wait(1s)
+}
+
+pub fn open_bubble(tab: BrowserTab, number: Int) {
+  tab.click("Bubbles")
+  click_and_wait(tab, css(".level:nth-child({number})"))
+}
