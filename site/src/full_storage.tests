@@ -1,6 +1,6 @@
 // What becomes of a save that the browser refused.
-import test_tabs { BrowserTab }
-import ./helpers { click_and_wait, counter, make_moves, open_page }
+import test_tabs { css }
+import ./helpers { cell, click_and_wait, counter, make_moves, open_bubble, open_game, open_page }
 
 with test_tabs
 
@@ -16,4 +16,35 @@ test "stars that were won while storage was full go in with the next move" {
   expect tab.is_visible("Bubble 2") and counter(tab) == "3 moves left"
   tab.click("Bubbles")
   expect tab.is_visible("3 of 72 stars")
+}
+
+// The other tab wins nothing, another bubble, or the same one with a better result.
+test "whichever save works next has the stars that were refused, and keeps another tab's" {
+  set_time_limit(120s)
+  next_save =
+    each(cell(4, 1), "Undo", "Hint", "Restart", "Mute", css(".level:last-child"), css(".daily"))
+  (won_elsewhere, total) = each((none, 1), (some(3), 4), (some(1), 3))
+  tab = open_game("1", [(1, 1), (4, 1), (7, 1)])
+  other = open_page()
+  tab.set_storage_full(true)
+  tab.click("Hint")
+  make_moves(tab, [(0, 0)])
+  click_and_wait(tab, "Next bubble")
+  make_moves(tab, [(1, 1)])
+  tab.set_storage_full(false)
+  if won_elsewhere == 1 { make_moves(other, [(0, 0)]) }
+  if won_elsewhere == 3 {
+    open_bubble(other, 3)
+    make_moves(other, [(0, 0), (4, 0), (4, 0)])
+  }
+
+  if not tab.is_visible(next_save) {
+    tab.click("Bubbles")
+    expect tab.is_visible("{total} of 72 stars")
+  }
+
+  tab.click(next_save)
+  tab.reload()
+  tab.click("Bubbles")
+  expect tab.is_visible("{total} of 72 stars")
 }
