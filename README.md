@@ -53,6 +53,7 @@ Nothing checks the film or the spray. The sounds are played in the tests, but no
 - Clicks are ignored while cells are falling, so that a double click costs one move. They're also ignored for half a second after a bubble appears or a dialog closes, so that a double click on a button costs none.
 - The daily bubble changes at the player's own midnight, and its stars aren't part of the total.
 - The stars, the current game and the sound setting are kept in the browser. Tabs share their stars, and the game that was last played is the one that's resumed.
+- Stars that the browser had no room for go in with that tab's next save that works, of any kind.
 
 ## Questions for the owner
 

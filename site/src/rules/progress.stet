@@ -37,6 +37,18 @@ pub fn Record.add(edit self, key: Str, stars: Stars) {
   if stars > @stars_at(key) { @stars[key] = stars }
 }
 
+// Returns the better result for each level.
+pub fn Record.joined(self, other: Record) -> Record {
+  claim every key: Text {
+    (result.stars.get(key) else 0) == max(@stars.get(key) else 0, other.stars.get(key) else 0)
+  }
+
+  var best = self
+  for key, stars in other.stars { best.add(key, stars) }
+
+  best
+}
+
 // All that the page has to remember about a try. `promised` is the game that the last hint foresaw.
 pub data Try { game: Game, help: Help = :unaided, promised: List<Spot> = [] }
 

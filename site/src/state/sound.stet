@@ -1,11 +1,10 @@
 // The sounds of a move, which keep time with its animation.
 import browser
-import storage
 import ../picture/draining { fizz_seconds, row_seconds }
 import ../rules/game { Fall, Outcome }
+import ./saved
 
-live setting = storage.slot("sound", true)
-pub live is_on = @setting.value
+pub live is_on = saved.is_sound_on
 
 // A browser allows sound only after a click or a key press, so this is made for the first note.
 var audio: AudioContext? = none
@@ -13,7 +12,7 @@ var audio: AudioContext? = none
 // These are pentatonic, so that any of them sound well together.
 const scale = [523.25, 587.33, 659.25, 783.99, 880.0, 1046.5]
 
-pub fn toggle() { @setting.set(not @is_on) }
+pub fn toggle() { saved.keep_sound(not @is_on) }
 
 // A larger patch goes with a deeper blip, and each row of the fall rings a higher note.
 pub fn play_move(move: Fall, outcome: Outcome) {
