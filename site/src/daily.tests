@@ -1,0 +1,30 @@
+import clock { FakeClock }
+import test_tabs { BrowserTab, css, wait }
+import ./helpers { click_and_wait, make_moves, open_page }
+
+with test_tabs
+
+const noon_on_7_january = 1_799_323_200_000
+
+fn heading(tab: BrowserTab) -> Text { tab.texts(css(".heading h2")).join("") }
+
+test "yesterday's bubble doesn't pass for today's"
+    with Clock = FakeClock { ms: noon_on_7_january } {
+  set_time_limit(120s)
+  tab = open_page()
+  tab.click("Bubbles")
+  click_and_wait(tab, css(".daily"))
+  make_moves(tab, [(0, 0)])
+  tab.hide()
+  wait(24h)
+  tab.show()
+  tab.reload()
+  expect tab.is_enabled("Undo")
+  expect heading(tab) == "Daily bubble Jan 7, 2027"
+
+  tab.click("Bubbles")
+  expect tab.name_of(css(".daily")) == "Daily bubble Jan 8, 2027 0 of 3 stars"
+  tab.click(css(".daily"))
+  expect heading(tab) == "Daily bubble Jan 8, 2027"
+  expect tab.count(css(".now .tile")) == 50 and tab.is_disabled("Undo")
+}
