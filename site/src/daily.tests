@@ -8,6 +8,13 @@ const noon_on_7_january = 1_799_323_200_000
 
 fn heading(tab: BrowserTab) -> Text { tab.texts(css(".heading h2")).join("") }
 
+fn come_back_after(tab: BrowserTab, days: Int) {
+  tab.hide()
+  wait(24h * days)
+  tab.show()
+  tab.reload()
+}
+
 test "yesterday's bubble doesn't pass for today's"
     with Clock = FakeClock { ms: noon_on_7_january } {
   set_time_limit(120s)
@@ -15,10 +22,7 @@ test "yesterday's bubble doesn't pass for today's"
   tab.click("Bubbles")
   click_and_wait(tab, css(".daily"))
   make_moves(tab, [(0, 0)])
-  tab.hide()
-  wait(24h)
-  tab.show()
-  tab.reload()
+  come_back_after(tab, 1)
   expect tab.is_enabled("Undo")
   expect heading(tab) == "Daily bubble Jan 7, 2027"
 
@@ -27,4 +31,24 @@ test "yesterday's bubble doesn't pass for today's"
   tab.click(css(".daily"))
   expect heading(tab) == "Daily bubble Jan 8, 2027"
   expect tab.count(css(".now .tile")) == 50 and tab.is_disabled("Undo")
+}
+
+// A test starts on March 1 in Berlin, and on February 28 in Honolulu.
+test "a daily bubble is headed as the shelf offered it, in any language and on any later day" {
+  set_time_limit(120s)
+  (language, zone) =
+    each(("en-US", "Pacific/Honolulu"), ("de", "Europe/Berlin"), ("ja", "Pacific/Kiritimati"))
+  tab = open_page(time_zone: zone, language: language)
+  var headings = Set<Text>()
+  for days in [1, 31, 365] {
+    tab.click("Bubbles")
+    offered = tab.texts(css(".daily > span:has(small)")).join("")
+    tab.click(css(".daily"))
+    expect heading(tab) == offered
+    come_back_after(tab, days)
+    expect heading(tab) == offered
+    headings.add(offered)
+  }
+
+  expect headings.size == 3
 }

@@ -5,9 +5,10 @@ import ./picture/globe { Globe, reach }
 pub const canvas = css("canvas")
 
 // Frames are few and small, since each takes a while without a GPU.
-pub fn open_page(time_zone: Str = "UTC") -> BrowserTab {
+pub fn open_page(time_zone: Str = "UTC", language: Str = "en-US") -> BrowserTab {
   tab = open_blank_tab()
   tab.set_time_zone(time_zone)
+  tab.set_language(language)
   tab.set_frame_rate(3)
   tab.resize(400, 800)
   tab.visit("/")
