@@ -156,12 +156,13 @@ test "the game is the same with less motion" {
   expect [3.5, 1.5].map(up => paint_at(tab, 5.0, up)) == ["nothing", "rose"]
 }
 
-test "the largest bubble and its buttons fit on the screen" {
+test "the largest bubble and its buttons fit on the screen, as does the daily one" {
   set_time_limit(120s)
+  bubble = each("Bubble 24, 0 stars", css(".daily"))
   (width, height) = each((360, 740), (844, 390), (820, 1100), (1366, 660), (683, 650))
   tab = open_page()
   tab.click("Bubbles")
-  tab.click("Bubble 24, 0 stars")
+  tab.click(bubble)
   tab.resize(width, height)
   expect not tab.overflows_horizontally(css("html"))
   for part in [canvas, css(".controls")] {

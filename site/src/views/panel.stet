@@ -2,6 +2,7 @@
 import icons { Icon }
 import ../rules/levels { advice_for }
 import ../state/play
+import ./shelf { Title }
 import ./wording { forecast, hint_text }
 
 pub view Heading() {
@@ -9,7 +10,7 @@ pub view Heading() {
 
   <div class="heading">
     <hgroup>
-      <h2>{play.level.title()}</h2>
+      <h2><Title level={play.level}/></h2>
       <p class="par">
         "Par {play.game.puzzle.par()} · {play.game.board.cell_count().with_noun("cell", "cells")} left"
       </p>

@@ -37,7 +37,7 @@ pub view Shelf() {
       </header>
       <button class="daily" on.click={choose(:daily(today))}>
         <Icon name={icons.calendar_days}/>
-        <span>"Daily bubble " <small>{locale.date(today)}</small></span>
+        <span><Title level={:daily(today)}/></span>
         <StarRow stars={saved.stars_at(:daily(today))}/>
       </button>
       <div class="levels">
@@ -61,6 +61,11 @@ view LevelButton(level: Level, number: Int) {
     <strong>{number}</strong>
     <StarRow stars={@stars}/>
   </button>
+}
+
+pub view Title(level: Level) {
+  <span>{level.title()}</span>
+  if level is :daily(date) { " " <small>{locale.date(date)}</small> }
 }
 
 pub view StarRow(stars: Stars) {
