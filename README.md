@@ -39,8 +39,9 @@ Finding a patch, a fall, a tap, an undo and playing a saved game again are prove
 - **That the bubbles stay the same.** Saved stars and games name only their bubble, so site/src/rules/golden/offered.txt pins all 24 and some daily ones, and a hash pins every day from January 2027 to January 2028. Three of them are checked in the browser too.
 - **That the move which is made is the one on the screen.** Generated mixes of mouse, finger and keyboard compare each move with the preview from before it. No test has a pen.
 - **What the page does with the rules:** where a click lands, however the bubble is turned, the colors and the marks' shapes on the canvas, the animation, the maps, the wording, gestures, keys, saving and the layout. After every event of a page test, three claims check that a hint on the screen has been counted against the stars, that its ringed patch begins a way to win, and that its route has been remembered.
+- **That a muted page starts no note,** through a move, a win, a pop and a solution, and that an unmuted one does. A fake speaker listens.
 
-Nothing checks the film or the spray. The sounds are played in the tests, but nothing listens to them, or to their muting.
+Nothing checks the film, the spray, or what the notes sound like.
 
 ## What the brief left open
 

@@ -1,4 +1,5 @@
 import ./state/play
+import ./state/sound { Speaker, WebAudio }
 import ./views/bubble { Bubble }
 import ./views/cycle { Cycle }
 import ./views/ending { Ending }
@@ -7,6 +8,8 @@ import ./views/maps { Maps }
 import ./views/panel { Advice, Controls, Forecast, Heading }
 import ./views/shelf { Shelf }
 import ./views/toolbar { Toolbar }
+
+with Speaker = WebAudio {}
 
 view Page() {
   <div class="page" on.keydown={keys.press(event)}>

@@ -31,9 +31,26 @@ pub fn play_move(move: Fall, outcome: Outcome) {
   }
 }
 
-// The note slides from one pitch to another as it fades. Its delay and length are in seconds.
 fn ring(delay: F64, from: F64, to: F64, length: F64) {
   if not @is_on { return }
+  Speaker.start_note(delay, from, to, length)
+}
+
+// This is a port so that a test can listen.
+pub port Speaker {
+  // The note slides from one pitch to another as it fades. Its delay and length are in seconds.
+  start_note(delay: F64, from: F64, to: F64, length: F64)
+}
+
+pub data WebAudio {}
+
+pub WebAudio is Speaker {
+  fn start_note(self, delay: F64, from: F64, to: F64, length: F64) {
+    start_oscillator(delay, from, to, length)
+  }
+}
+
+fn start_oscillator(delay: F64, from: F64, to: F64, length: F64) {
   if @audio is none and window.supports("AudioContext") { @audio = AudioContext() }
   context = @audio else return
 
