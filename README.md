@@ -10,14 +10,14 @@ There are 24 bubbles, of which the first three are lessons, and a new one each d
 
 It's written in Stet, whose pages are experimental. This one has only been tried in Chromium. Running it needs Node 22.15 or later.
 
-    stet run --watch    # serves it at http://127.0.0.1:8080
-    stet prove          # proves the claims
-    stet test           # runs the tests, many of them in Chromium
-    stet release        # writes the site to site/dist
+    stet run --watch     # serves it at http://127.0.0.1:8080
+    stet prove           # proves the claims
+    stet test --scripts  # runs the tests, many of them in Chromium, and one with Python
+    stet release         # writes the site to site/dist
 
 ## The rules, and what's proved
 
-These are proved for every board and every game. The proofs stop at the rules and the preview, and don't cover the handlers that call them.
+These are proved for every board and every game. All but one of the proofs stop at the rules and the preview, and don't cover the handlers that call them.
 
 - **A cell's color advances by exactly the number of rows that it fell,** wrapping around the cycle. It falls one row for each cleared cell below it, and a cell with none below it keeps its place and its color. No board can hold a color from outside its cycle.
 - **A tap clears exactly one patch:** every cell of that color that's joined to the tapped one by a side, including across the back, and no other. The patch lists each cell once, and a tap on any of them leaves the same board.
@@ -29,6 +29,7 @@ These are proved for every board and every game. The proofs stop at the rules an
 - **A hint's route wins,** once the moves that it names have been taken back. A later hint never turns back someone who has followed it. That a hint asks for few undos is only tested.
 - **Stars** follow the rule below, given how much help a try had. Recording a result keeps that bubble's best, and changes no other's.
 - **A saved game comes back as it was,** with all that can be undone, the help that it had and the last hint's route. The exception is a solution that was being shown, which starts afresh. Writing it to the browser and reading it back is only tested.
+- **A pen or a finger that leaves doesn't move the aim,** so its preview stays for the second tap. This one is about a handler, `leave`.
 - **No two days have the same seed.** That their bubbles differ is only tested, for thirteen months.
 
 Finding a patch, a fall, a tap, an undo and playing a saved game again are proved to end without a panic. The search for a hint is proved to end. The other claims are about calls that return. Many assume that playing a solution through returns, which is proved too, unless it runs out of stack. It goes one call deeper for each tap.
@@ -37,7 +38,7 @@ Finding a patch, a fall, a tap, an undo and playing a saved game again are prove
 
 - **That the generator comes up with a bubble.** It tries at random until it has enough, and nothing proves that it ends. The tests try every numbered bubble, and several hundred dates.
 - **That the bubbles stay the same.** Saved stars and games name only their bubble, so site/src/rules/golden/offered.txt pins all 24 and some daily ones, and a hash pins every day from January 2027 to January 2028. Three of them are checked in the browser too.
-- **That the move which is made is the one on the screen.** Generated mixes of mouse, finger and keyboard compare each move with the preview from before it. No test has a pen.
+- **That the move which is made is the one on the screen.** Generated mixes of mouse, finger and keyboard compare each move with the preview from before it. Stet's test tabs have no pen, so test/pen.py taps the built site with one.
 - **What the page does with the rules:** where a click lands, however the bubble is turned, the colors and the marks' shapes on the canvas, the animation, the maps, the wording, gestures, keys, saving and the layout. After every event of a page test, three claims check that a hint on the screen has been counted against the stars, that its ringed patch begins a way to win, and that its route has been remembered.
 - **That a muted page starts no note,** through a move, a win, a pop and a solution, and that an unmuted one does. A fake speaker listens.
 

@@ -53,6 +53,8 @@ fn lift(event: PointerEvent) {
 
 // A finger leaves each time that it's lifted, and so may a pen, so their previews have to stay.
 pub fn leave(event: PointerEvent) {
+  claim if event.touch or event.pen { play.aim_at never called } else { play.aim_at(none) called }
+
   if not event.touch and not event.pen { play.aim_at(none) }
 }
 
