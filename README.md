@@ -57,15 +57,19 @@ Nothing checks the film, the spray, or what the notes sound like.
 - The stars, the current game and the sound setting are kept in the browser. Tabs share their stars, and the game that was last played is the one that's resumed.
 - Stars that the browser had no room for go in with that tab's next save that works, of any kind.
 
-## Questions for the owner
+## Kept tries, and undoing a restart
 
-The brief doesn't settle these, so each stays as it was built.
+- Each bubble keeps its unfinished try. Opening it, from the shelf or by Next bubble, brings back its moves, what can be undone, its help and the last hint's route, which the next hint keeps to. The ring isn't drawn again until Hint is pressed. A try that had ended, or was showing the solution, starts afresh.
+- The shelf marks each bubble whose unfinished try has a move or a hint. A screen reader calls it "in progress".
+- A reload opens the game that was played last, even if it had ended. Opening a bubble counts as playing it.
+- Where two tabs play the same bubble, each goes on with its own game, and the later save is kept. If that's an unfinished try, choosing the bubble on the shelf opens it in either tab.
+- After an unfinished try is restarted, Undo brings it back whole. The offer lasts, through a reload or a visit to another bubble, until the new try's first move or hint. Meanwhile R does nothing, and the shelf doesn't mark that bubble. A try that had ended, or was showing the solution, is never brought back.
 
-- **Should help outlast a restart?** A restart begins an unaided try, so someone can take hints or watch the solution, and then copy it for three stars. The help could stay with the bubble until it's cleared.
-- **Should a game be harder to throw away?** R, Restart and choosing another bubble drop it at once, with no undo, and R is near H and U. The page could ask first, or keep a game for each bubble.
-- **What should become of yesterday's daily bubble?** It's resumed under the title "Daily bubble", with no date, and the shelf never shows the stars that it then earns. It could show its date, or give way to today's.
-- **Should a hint search longer?** After random openings, about one in twenty of the hints that asked for an undo didn't need one. A wider search would miss fewer, and take longer.
-- **Should bubbles 6, 7, 8 and 11 be replaced,** since the largest patch can win them? New ones would need new keys, and would lose their stars.
+## What the owner has decided
+
+- A restart begins an unaided try, even after a hint or a watched solution. Learning a route is fair play.
+- A hint searches no longer than it does now. After random openings, about one in twenty of the hints that ask for an undo don't need one.
+- Bubbles 6, 7, 8 and 11 stay, as do all the others.
 
 ## The code
 
