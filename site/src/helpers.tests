@@ -55,6 +55,12 @@ pub fn paint_at(tab: BrowserTab, across: F64, up: F64) -> Str {
 
 pub fn counter(tab: BrowserTab) -> Text { tab.texts(css(".counter")).join("") }
 
+// Returns how many of each are left.
+pub fn moves_and_cells(tab: BrowserTab) -> (Int, Int) {
+  moves = tab.texts(css(".counter strong")).join("").to_int() else panic("there's no counter")
+  (moves, tab.count(css(".now .tile")))
+}
+
 // This clears either of the first two lessons.
 pub fn clear_lesson(tab: BrowserTab) {
   for (column, row) in [(2, 1), (4, 1), (7, 1), (4, 0)] { click_cell(tab, column, row) }

@@ -52,6 +52,19 @@ pub fn Record.joined(self, other: Record) -> Record {
 // All that the page has to remember about a try. `promised` is the game that the last hint foresaw.
 pub data Try { game: Game, help: Help = :unaided, promised: List<Spot> = [] }
 
+pub fn Try.fresh(take puzzle: Puzzle) -> Try { Try { game: Game(puzzle) } }
+
+pub fn Try.is_fresh(self) -> Bool {
+  claim result == (self == Try.fresh(@game.puzzle))
+
+  @game.taps.is_empty() and @help == :unaided and @promised.is_empty()
+}
+
+// Returns true if this is the player's own unfinished try, and has had a move or a hint.
+pub fn Try.is_under_way(self) -> Bool {
+  @game.outcome() == :playing and @help != :shown and not @is_fresh()
+}
+
 // No board is kept. The taps are played again on the next visit, and a hint plays a promise through
 // before it relies on it, so no saved game can break a rule.
 pub data Bookmark {
@@ -59,6 +72,8 @@ pub data Bookmark {
   taps: List<Spot> = [],
   help: Help = :unaided,
   promised: List<Spot> = [],
+  // This try was restarted, so the board is fresh until Undo brings it back.
+  is_set_aside: Bool = false,
 }
 
 Bookmark is Json

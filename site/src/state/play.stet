@@ -4,17 +4,18 @@ import ../picture/globe { Globe }
 import ../picture/scene { Happening }
 import ../picture/tiles
 import ../rules/board { Spot }
-import ../rules/game { Fall, Game }
+import ../rules/game { Fall }
 import ../rules/hint { Hint }
 import ../rules/levels { Level }
-import ../rules/progress { Try, stars_for }
-import ../rules/puzzle { Puzzle }
+import ../rules/progress { stars_for }
+import ../rules/sitting { Sitting }
 import ./saved
 import ./sound
 import ./turning
 
 pub var level = Level.numbered(1)
-var current = Try { game: Game(@level.puzzle()) }
+var sitting = Sitting(@level.puzzle())
+live current = @sitting.current
 pub live game = @current.game
 pub live help = @current.help
 
@@ -42,8 +43,8 @@ pub live stars = stars_for(@game, @help)
 pub live hinted = if @clue is some(clue) and clue.undos == 0 { clue.route.first() } else { none }
 pub live is_showing_solution = show_solution.running
 pub live can_move = @outcome == :playing and not @is_showing_solution
-pub live can_undo = @can_move and @game.can_undo()
-pub live can_restart = @current != Try { game: Game(@game.puzzle) }
+pub live can_undo = @can_move and @sitting.can_undo()
+pub live can_restart = not @current.is_fresh()
 
 // With nothing else to preview, the page previews the hint.
 pub live preview = if @is_showing_solution {
@@ -65,23 +66,27 @@ pub live still_tiles = if @preview is some(fall) {
 task resume {
   place = saved.last_place()
   @level = Level.from_key(place.level) else return
-  @current = place.resumed(@level.puzzle())
+  @sitting = Sitting.resumed(place, @level.puzzle())
   turning.face_front(@columns)
   face_what_is_left()
 }
 
-fn save() { saved.keep_place(@current.bookmark(@level.key())) }
+fn save() { saved.keep_place(@sitting.bookmark(@level.key())) }
 
 pub fn open(level: Level) {
   @level = level
-  begin(level.puzzle())
+  @sitting = Sitting(level.puzzle())
+  begin()
 }
 
-pub fn restart() { begin(@game.puzzle) }
+pub fn restart() {
+  if not @can_restart { return }
+  @sitting.restart()
+  begin()
+}
 
-fn begin(take puzzle: Puzzle) {
+fn begin() {
   show_solution.stop()
-  @current = Try { game: Game(puzzle) }
   turning.face_front(@columns)
   show(:blown)
   wait_out_double_click()
@@ -90,8 +95,10 @@ fn begin(take puzzle: Puzzle) {
 pub fn undo() {
   if not @can_undo { return }
   given = copy @clue
-  @current.game.undo()
+  undoes_restart = @sitting.set_aside is not none
+  @sitting.undo()
   show(:undone)
+  if undoes_restart { face_what_is_left() }
   if given is some(followed) and followed.undos > 0 {
     offer(Hint { ..followed, undos: followed.undos - 1 })
   }
@@ -99,8 +106,7 @@ pub fn undo() {
 
 pub fn ask_for_hint() {
   if not @can_move { return }
-  found = hint.give(@game, edit @current.promised)
-  @current.help = :hinted
+  found = @sitting.take_hint()
   save()
   offer(found)
 }
@@ -113,7 +119,7 @@ fn offer(take clue: Hint) {
 
 pub fn watch_solution() {
   restart()
-  @current.help = :shown
+  @sitting.begin_solution()
   show_solution()
 }
 
@@ -184,7 +190,7 @@ pub fn choose(spot: Spot) {
 }
 
 fn tap(spot: Spot) {
-  move = @current.game.tap(spot) else return
+  move = @sitting.tap(spot) else return
   show(:tapped(move))
   sound.play_move(move, @outcome)
   if @stars > 0 { saved.award(@level, @stars) }

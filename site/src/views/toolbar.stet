@@ -68,6 +68,11 @@ view Help(on.close) {
       " Par is the length of the way that this page knows. You earn one star for clearing a bubble,"
       " two if you took no hint, and three if you also made par."
     </p>
+    <p>
+      <strong>"A restart can be undone."</strong>
+      " Undo brings back the unfinished try, along with any help that it had, until you make a move"
+      " or take a hint in the new one. A pop is final."
+    </p>
     <div class="for-mice">
       <p>"On the keyboard, Enter clears the patch that you've moved to."</p>
       <shortcuts.Sheet commands={keys.commands}/>

@@ -1,0 +1,93 @@
+// A player's time with one bubble: the try on the board, and the one that a restart set aside.
+import ./board { Spot }
+import ./game { Fall, Game }
+import ./hint { Hint }
+import ./progress { Bookmark, Try }
+import ./puzzle { Puzzle }
+
+pub type Sitting { pub readonly current: Try, pub readonly set_aside: Try? }
+  // A try that has ended, or was showing the solution, can never be brought back.
+  claim if @set_aside is some(left) { left.game.outcome() == :playing and left.help != :shown }
+  // Bringing one back never costs a move or a hint of the new try, and never changes the bubble.
+  claim if @set_aside is some(left) { @current == Try.fresh(left.game.puzzle) and left != @current }
+
+pub fn Sitting.new(take puzzle: Puzzle) -> Sitting {
+  Sitting { current: Try.fresh(puzzle), set_aside: none }
+}
+
+pub fn Sitting.tap(edit self, spot: Spot) -> Fall? {
+  claim result == (old @current).game.preview(spot)
+  claim if result is none { self == old self } else { @set_aside is none }
+  claim @current.help == old @current.help and @current.promised == old @current.promised
+
+  move = try @current.game.tap(spot)
+  @set_aside = none
+  move
+}
+
+pub fn Sitting.take_hint(edit self) -> Hint {
+  require @current.game.outcome() == :playing
+  claim @current.help == :hinted and @current.game == old @current.game and @set_aside is none
+
+  @set_aside = none
+  @current.help = :hinted
+  hint.give(@current.game, edit @current.promised)
+}
+
+pub fn Sitting.begin_solution(edit self) {
+  @set_aside = none
+  @current = Try { game: Game(@current.game.puzzle), help: :shown }
+}
+
+pub fn Sitting.restart(edit self) {
+  claim @current == Try.fresh(old @current.game.puzzle)
+
+  if @current.is_fresh() { return }
+  left = replace(edit @current, Try.fresh(@current.game.puzzle))
+  @set_aside = if left.is_under_way() { left } else { none }
+}
+
+pub fn Sitting.can_undo(self) -> Bool { @set_aside is not none or @current.game.can_undo() }
+
+// Takes back the restart, if that's still on offer, and otherwise the last tap.
+pub fn Sitting.undo(edit self) {
+  // A pop is final, and no undo washes out a hint.
+  claim if (old @current).game.outcome() != :playing { self == old self }
+  claim if old @current.help != :unaided { @current.help == old @current.help }
+
+  if @set_aside.take() is some(left) { @current = left } else { @current.game.undo() }
+}
+
+pub fn Sitting.bookmark(self, level: Str) -> Bookmark {
+  left = @set_aside else return @current.bookmark(level)
+  Bookmark { ..left.bookmark(level), is_set_aside: true }
+}
+
+pub fn Sitting.resumed(place: Bookmark, take puzzle: Puzzle) -> Sitting {
+  var sitting = Sitting { current: place.resumed(puzzle), set_aside: none }
+  if place.is_set_aside { sitting.restart() }
+  sitting
+}
+
+pub proof fn leaving_forgets_nothing(left: Sitting, level: Str) {
+  require left.current.help != :shown
+  claim Sitting.resumed(left.bookmark(level), left.current.game.puzzle) == left
+}
+
+pub proof fn a_restart_can_be_undone(before: Sitting) {
+  claim if before.current.is_under_way() { undone(restarted(before)) == before }
+  claim restarted(restarted(before)) == restarted(before)
+  claim if before.current.game.outcome() != :playing or before.current.help == :shown {
+    not restarted(before).can_undo()
+  }
+}
+
+fn restarted(take sitting: Sitting) -> Sitting {
+  sitting.restart()
+  sitting
+}
+
+fn undone(take sitting: Sitting) -> Sitting {
+  sitting.undo()
+  sitting
+}
