@@ -54,7 +54,7 @@ Nothing checks the film, the spray, or what the notes sound like.
 - Only the patch that's being previewed can be cleared. A click, a tap or Enter on any other previews it, as when it has just fallen under a resting mouse.
 - Clicks are ignored while cells are falling, so that a double click costs one move. They're also ignored for half a second after a bubble appears or a dialog closes, so that a double click on a button costs none.
 - The daily bubble changes at the player's own midnight, and its stars aren't part of the total. Its heading shows its own date, since a reload can resume an earlier day's. That one can't be chosen on the shelf.
-- The stars, the current game and the sound setting are kept in the browser. Tabs share their stars, and the game that was last played is the one that's resumed.
+- The stars, the tries and the sound setting are kept in the browser, and shared by its tabs. The lone game that the page's earlier version saved is taken in as a kept try.
 - Stars that the browser had no room for go in with that tab's next save that works, of any kind.
 
 ## Kept tries, and undoing a restart

@@ -29,7 +29,7 @@ test "nothing that's pressed at random breaks the page" {
   open_page().run_random_steps(60)
 }
 
-// All that a try remembers is saved, so the bookmark shows whether a key did anything.
+// All that a try remembers is saved, so the save shows whether a key did anything.
 test "a button is grayed out only when its key would change nothing" {
   set_time_limit(120s)
   (button, key) = each(("Undo", "u"), ("Hint", "h"), ("Restart", "r"))
@@ -39,8 +39,8 @@ test "a button is grayed out only when its key would change nothing" {
     wait(1s)
     waste_moves(tab, moves)
     for earlier in keys.words() { tab.press(earlier) }
-    (was_disabled, before) = (tab.is_disabled(button), tab.stored(:local, "bookmark"))
+    (was_disabled, before) = (tab.is_disabled(button), tab.stored(:local, "games"))
     tab.press(key)
-    if was_disabled { expect tab.stored(:local, "bookmark") == before }
+    if was_disabled { expect tab.stored(:local, "games") == before }
   }
 }

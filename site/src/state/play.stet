@@ -46,6 +46,10 @@ pub live can_move = @outcome == :playing and not @is_showing_solution
 pub live can_undo = @can_move and @sitting.can_undo()
 pub live can_restart = not @current.is_fresh()
 
+// Another tab has since saved a try of its own at this bubble.
+pub live is_overtaken =
+  saved.games.kept.get(@level.key()) is some(place) and place != @sitting.bookmark(@level.key())
+
 // With nothing else to preview, the page previews the hint.
 pub live preview = if @is_showing_solution {
   fall_at(@hinted)
@@ -64,18 +68,21 @@ pub live still_tiles = if @preview is some(fall) {
 }
 
 task resume {
-  place = saved.last_place()
+  place = saved.games.last
   @level = Level.from_key(place.level) else return
   @sitting = Sitting.resumed(place, @level.puzzle())
   turning.face_front(@columns)
   face_what_is_left()
 }
 
-fn save() { saved.keep_place(@sitting.bookmark(@level.key())) }
+// A solution plays by itself, so saving its moves could wipe out a try that's made in another tab.
+fn save() {
+  if @help != :shown { saved.keep_game(@level, @sitting) }
+}
 
 pub fn open(level: Level) {
   @level = level
-  @sitting = Sitting(level.puzzle())
+  @sitting = saved.opened(level)
   begin()
 }
 

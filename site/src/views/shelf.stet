@@ -20,7 +20,7 @@ fn close() {
 
 // Choosing the bubble that's being played goes back to it, and keeps its moves.
 fn choose(level: Level) {
-  if level != play.level or not play.can_move { play.open(level) }
+  if level != play.level or not play.can_move or play.is_overtaken { play.open(level) }
   close()
 }
 
