@@ -233,13 +233,14 @@ dialog small, dialog hgroup p { color: var(--soft-ink) }
 .stars .earned { color: var(--gold) }
 .stars .earned svg { fill: currentColor }
 
-.daily { width: 100%; min-height: 3.25rem; font-size: 1rem }
+.daily { width: 100%; min-height: 3.25rem; font-size: 1rem; text-align: start }
 .daily small { margin-left: 0.4rem }
 .daily .stars { margin-left: auto }
 
 .levels { display: grid; grid-template-columns: repeat(6, 1fr); gap: 0.6rem }
 
 .levels .level {
+  position: relative;
   display: grid;
   place-content: center;
   justify-items: center;
@@ -255,6 +256,10 @@ dialog small, dialog hgroup p { color: var(--soft-ink) }
 .levels .level.done { box-shadow: inset 4px 4px 12px rgb(77 184 255 / 0.6), inset -4px -4px 12px rgb(255 112 166 / 0.6) }
 .levels .level[aria-current] { outline: 2px solid var(--ink) }
 .levels .level:hover, .levels .level:focus-visible { scale: 1.1 }
+
+.under-way { display: grid; place-items: center; flex: none; width: 1.3rem; height: 1.3rem; border-radius: 50%; color: #1b1848; background: var(--rose) }
+.under-way svg { width: 0.8rem; height: 0.8rem; fill: currentColor }
+.level .under-way { position: absolute; top: -0.15rem; right: -0.15rem }
 
 /* A small screen has the two maps side by side. */
 
@@ -294,5 +299,6 @@ dialog small, dialog hgroup p { color: var(--soft-ink) }
 
 @media (max-width: 30rem) {
   h1 { font-size: 0.95rem }
+  .daily small { display: block; margin-left: 0 }
   .levels { grid-template-columns: repeat(4, 1fr) }
 }

@@ -1,6 +1,6 @@
 import clock { FakeClock }
 import test_tabs { BrowserTab, css, wait }
-import ./helpers { click_and_wait, make_moves, open_page }
+import ./helpers { click_and_wait, make_moves, open_game, open_page }
 
 with test_tabs
 
@@ -22,6 +22,8 @@ test "yesterday's bubble doesn't pass for today's"
   tab.click("Bubbles")
   click_and_wait(tab, css(".daily"))
   make_moves(tab, [(0, 0)])
+  tab.click("Bubbles")
+  expect tab.name_of(css(".daily")) == "Daily bubble Jan 7, 2027 in progress 0 of 3 stars"
   come_back_after(tab, 1)
   expect tab.is_enabled("Undo")
   expect heading(tab) == "Daily bubble Jan 7, 2027"
@@ -51,4 +53,15 @@ test "a daily bubble is headed as the shelf offered it, in any language and on a
   }
 
   expect headings.size == 3
+}
+
+test "the daily bubble's button has room for its mark on a phone" {
+  set_time_limit(120s)
+  tab = open_game("2027-03-01", [(0, 0)])
+  tab.click("Bubbles")
+  for width in [320, 360, 481] {
+    tab.resize(width, 740)
+    expect tab.is_visible(css(".daily .under-way"))
+      and not tab.overflows_horizontally(css(".daily"))
+  }
 }

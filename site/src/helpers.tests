@@ -110,3 +110,12 @@ pub fn open_bubble(tab: BrowserTab, number: Int) {
   tab.click("Bubbles")
   click_and_wait(tab, css(".level:nth-child({number})"))
 }
+
+// Lists the numbered bubbles that the shelf marks, and sees that a screen reader is told the same.
+pub fn marked_bubbles(tab: BrowserTab) -> List<Text> {
+  tab.click("Bubbles")
+  seen = tab.texts(css(".level:has(.under-way) strong"))
+  expect tab.texts(css(`.level[aria-label$=", in progress"] strong`)) == seen
+  click_and_wait(tab, "Close")
+  seen
+}

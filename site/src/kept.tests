@@ -1,5 +1,7 @@
 import test_tabs { css, wait }
-import ./helpers { make_moves, moves_and_cells, open_bubble, open_game, open_page, waste_moves }
+import ./helpers {
+  make_moves, marked_bubbles, moves_and_cells, open_bubble, open_game, open_page, waste_moves,
+}
 
 with test_tabs
 
@@ -11,6 +13,7 @@ test "each bubble keeps its try, whether it's opened from the shelf or by Next b
   make_moves(tab, [(1, 1)])
   tab.reload()
   expect tab.is_visible("Bubble 2") and moves_and_cells(tab) == (3, 38)
+  expect marked_bubbles(tab) == ["1", "2"]
 
   open_bubble(tab, 1)
   expect moves_and_cells(tab) == (3, 36)
@@ -19,6 +22,23 @@ test "each bubble keeps its try, whether it's opened from the shelf or by Next b
   make_moves(tab, [(4, 1), (7, 1), (0, 0)])
   tab.click("Next bubble")
   expect tab.is_visible("Bubble 2") and moves_and_cells(tab) == (3, 38)
+  expect marked_bubbles(tab) == ["2"]
+}
+
+test "the shelf marks a bubble just while its try has a move or a hint" {
+  set_time_limit(120s)
+  tab = open_game("1", [(1, 1)])
+  expect marked_bubbles(tab) == ["1"]
+  for (button, marked) in [("Undo", ""), ("Hint", "1"), ("Restart", ""), ("Undo", "1")] {
+    tab.click(button)
+    expect marked_bubbles(tab).join(" ") == marked
+  }
+}
+
+test "the help says that tries are kept" {
+  tab = open_page()
+  tab.click("How to play")
+  expect tab.is_visible("Each bubble keeps its unfinished try.")
 }
 
 test "two tabs that take turns keep each other's tries" {

@@ -53,7 +53,7 @@ test "any bubble can be chosen, and choosing the current one keeps its moves" {
   tab = open_page()
   click_on_map(tab, 1, 1)
   tab.click("Bubbles")
-  tab.click("Bubble 1, 0 stars")
+  tab.click("Bubble 1, 0 stars, in progress")
   expect counter(tab) == "4 moves left"
 
   tab.click("Bubbles")

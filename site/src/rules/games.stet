@@ -42,6 +42,11 @@ pub fn Games.opened(self, level: Str, take puzzle: Puzzle) -> Sitting {
   if @kept.get(level) is some(place) { Sitting.resumed(place, puzzle) } else { Sitting(puzzle) }
 }
 
+// A try that a restart has set aside doesn't count, since the bubble opens with a fresh board.
+pub fn Games.is_under_way(self, level: Str) -> Bool {
+  @kept.get(level) is some(place) and not place.is_set_aside
+}
+
 // The earlier version may still be open in a tab, so each change to its bookmark counts as a save.
 pub fn Games.inheriting(self, bookmark: Bookmark) -> Games {
   claim if bookmark == @inherited { result == self }
@@ -68,6 +73,10 @@ pub proof fn playing_one_bubble_changes_no_other(games: Games, played: Sitting, 
   claim every other: Text {
     other == level or after_playing(games, played, level).kept.get(other) == games.kept.get(other)
   }
+}
+
+pub proof fn the_shelf_marks_what_is_under_way(games: Games, left: Sitting, level: Str) {
+  claim after_playing(games, left, level).is_under_way(level) == left.current.is_under_way()
 }
 
 fn after_playing(take games: Games, sitting: Sitting, level: Str) -> Games {

@@ -32,6 +32,8 @@ pub fn award(level: Level, stars: Stars) {
   catch_up()
 }
 
+pub fn is_under_way(level: Level) -> Bool { @games.is_under_way(level.key()) }
+
 pub fn opened(level: Level) -> Sitting {
   read_again()
   @games.opened(level.key(), level.puzzle())

@@ -38,6 +38,7 @@ pub view Shelf() {
       <button class="daily" on.click={choose(:daily(today))}>
         <Icon name={icons.calendar_days}/>
         <span><Title level={:daily(today)}/></span>
+        if saved.is_under_way(:daily(today)) { <UnderWayMark/> }
         <StarRow stars={saved.stars_at(:daily(today))}/>
       </button>
       <div class="levels">
@@ -49,18 +50,25 @@ pub view Shelf() {
 
 view LevelButton(level: Level, number: Int) {
   live stars = saved.stars_at(level)
+  live is_under_way = saved.is_under_way(level)
+  live label = "{level.title()}, {Int(@stars).with_noun("star", "stars")}"
 
   <button
     class="plain level"
     class.done={@stars > 0}
-    aria-label="{level.title()}, {Int(@stars).with_noun("star", "stars")}"
+    aria-label={if @is_under_way { "{@label}, in progress" } else { @label }}
     aria-current={if level == play.level { "true" }}
     autofocus={level == play.level}
     on.click={choose(level)}
   >
     <strong>{number}</strong>
     <StarRow stars={@stars}/>
+    if @is_under_way { <UnderWayMark/> }
   </button>
+}
+
+view UnderWayMark() {
+  <span class="under-way" role="img" aria-label="in progress"><Icon name={icons.bookmark}/></span>
 }
 
 pub view Title(level: Level) {

@@ -69,6 +69,11 @@ view Help(on.close) {
       " two if you took no hint, and three if you also made par."
     </p>
     <p>
+      <strong>"Each bubble keeps its unfinished try."</strong>
+      " Play another, and it will be as you left it when you come back. A bookmark under Bubbles"
+      " shows which ones are in progress."
+    </p>
+    <p>
       <strong>"A restart can be undone."</strong>
       " Undo brings back the unfinished try, along with any help that it had, until you make a move"
       " or take a hint in the new one. A pop is final."
