@@ -1,6 +1,6 @@
 import clock { FakeClock }
 import test_tabs { BrowserTab, css, wait }
-import ./helpers { click_and_wait, make_moves, open_game, open_page }
+import ./helpers { click_and_wait, counter, make_moves, open_game, open_page }
 
 with test_tabs
 
@@ -64,4 +64,14 @@ test "the daily bubble's button has room for its mark on a phone" {
     expect tab.is_visible(css(".daily .under-way"))
       and not tab.overflows_horizontally(css(".daily"))
   }
+}
+
+test "a long date doesn't move the map when the counter loses a digit" {
+  set_time_limit(120s)
+  (width, height) = each((320, 740), (1280, 800))
+  tab = open_game("2027-02-28", [(0, 0)])
+  tab.resize(width, height)
+  before = tab.bounding_box(css(".now"))
+  make_moves(tab, [(5, 0)])
+  expect counter(tab) == "9 moves left" and tab.bounding_box(css(".now")) == before
 }
