@@ -55,7 +55,7 @@ Nothing checks the film, the spray, or what the notes sound like.
 - Clicks are ignored while cells are falling, so that a double click costs one move. They're also ignored for half a second after a bubble appears or a dialog closes, so that a double click on a button costs none.
 - The daily bubble changes at the player's own midnight, and its stars aren't part of the total. Its heading shows its own date, since a reload can resume an earlier day's. That one can't be chosen on the shelf.
 - The stars, the tries and the sound setting are kept in the browser, and shared by its tabs. The lone game that the page's earlier version saved is taken in as a kept try.
-- Stars that the browser had no room for go in with that tab's next save that works, of any kind.
+- Stars, tries and muting that the browser had no room for go in with that tab's next save that works, of any kind. Until then they last as long as the tab isn't reloaded. Such a try is dropped if another tab has changed that bubble's kept try meanwhile.
 
 ## Kept tries, and undoing a restart
 

@@ -1,6 +1,9 @@
 // What becomes of a save that the browser refused.
 import test_tabs { css }
-import ./helpers { cell, click_and_wait, counter, make_moves, open_bubble, open_game, open_page }
+import ./helpers {
+  cell, click_and_wait, counter, make_moves, marked_bubbles, moves_and_cells, open_bubble,
+  open_game, open_page, waste_moves,
+}
 
 with test_tabs
 
@@ -47,4 +50,68 @@ test "whichever save works next has the stars that were refused, and keeps anoth
   tab.reload()
   tab.click("Bubbles")
   expect tab.is_visible("{total} of 72 stars")
+}
+
+test "tries that were refused can be opened meanwhile, and go in with the next save that works" {
+  set_time_limit(120s)
+  tab = open_page()
+  tab.set_storage_full(true)
+  make_moves(tab, [(1, 1), (4, 1)])
+  open_bubble(tab, 2)
+  make_moves(tab, [(1, 1)])
+  open_bubble(tab, 1)
+  expect moves_and_cells(tab) == (3, 36) and tab.has_text(css("body"), "couldn't be saved")
+
+  tab.set_storage_full(false)
+  tab.click(each("Hint", "Mute"))
+  expect not tab.has_text(css("body"), "couldn't be saved")
+  tab.reload()
+  expect tab.is_visible("Bubble 1") and moves_and_cells(tab) == (3, 36)
+  open_bubble(tab, 2)
+  expect moves_and_cells(tab) == (3, 38)
+}
+
+test "a pop that couldn't be saved is still final" {
+  set_time_limit(120s)
+  tab = open_page()
+  waste_moves(tab, 4)
+  tab.set_storage_full(true)
+  make_moves(tab, [(4, 1)])
+  open_bubble(tab, 2)
+  expect marked_bubbles(tab).is_empty()
+  tab.set_storage_full(false)
+  make_moves(tab, [(1, 1)])
+  tab.reload()
+  open_bubble(tab, 1)
+  expect moves_and_cells(tab) == (5, 40)
+}
+
+test "a refused try gives way to another tab's later save of that bubble, and of no other" {
+  set_time_limit(120s)
+  (tab, other) = (open_page(), open_page())
+  tab.set_storage_full(true)
+  make_moves(tab, [(1, 1), (4, 1)])
+  open_bubble(tab, 2)
+  make_moves(tab, [(1, 1)])
+  tab.set_storage_full(false)
+  make_moves(other, [(1, 1)])
+  open_bubble(other, 4)
+  other.click("Hint")
+
+  open_bubble(tab, 3)
+  tab.reload()
+  expect marked_bubbles(tab) == ["1", "2", "4"]
+  open_bubble(tab, 1)
+  expect moves_and_cells(tab) == (4, 38)
+}
+
+test "muting that couldn't be saved goes in with the next move" {
+  set_time_limit(120s)
+  tab = open_page()
+  tab.set_storage_full(true)
+  tab.click("Mute")
+  tab.set_storage_full(false)
+  make_moves(tab, [(1, 1)])
+  tab.reload()
+  expect tab.is_visible("Unmute")
 }

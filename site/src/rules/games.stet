@@ -26,9 +26,16 @@ pub data Games {
 
 Games is Json
 
-pub fn Games.keep(edit self, save: Save) {
-  claim @last == save.place
-  claim every other: Text { other == save.place.level or @kept.get(other) == (old @kept).get(other) }
+spec fn has_taken_in(games: Games, save: Save) -> Bool {
+  kept = games.kept.get(save.place.level)
+  games.last == save.place and if save.is_worth_keeping { kept == save.place } else { kept is none }
+}
+
+fn Games.keep(edit self, save: Save) {
+  claim has_taken_in(self, save)
+  claim every other: Text {
+    other == save.place.level or @kept.get(other) == (old @kept).get(other)
+  }
 
   @last = save.place
   if save.is_worth_keeping {
@@ -36,6 +43,41 @@ pub fn Games.keep(edit self, save: Save) {
   } else {
     _ = @kept.swap_remove(save.place.level)
   }
+}
+
+// A save that the browser doesn't have yet, and the try that it had for that bubble at the time.
+pub data Waiting { save: Save, replaces: Bookmark? }
+
+// Puts this save last in line, in place of any that's waiting for the same bubble.
+pub fn queue(edit waiting: List<Waiting>, stored: Games, take save: Save) {
+  waiting.retain(earlier => earlier.save.place.level != save.place.level)
+  waiting.push(Waiting { replaces: stored.kept.get(save.place.level), save })
+}
+
+// Takes in a tab's waiting saves, oldest first. Where another tab has since saved a different try,
+// that's the later save, so it stays.
+pub fn Games.caught_up(self, waiting: [Waiting]) -> Games {
+  claim every level: Text {
+    result.kept.get(level) == @kept.get(level) or any late in waiting {
+      late.save.place.level == level and late.replaces == @kept.get(level)
+    }
+  }
+
+  claim if waiting.last() is some(late) and late.replaces == @kept.get(late.save.place.level) {
+    has_taken_in(result, late.save)
+  }
+
+  var games = self
+  for done, late in waiting {
+    invariant if waiting[..done].last() is some(before)
+        and before.replaces == @kept.get(before.save.place.level) {
+      has_taken_in(games, before.save)
+    }
+
+    if @kept.get(late.save.place.level) == late.replaces { games.keep(late.save) }
+  }
+
+  games
 }
 
 pub fn Games.opened(self, level: Str, take puzzle: Puzzle) -> Sitting {
@@ -50,7 +92,9 @@ pub fn Games.is_under_way(self, level: Str) -> Bool {
 // The earlier version may still be open in a tab, so each change to its bookmark counts as a save.
 pub fn Games.inheriting(self, bookmark: Bookmark) -> Games {
   claim if bookmark == @inherited { result == self }
-  claim every other: Text { other == bookmark.level or result.kept.get(other) == @kept.get(other) }
+  claim every other: Text {
+    other == bookmark.level or result.kept.get(other) == @kept.get(other)
+  }
 
   if bookmark == @inherited { return self }
   level = Level.from_key(bookmark.level) else return self
@@ -59,27 +103,39 @@ pub fn Games.inheriting(self, bookmark: Bookmark) -> Games {
   games
 }
 
-pub proof fn an_unfinished_try_comes_back_as_it_was(games: Games, left: Sitting, level: Str) {
+pub proof fn a_try_comes_back_as_it_was(
+  stored: Games,
+  waiting: List<Waiting>,
+  left: Sitting,
+  level: Str,
+) {
   spec game = left.current.game
-  spec back = after_playing(games, left, level).opened(level, game.puzzle)
+  spec games = after_playing(stored, waiting, left, level)
+  spec back = games.opened(level, game.puzzle)
   claim if game.outcome() == :playing and left.current.help != :shown {
     back == left
   } else {
     back == Sitting(game.puzzle) and not back.can_undo()
   }
+
+  claim games.last == left.bookmark(level)
+  claim games.is_under_way(level) == left.current.is_under_way()
 }
 
-pub proof fn playing_one_bubble_changes_no_other(games: Games, played: Sitting, level: Str) {
+pub proof fn playing_one_bubble_changes_no_other(stored: Games, played: Sitting, level: Str) {
   claim every other: Text {
-    other == level or after_playing(games, played, level).kept.get(other) == games.kept.get(other)
+    other == level
+      or after_playing(stored, [], played, level).kept.get(other) == stored.kept.get(other)
   }
 }
 
-pub proof fn the_shelf_marks_what_is_under_way(games: Games, left: Sitting, level: Str) {
-  claim after_playing(games, left, level).is_under_way(level) == left.current.is_under_way()
-}
-
-fn after_playing(take games: Games, sitting: Sitting, level: Str) -> Games {
-  games.keep(Save.of(sitting, level))
-  games
+// This is what a tab writes, and what it goes by if that's refused.
+fn after_playing(
+  stored: Games,
+  take waiting: List<Waiting>,
+  sitting: Sitting,
+  level: Str,
+) -> Games {
+  queue(edit waiting, stored, Save.of(sitting, level))
+  stored.caught_up(waiting)
 }

@@ -1,13 +1,13 @@
 // The browser's storage. The stars and the kept tries are shared by all tabs, but each tab plays
 // its own game, and the one that moved last is the one that's resumed.
 import storage
-import ../rules/games { Games, Save }
+import ../rules/games { Games, Save, Waiting, queue }
 import ../rules/levels { Level }
 import ../rules/progress { Bookmark, Record, Stars }
 import ../rules/sitting { Sitting }
 
-// A slot whose save was refused stops following the other tabs. So each of these is read through one
-// slot, which always has what's stored, and written through another.
+// A slot whose save was refused stops following the other tabs. So each of these is read through
+// one slot, which always has what's stored, and written through another.
 live stored_record = storage.slot("record", Record {})
 live record_writer = storage.slot("record", Record {})
 live stored_games = storage.slot("games", Games {})
@@ -21,7 +21,10 @@ live sound = storage.slot("sound", true)
 var won_here = Record {}
 live record = @stored_record.value.joined(@won_here)
 
-pub live games = @stored_games.value.inheriting(@old_bookmark.value)
+// This has the latest save of each bubble, for as long as the browser refuses them.
+var waiting: List<Waiting> = []
+live shared_games = @stored_games.value.inheriting(@old_bookmark.value)
+pub live games = @shared_games.caught_up(@waiting)
 
 pub live is_sound_on = @sound.value
 
@@ -41,9 +44,7 @@ pub fn opened(level: Level) -> Sitting {
 
 pub fn keep_game(level: Level, sitting: Sitting) {
   read_again()
-  var changed = copy @games
-  changed.keep(Save.of(sitting, level.key()))
-  @games_writer.set(changed)
+  queue(edit @waiting, @shared_games, Save.of(sitting, level.key()))
   catch_up()
 }
 
@@ -56,6 +57,10 @@ pub fn keep_sound(is_on: Bool) {
 fn catch_up() {
   read_again()
   if @record != @stored_record.value or @record_writer.has_failed { @record_writer.set(@record) }
+  if @sound.has_failed { @sound.set(@is_sound_on) }
+  if @waiting.is_empty() { return }
+  @games_writer.set(@games)
+  if not @games_writer.has_failed { @waiting.clear() }
 }
 
 // A tab that was frozen has missed what the others saved meanwhile.
