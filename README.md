@@ -6,7 +6,7 @@ There are 24 bubbles, of which the first three are lessons, and a new one each d
 
 - **Point** at a patch to preview its fall, and **click** to clear it. With a finger, tap once to preview and again to clear.
 - **Drag** to turn the bubble, or play on the unrolled map, which shows all of it at once.
-- On a keyboard, the **arrows** move, **Enter** clears, **U** undoes, **H** gives a hint and **R** restarts.
+- On a keyboard, the **arrows** move, **Enter** clears, **U** undoes a move or a restart, **H** gives a hint and **R** restarts.
 
 It's written in Stet, whose pages are experimental. This one has only been tried in Chromium. Running it needs Node 22.15 or later.
 
@@ -27,8 +27,10 @@ These are proved for every board and every game. All but one of the proofs stop 
 - **The bubble pops** exactly when the moves are used up and cells remain, so the last move can still win.
 - **Undo** brings back the board from before the last tap, and gives back the move. It works whenever there's a tap to take back and the game hasn't ended, and never afterward.
 - **A hint's route wins,** once the moves that it names have been taken back. A later hint never turns back someone who has followed it. That a hint asks for few undos is only tested.
-- **Stars** follow the rule below, given how much help a try had. Recording a result keeps that bubble's best, and changes no other's.
-- **A saved game comes back as it was,** with all that can be undone, the help that it had and the last hint's route. The exception is a solution that was being shown, which starts afresh. Writing it to the browser and reading it back is only tested.
+- **Stars** follow the rule below, given how much help a try had. Recording a result keeps that bubble's best, and changes no other's. Joining a tab's stars with the stored ones lowers neither.
+- **A saved game comes back as it was,** with all that can be undone, the help that it had, the last hint's route and any offer to undo a restart. A solution that was being shown starts afresh, and so does an ended try when its bubble is opened again. Writing it to the browser and reading it back is only tested.
+- **Saving one bubble's try changes no other's,** and marks that bubble if its unfinished try has a move or a hint, but not if it's fresh or has ended. A save that had to wait changes a kept try only if that's still the one that it was to replace.
+- **A restart begins a fresh, unaided try, and Undo brings back the unfinished one whole.** A second restart changes nothing, and a move or a hint ends the offer. A try that had ended, or was showing the solution, is never offered, and no undo washes out a hint.
 - **A pen or a finger that leaves doesn't move the aim,** so its preview stays for the second tap. This one is about a handler, `leave`.
 - **No two days have the same seed.** That their bubbles differ is only tested, for thirteen months.
 
@@ -40,6 +42,7 @@ Finding a patch, a fall, a tap, an undo and playing a saved game again are prove
 - **That the bubbles stay the same.** Saved stars and games name only their bubble, so site/src/rules/golden/offered.txt pins all 24 and some daily ones, and a hash pins every day from January 2027 to January 2028. Three of them are checked in the browser too.
 - **That the move which is made is the one on the screen.** Generated mixes of mouse, finger and keyboard compare each move with the preview from before it. Stet's test tabs have no pen, so test/pen.py taps the built site with one.
 - **What the page does with the rules:** where a click lands, however the bubble is turned, the colors and the marks' shapes on the canvas, the animation, the maps, the wording, gestures, keys, saving and the layout. After every event of a page test, three claims check that a hint on the screen has been counted against the stars, that its ringed patch begins a way to win, and that its route has been remembered.
+- **That the handlers save each change, on top of what's stored now.** The tests have several tabs, a full storage, and what the page's earlier version saved. A browser has no lock on its storage, so two tabs that saved within a few milliseconds could still lose one save. Only a click, a tap or a key saves, so one player can't do that.
 - **That a muted page starts no note,** through a move, a win, a pop and a solution, and that an unmuted one does. A fake speaker listens.
 
 Nothing checks the film, the spray, or what the notes sound like.
@@ -75,7 +78,7 @@ Nothing checks the film, the spray, or what the notes sound like.
 
 | In site/src | What it has |
 |-|-|
-| rules/ | The board, patches, falls, the game, hints, stars and what's saved of a try, with their claims. `blower` makes puzzles by playing backward from an empty bubble, and `solver` looks for shorter ways. |
+| rules/ | The board, patches, falls, the game, hints, stars and what's saved of a try, with their claims. `sitting` undoes a restart, and `games` keeps each bubble's try. `blower` makes puzzles by playing backward from an empty bubble, and `solver` looks for shorter ways. |
 | picture/ | The projection onto the bubble, the timeline of a fall, and the painting. |
 | state/ | The game that's being played, the bubble's turning, storage and sound. |
 | views/ | The canvas and its pointer, the maps, the panel and the dialogs. |

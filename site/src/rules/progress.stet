@@ -52,7 +52,13 @@ pub fn Record.joined(self, other: Record) -> Record {
 // All that the page has to remember about a try. `promised` is the game that the last hint foresaw.
 pub data Try { game: Game, help: Help = :unaided, promised: List<Spot> = [] }
 
-pub fn Try.fresh(take puzzle: Puzzle) -> Try { Try { game: Game(puzzle) } }
+pub fn Try.fresh(take puzzle: Puzzle) -> Try {
+  claim result.game.board == puzzle.board
+    and result.game.taps.is_empty()
+    and result.help == :unaided
+
+  Try { game: Game(puzzle) }
+}
 
 pub fn Try.is_fresh(self) -> Bool {
   claim result == (self == Try.fresh(@game.puzzle))
@@ -62,6 +68,12 @@ pub fn Try.is_fresh(self) -> Bool {
 
 // Returns true if this is the player's own unfinished try, and has had a move or a hint.
 pub fn Try.is_under_way(self) -> Bool {
+  claim if @game.outcome() != :playing or @help == :shown or self == Try.fresh(@game.puzzle) {
+    not result
+  } else if @game.taps.size > 0 or @help == :hinted {
+    result
+  }
+
   @game.outcome() == :playing and @help != :shown and not @is_fresh()
 }
 

@@ -51,6 +51,8 @@ pub fn Sitting.can_undo(self) -> Bool { @set_aside is not none or @current.game.
 
 // Takes back the restart, if that's still on offer, and otherwise the last tap.
 pub fn Sitting.undo(edit self) {
+  claim if old @set_aside is some(left) { @current == left and @set_aside is none }
+
   // A pop is final, and no undo washes out a hint.
   claim if (old @current).game.outcome() != :playing { self == old self }
   claim if old @current.help != :unaided { @current.help == old @current.help }
