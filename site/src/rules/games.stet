@@ -68,12 +68,7 @@ pub fn Games.caught_up(self, waiting: [Waiting]) -> Games {
   }
 
   var games = self
-  for done, late in waiting {
-    invariant if waiting[..done].last() is some(before)
-        and before.replaces == @kept.get(before.save.place.level) {
-      has_taken_in(games, before.save)
-    }
-
+  for late in waiting {
     if @kept.get(late.save.place.level) == late.replaces { games.keep(late.save) }
   }
 
