@@ -56,7 +56,7 @@ Nothing checks the film, the spray, or what the notes sound like.
 - Always clearing the largest patch loses every numbered bubble but 6, 7, 8 and 11, which can be won that way by breaking the ties well. The daily one is chosen to punish it too, but it's not guaranteed to.
 - Only the patch that's being previewed can be cleared. A click, a tap or Enter on any other previews it, as when it has just fallen under a resting mouse.
 - Clicks are ignored while cells are falling, so that a double click costs one move. They're also ignored for half a second after a bubble appears or a dialog closes, so that a double click on a button costs none.
-- The daily bubble changes at the player's own midnight, and its stars aren't part of the total. Its heading shows its own date, since a reload can resume an earlier day's. That one can't be chosen on the shelf.
+- The daily bubble changes at the player's own midnight, and its stars aren't part of the total. Its heading shows its own date, since a reload can resume an earlier day's.
 - The stars, the tries and the sound setting are kept in the browser, and shared by its tabs. The lone game that the page's earlier version saved is taken in as a kept try.
 - Stars, tries and muting that the browser had no room for go in with that tab's next save that works, of any kind. Until then they last as long as the tab isn't reloaded. Such a try is dropped if another tab has changed that bubble's kept try meanwhile.
 
@@ -67,6 +67,18 @@ Nothing checks the film, the spray, or what the notes sound like.
 - A reload opens the game that was played last, even if it had ended. Opening a bubble counts as playing it.
 - Where two tabs play the same bubble, each goes on with its own game, and the later save is kept. If that's an unfinished try, choosing the bubble on the shelf opens it in either tab.
 - After an unfinished try is restarted, Undo brings it back whole. The offer lasts, through a reload or a visit to another bubble, until the new try's first move or hint. Meanwhile R does nothing, and the shelf doesn't mark that bubble. A try that had ended, or was showing the solution, is never brought back.
+
+## Free play, links and bests
+
+- A free bubble is Small (8 columns by 4 rows), Medium (10 by 5) or Large (12 by 5), and has 3, 4 or 5 colors. Gentle allows par plus three moves. Tricky allows par plus one, and always clearing the largest patch loses. Fiendish allows just par, and always leaving the fewest patches loses too. Those hold however ties are broken.
+- Its code, such as M4T-2718, gives the size, the colors, the difficulty and a number from 1 to 999999. Every code names a bubble, which is the same for everyone, always. Its stars aren't part of the 72.
+- Blow draws a code that isn't in the player's list, and so does Next bubble, which keeps to the kind that was just won. The choices begin as Medium, 4 and Tricky. They're saved as they're made, and no code or link changes them.
+- The shelf's field takes a code in either case, with spaces around it. It refuses anything else, even a bubble's number or date.
+- A link ends in `?bubble=` and a code, a number or a date, and opening it is like choosing that bubble on the shelf. A link to a later day or to no bubble, such as `007`, says so and opens the game that was played last. The page then takes the link out of its address, so a reload is like any other.
+- The list has the free bubbles with stars or a kept try, even one that's set aside, latest played first. Then it has such daily bubbles from before today, newest first. It shows ten more at each press of More, and drops nothing for its age.
+- A bubble's best is the fewest moves of its unaided wins. Stars from before there were bests have none. Bests last through other tabs and a full storage, as stars do.
+- No code or link loses a kept try, lowers stars or worsens a best.
+- "After the fall" marks the cells that fell. When H or U rings a patch, Enter clears it. On a phone 360 by 740, every cell of the unrolled map is at least 24 pixels each way, with the bubble in view.
 
 ## What the owner has decided
 
