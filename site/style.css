@@ -205,6 +205,14 @@ canvas.aiming { cursor: pointer }
   box-shadow: 0 0 0 1.5px #0e0c2c;
 }
 
+.cell.fell::after {
+  content: "";
+  position: absolute;
+  inset: 2px;
+  border: 2px solid #0e0c2c;
+  border-radius: calc(var(--corner) - 2px);
+}
+
 /* This points at the part of the map that's at the front of the bubble. */
 .front {
   position: absolute;

@@ -1,4 +1,4 @@
-import test_tabs { css, wait }
+import test_tabs { BrowserTab, css, wait }
 import ./helpers {
   cell, clear_lesson, click_on_map, counter, map_rows, open_game, open_page, paint_at,
 }
@@ -16,6 +16,22 @@ test "the map shows the whole bubble, and the second map shows what a move would
   expect map_rows(tab, "after") == after and tab.count(css(".now .aimed")) == 2
   click_on_map(tab, 1, 1)
   expect map_rows(tab, "now") == after and tab.name_of(cell(1, 3)) == "Column 2, row 4: empty"
+}
+
+// The map has to be a lesson's, which is ten columns by four rows.
+fn fallen_cells(tab: BrowserTab) -> List<(Int, Int)> {
+  List.filled_by(40, i => (i % 10, i / 10)).filter(((column, row)) => {
+    tab.count(css(".after .fell:nth-child({(3 - row) * 10 + column + 1})")) == 1
+  })
+}
+
+test "the second map marks just the cells that fell, where they land" {
+  set_time_limit(120s)
+  tab = open_page()
+  tab.hover(cell(4, 1))
+  expect fallen_cells(tab) == [(4, 1), (5, 1), (4, 2), (5, 2)]
+  tab.hover(cell(4, 2))
+  expect tab.count(css(".after .tile")) == 36 and fallen_cells(tab).is_empty()
 }
 
 test "a patch at one end of the map takes in its cells at the other" {

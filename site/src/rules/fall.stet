@@ -30,6 +30,27 @@ pub spec fn gaps_below(removed: [Spot], column: Int, row: Int) -> Int {
   range_list(0, row).count(below => removed.has(Spot { column, row: below }))
 }
 
+// Lists where each cell that falls comes to rest.
+pub fn landing_spots(board: Board, removed: [Spot]) -> List<Spot> {
+  claim every landing: Spot {
+    result.has(landing) == any start in board.spots() { falls_to(removed, start, landing) }
+  }
+
+  var landings = List<Spot>()
+  for spot in board.spots() {
+    rows = rows_fallen(removed, spot)
+    if rows > 0 and not removed.has(spot) { landings.push(Spot { ..spot, row: spot.row - rows }) }
+  }
+
+  landings
+}
+
+spec fn falls_to(removed: [Spot], start: Spot, landing: Spot) -> Bool {
+  not removed.has(start)
+    and landing.column == start.column
+    and 0 < start.row - landing.row == gaps_below(removed, start.column, start.row)
+}
+
 // `after` has just the cells of `before` that weren't removed. Each has closed the gaps below it,
 // and its color has advanced by exactly the number of rows that it fell.
 spec fn is_drained(before: [Hue], after: [Hue], column: Int, removed: [Spot], cycle: Int) -> Bool {

@@ -63,3 +63,9 @@ test "draining matches a fall of one row at a time" (cycle: Cycle, cells: List<(
   board = Board(cycle, [hues])
   expect drain(board, removed).columns[0] == fall_slowly(hues, 0, removed, cycle)
 }
+
+test "a cell lands as many rows down as there were gaps below it" {
+  board = Board.drawn(3, ["2..", "00.", "201", "001"])
+  expect landing_spots(board, patch_at(board, Spot { column: 0, row: 0 }))
+    == [Spot { column: 0, row: 0 }, Spot { column: 0, row: 1 }]
+}

@@ -1,6 +1,7 @@
 // The whole bubble laid flat, as it is now and as the previewed move would leave it.
 import ../picture/tiles { Tile }
 import ../rules/board { Spot }
+import ../rules/fall { landing_spots }
 import ../state/play
 import ../state/turning
 import ./bubble
@@ -81,12 +82,13 @@ view CellButton(spot: Spot) {
 
 view AfterTheFall() {
   live after = if play.preview is some(fall) { tiles.at_rest(fall.after) } else { [] }
+  live fallen = if play.preview is some(fall) { landing_spots(fall.before, fall.patch) } else { [] }
 
   <figure class="after" class.blank={play.preview is none}>
-    <figcaption>"After the fall"</figcaption>
+    <figcaption>"After the fall " <small>"Framed cells fell"</small></figcaption>
     <div class="map" aria-hidden="true" style.grid-template-columns="repeat({play.columns}, 1fr)">
       for i, spot in @reading_order key i {
-        <div class="cell">
+        <div class="cell" class.fell={@fallen.has(spot)}>
           if @after.first_where(tile => tile.spot == spot) is some(tile) { <FlatTile tile={tile}/> }
         </div>
       }
