@@ -1,6 +1,7 @@
 import test_tabs { BrowserTab, css, wait }
 import ./helpers {
-  canvas, cell, clear_lesson, click_on_map, counter, open_game, open_page, place_of, waste_moves,
+  canvas, cell, clear_lesson, click_on_map, counter, open_game, open_page, moves_and_cells,
+  place_of, waste_moves,
 }
 
 with test_tabs
@@ -94,6 +95,30 @@ test "the H key rings a patch on the bubble" {
   expect not is_ringed(tab, 4, 1)
   tab.press("h")
   expect is_ringed(tab, 4, 1) and not is_ringed(tab, 5, 1)
+}
+
+test "H and then Enter clears the ringed patch, wherever the pointer and the focus were" {
+  set_time_limit(120s)
+  tab = open_page()
+  tab.hover(cell(4, 1))
+  if each(none, some(cell(7, 2)), some("Bubbles")) is some(control) { tab.focus(control) }
+  for key in ["h", "enter"] { tab.press(key) }
+  expect moves_and_cells(tab) == (4, 38) and tab.name_of(cell(1, 1)) == "Column 2, row 2: rose"
+
+  wait(2s)
+  tab.press("left")
+  expect tab.is_focused(cell(0, 1))
+}
+
+test "Enter clears the patch that's ringed once a hint's moves have been undone" {
+  set_time_limit(120s)
+  tab = open_game("1", [(1, 2), (4, 2), (7, 2)])
+  for key in ["h", "enter"] { tab.press(key) }
+  expect counter(tab) == "2 moves left"
+  for key in ["u", "u", "enter"] { tab.press(key) }
+  wait(2s)
+  tab.press("h")
+  expect tab.is_visible("Clear the ringed patch. The bubble can be emptied in 3 moves from here.")
 }
 
 test "no click, hint or undo gets into the solution that's being played" {

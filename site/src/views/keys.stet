@@ -28,4 +28,6 @@ pub fn press(event: KeyEvent) {
     :hint => play.ask_for_hint()
     :restart => play.restart()
   }
+
+  if shortcut is :undo | :hint { maps.move_cursor_to_hint() }
 }

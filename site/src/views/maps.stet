@@ -21,8 +21,17 @@ pub fn move_cursor(right: Int, up: Int) {
     row: (@cursor_on_map.row + up).clamp(0, play.rows - 1),
   }
 
-  @cursor = spot
   play.look_at(spot)
+  put_cursor_at(spot)
+}
+
+// Enter acts on the cell that has the focus, so a key that rings a patch ends with this.
+pub fn move_cursor_to_hint() {
+  if play.can_move and play.hinted is some(spot) { put_cursor_at(spot) }
+}
+
+fn put_cursor_at(spot: Spot) {
+  @cursor = spot
   Window.focus("cell-{spot.column}-{spot.row}")
 }
 
