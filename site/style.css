@@ -285,6 +285,7 @@ dialog small, dialog hgroup p { color: var(--soft-ink) }
   .maps small { display: none }
   .map { --corner: 5px; height: auto; aspect-ratio: 2 }
   .tile.aimed { border-width: 2px }
+  .cell.fell::after { inset: 1px; border-width: 1.5px }
 }
 
 /* A phone on its side keeps the bubble in view while the rest scrolls. */
@@ -305,7 +306,30 @@ dialog small, dialog hgroup p { color: var(--soft-ink) }
   .cycle { justify-content: center }
 }
 
+/* A narrow one gives the unrolled map its whole width, so that a finger can hit a cell. */
+
 @media (max-width: 30rem) {
+  main {
+    grid-template:
+      "heading heading"
+      "advice advice"
+      "stage stage"
+      "cycle cycle"
+      "now now"
+      "after forecast"
+      "controls controls"
+      / minmax(0, 1fr) minmax(0, 1fr);
+    column-gap: 0.6rem;
+  }
+
+  .stage { width: min(100% + 1rem, max(100dvh - 30.5rem, 15rem)) }
+  .maps { display: contents }
+  .now { grid-area: now }
+  .now .map { height: 7.75rem; aspect-ratio: auto }
+  .after { grid-area: after }
+  .after .map { aspect-ratio: 2.4 }
+  .forecast { align-content: end; min-height: 5lh; line-height: 1.25; text-align: start }
+  .par, .counter { font-size: min(0.875rem, 3.9vw) }
   h1 { font-size: 0.95rem }
   .daily small { display: block; margin-left: 0 }
   .levels { grid-template-columns: repeat(4, 1fr) }

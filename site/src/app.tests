@@ -171,6 +171,18 @@ test "the largest bubble and its buttons fit on the screen, as does the daily on
   }
 }
 
+test "on a phone, each cell of the largest map is 24 pixels each way, with the bubble in view" {
+  set_time_limit(120s)
+  tab = open_game("24", [])
+  tab.resize(360, 740)
+  cells = tab.bounding_boxes(css(".now .cell"))
+  expect cells.size == 60 and cells.all(box => box.width >= 24.0 and box.height >= 24.0)
+
+  (bubble, map) = (tab.bounding_box(canvas), tab.bounding_box(css(".now .map")))
+  expect bubble.y >= 0.0 and bubble.height >= 240.0 and not bubble.overlaps(map)
+  expect map.y + map.height <= 740.0
+}
+
 // The style sheet changes its layout at whole numbers of rems, so this looks just past each one.
 test "no window that's 320 pixels wide or more has to be scrolled sideways" {
   set_time_limit(120s)
