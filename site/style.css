@@ -112,6 +112,7 @@ canvas.aiming { cursor: pointer }
 .heading h2 { margin: 0; font-size: 1.9rem; font-weight: 500; line-height: 1.15 }
 .heading small { display: block; font-size: max(0.5em, 0.8rem); color: var(--soft-ink) }
 .par, .counter { margin: 0; color: var(--soft-ink) }
+.best { color: var(--gold) }
 .counter strong { font-size: 3rem; font-weight: 300; line-height: 1; color: var(--ink) }
 .counter.low, .counter.low strong { color: var(--rose) }
 

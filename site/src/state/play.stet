@@ -200,5 +200,5 @@ fn tap(spot: Spot) {
   move = @sitting.tap(spot) else return
   show(:tapped(move))
   sound.play_move(move, @outcome)
-  if @stars > 0 { saved.award(@level, @stars) }
+  if @stars > 0 { saved.award(@level, @current) }
 }

@@ -1,9 +1,10 @@
-// The browser's storage. The stars and the kept tries are shared by all tabs, but each tab plays
-// its own game, and the one that moved last is the one that's resumed.
+// The browser's storage. The stars, the bests and the kept tries are shared by all tabs, but each
+// tab plays its own game, and the one that moved last is the one that's resumed.
 import storage
+import ../rules/bests { Bests }
 import ../rules/games { Games, Save, Waiting, queue }
 import ../rules/levels { Level }
-import ../rules/progress { Bookmark, Record, Stars }
+import ../rules/progress { Bookmark, Record, Stars, Try, stars_for }
 import ../rules/sitting { Sitting }
 
 // A slot whose save was refused stops following the other tabs. So each of these is read through
@@ -13,6 +14,10 @@ live record_writer = storage.slot("record", Record {})
 live stored_games = storage.slot("games", Games {})
 live games_writer = storage.slot("games", Games {})
 
+// These aren't in the record, since a tab with an earlier version would write that without them.
+live stored_bests = storage.slot("bests", Bests {})
+live bests_writer = storage.slot("bests", Bests {})
+
 // Only the page's earlier version writes this.
 live old_bookmark = storage.slot("bookmark", Bookmark {})
 
@@ -20,6 +25,9 @@ live sound = storage.slot("sound", true)
 
 var won_here = Record {}
 live record = @stored_record.value.joined(@won_here)
+
+var bests_here = Bests {}
+live bests = @stored_bests.value.joined(@bests_here)
 
 // This has the latest save of each bubble, for as long as the browser refuses them.
 var waiting: List<Waiting> = []
@@ -30,8 +38,11 @@ pub live is_sound_on = @sound.value
 
 pub fn stars_at(level: Level) -> Stars { @record.stars_at(level.key()) }
 
-pub fn award(level: Level, stars: Stars) {
-  @won_here.add(level.key(), stars)
+pub fn best_at(level: Level) -> Int? { @bests.moves.get(level.key()) }
+
+pub fn award(level: Level, won: Try) {
+  @won_here.add(level.key(), stars_for(won.game, won.help))
+  @bests_here.add(level.key(), won)
   catch_up()
 }
 
@@ -57,6 +68,7 @@ pub fn keep_sound(is_on: Bool) {
 fn catch_up() {
   read_again()
   if @record != @stored_record.value or @record_writer.has_failed { @record_writer.set(@record) }
+  if @bests != @stored_bests.value or @bests_writer.has_failed { @bests_writer.set(@bests) }
   if @sound.has_failed { @sound.set(@is_sound_on) }
   if @waiting.is_empty() { return }
   @games_writer.set(@games)
@@ -66,6 +78,7 @@ fn catch_up() {
 // A tab that was frozen has missed what the others saved meanwhile.
 fn read_again() {
   @stored_record.read_again()
+  @stored_bests.read_again()
   @stored_games.read_again()
   @old_bookmark.read_again()
 }

@@ -2,6 +2,7 @@
 import icons { Icon }
 import ../rules/levels { advice_for }
 import ../state/play
+import ../state/saved
 import ./shelf { Title }
 import ./wording { forecast, hint_text }
 
@@ -12,7 +13,9 @@ pub view Heading() {
     <hgroup>
       <h2><Title level={play.level}/></h2>
       <p class="par">
-        "Par {play.game.puzzle.par()} · {play.game.board.cell_count().with_noun("cell", "cells")} left"
+        "Par {play.game.puzzle.par()} · "
+        if saved.best_at(play.level) is some(best) { <span class="best">"Best {best}"</span> " · " }
+        "{play.game.board.cell_count().with_noun("cell", "cells")} left"
       </p>
     </hgroup>
     <p class="counter" class.low={@left <= 1 and play.outcome != :cleared}>
