@@ -33,7 +33,9 @@ pub fn Bests.add(edit self, key: Str, played: Try) {
 
 // Returns the better result for each level.
 pub fn Bests.joined(self, other: Bests) -> Bests {
-  claim every key: Text { result.moves.get(key) == fewer(@moves.get(key), other.moves.get(key)) }
+  claim every key: Text {
+    result.moves.get(key) == fewer(@moves.get(key), other.moves.get(key))
+  }
 
   var both = self
   for key, moves in other.moves { both.lower(key, moves) }
@@ -41,4 +43,6 @@ pub fn Bests.joined(self, other: Bests) -> Bests {
   both
 }
 
-fn Bests.lower(edit self, key: Str, moves: Int) { @moves[key] = min(moves, @moves.get(key) else moves) }
+fn Bests.lower(edit self, key: Str, moves: Int) {
+  @moves[key] = min(moves, @moves.get(key) else moves)
+}

@@ -150,14 +150,72 @@ proof fn is_all_in_or_all_out(
 
 // Lists each of the board's patches once.
 pub fn all_patches(board: Board) -> List<List<Spot>> {
+  claim are_separate_patches(board, result)
+  claim every spot in board.spots() { is_in_any(result, spot) }
+
   var patches = List<List<Spot>>()
   var is_seen = board.columns.map(hues => List.filled(hues.size, false))
-  for spot in board.spots() {
+  for at, spot in board.spots() {
+    invariant are_separate_patches(board, patches)
+    invariant has_its_shape(board, is_seen)
+    invariant every other: Spot {
+      if board.has(other) {
+        is_seen[other.column][other.row] == is_in_any(patches, other)
+      }
+    }
+
+    invariant every other in board.spots()[..at] { is_in_any(patches, other) }
+
     if is_seen[spot.column][spot.row] { continue }
     patch = patch_at(board, spot)
-    for member in patch { is_seen[member.column][member.row] = true }
+    for done, member in patch {
+      invariant has_its_shape(board, is_seen)
+      invariant every other: Spot {
+        if board.has(other) {
+          is_seen[other.column][other.row]
+            == (is_in_any(patches, other) or patch[..done].has(other))
+        }
+      }
+
+      is_seen[member.column][member.row] = true
+    }
+
+    prove every earlier in patches {
+      every i in 0..patch.size { not earlier.has(patch[i]) }
+    } by {
+      shares_no_cell(board, patch, earlier)
+    }
+
     patches.push(patch)
   }
 
   patches
+}
+
+spec fn has_its_shape(board: Board, flags: [List<Bool>]) -> Bool {
+  flags.size == board.columns.size
+    and every column in 0..flags.size { flags[column].size == board.columns[column].size }
+}
+
+spec fn is_in_any(patches: [List<Spot>], spot: Spot) -> Bool {
+  any patch in patches { patch.has(spot) }
+}
+
+// Each is a whole patch, and no two share a cell.
+spec fn are_separate_patches(board: Board, patches: [List<Spot>]) -> Bool {
+  every i, patch in patches {
+    patch.size > 0 and is_patch(board, patch[0], patch) and every earlier in 0..i {
+      every spot in patch { not patches[earlier].has(spot) }
+    }
+  }
+}
+
+proof fn shares_no_cell(board: Board, patch: [Spot], other: [Spot]) {
+  require patch.size > 0 and is_patch(board, patch[0], patch)
+  require other.size > 0 and is_patch(board, other[0], other) and not other.has(patch[0])
+  claim every i in 0..patch.size { not other.has(patch[i]) }
+
+  prove every i in 0..patch.size { not other.has(patch[i]) } by {
+    is_all_in_or_all_out(board, patch[0], patch, other[0], other, i)
+  }
 }
