@@ -6,11 +6,17 @@ import ./patch { patch_at }
 import ./puzzle { Puzzle }
 import ./solver
 
-// `spare_moves` is how many more moves than par the counter allows.
-pub data Recipe { columns: Size, rows: Size, cycle: Cycle, spare_moves: Size }
+pub data Recipe {
+  columns: Size,
+  rows: Size,
+  cycle: Cycle,
+  // How many more moves than par the counter allows.
+  spare_moves: Size,
+  // How many shapes are tried for each patch.
+  shapes_tried: Size = 12,
+}
 
 const candidates_compared = 16
-const shapes_tried = 12
 const search_breadth = 16
 
 // The part of a patch that's in one column.
@@ -21,12 +27,22 @@ data Run { column: Int, row: Int, length: Int }
 pub fn blow(recipe: Recipe, seed: Int) -> Puzzle {
   var rng = random.new(seed), candidates = List<Puzzle>()
   while candidates.size < candidates_compared {
-    (board, taps) = fill(recipe, edit rng) else continue
-    candidates.push(Puzzle.checked(board, taps.size + recipe.spare_moves, taps) else continue)
+    candidates.push(candidate(recipe, edit rng) else continue)
   }
 
   best = candidates.max_by(cost_of_haste) else panic("there are no candidates")
   tightened(best, recipe.spare_moves) else best
+}
+
+// This is for a caller that does its own choosing. It returns none if it ran into a dead end.
+pub fn blow_once(recipe: Recipe, edit rng: Rng) -> Puzzle? {
+  loose = try candidate(recipe, edit rng)
+  tightened(loose, recipe.spare_moves) else loose
+}
+
+fn candidate(recipe: Recipe, edit rng: Rng) -> Puzzle? {
+  (board, taps) = try fill(recipe, edit rng)
+  Puzzle.checked(board, taps.size + recipe.spare_moves, taps)
 }
 
 fn cost_of_haste(puzzle: Puzzle) -> Int { solver.hasty_move_count(puzzle.board) - puzzle.par() }
@@ -42,7 +58,7 @@ fn fill(recipe: Recipe, edit rng: Rng) -> (Board, List<Spot>)? {
   var board = Board(recipe.cycle, List.filled(recipe.columns, List<Hue>()))
   var taps = List<Spot>()
   while board.cell_count() < recipe.columns * recipe.rows {
-    (fuller, tap) = try add_patch(board, recipe.rows, edit rng)
+    (fuller, tap) = try add_patch(board, recipe, edit rng)
     board = fuller
     taps.insert(0, tap)
   }
@@ -51,10 +67,10 @@ fn fill(recipe: Recipe, edit rng: Rng) -> (Board, List<Spot>)? {
 }
 
 // Tries a few shapes, and keeps the largest that doesn't run into a neighbor of its own color.
-fn add_patch(board: Board, rows: Int, edit rng: Rng) -> (Board, Spot)? {
+fn add_patch(board: Board, recipe: Recipe, edit rng: Rng) -> (Board, Spot)? {
   var best: (Board, Spot)? = none, best_size = 0
-  for _ in 0..shapes_tried {
-    runs = random_shape(board, rows, edit rng)
+  for _ in 0..recipe.shapes_tried {
+    runs = random_shape(board, recipe.rows, edit rng)
     size = runs.sum(run => run.length)
     fuller = with_runs(board, runs, rng.below(board.cycle))
     tap = Spot { column: runs[0].column, row: runs[0].row }
