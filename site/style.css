@@ -270,6 +270,14 @@ dialog small, dialog hgroup p { color: var(--soft-ink) }
 .under-way svg { width: 0.8rem; height: 0.8rem; fill: currentColor }
 .level .under-way { position: absolute; top: -0.15rem; right: -0.15rem }
 
+.shelf h3 { margin: 0; font-size: 1.15rem; font-weight: 500; font-family: var(--font-heading) }
+.shelf section { display: grid; gap: 0.6rem }
+small.code { font-family: var(--font-sans); letter-spacing: 0.03em }
+
+.code-form { display: grid; grid-template-columns: 1fr auto; align-items: end; gap: 0.5rem }
+.code-form input { color: var(--ink); background: var(--glass) }
+.refusal { grid-column: 1 / -1; margin: 0; font-size: 0.875rem; color: var(--rose) }
+
 /* A small screen has the two maps side by side. */
 
 @media (max-width: 52rem), (max-height: 36rem) {

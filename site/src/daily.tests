@@ -1,12 +1,10 @@
 import clock { FakeClock }
 import test_tabs { BrowserTab, css, wait }
-import ./helpers { click_and_wait, counter, make_moves, open_game, open_page }
+import ./helpers { click_and_wait, counter, heading, make_moves, open_game, open_page }
 
 with test_tabs
 
 const noon_on_7_january = 1_799_323_200_000
-
-fn heading(tab: BrowserTab) -> Text { tab.texts(css(".heading h2")).join("") }
 
 fn come_back_after(tab: BrowserTab, days: Int) {
   tab.hide()

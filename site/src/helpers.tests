@@ -53,6 +53,12 @@ pub fn paint_at(tab: BrowserTab, across: F64, up: F64) -> Str {
   if color.r > color.g + 60 { "rose" } else { "something else" }
 }
 
+pub fn heading(tab: BrowserTab) -> Text { tab.texts(css(".heading h2")).join("") }
+
+pub fn par(tab: BrowserTab) -> Int {
+  tab.texts(css(".par")).join("").words().list()[1].to_int() else panic("there's no par")
+}
+
 pub fn counter(tab: BrowserTab) -> Text { tab.texts(css(".counter")).join("") }
 
 // Returns how many of each are left.
@@ -109,6 +115,12 @@ pub fn click_and_wait(tab: BrowserTab, button: Str) {
 pub fn open_bubble(tab: BrowserTab, number: Int) {
   tab.click("Bubbles")
   click_and_wait(tab, css(".level:nth-child({number})"))
+}
+
+pub fn open_code(tab: BrowserTab, typed: Str) {
+  tab.click("Bubbles")
+  tab.type("Code", typed)
+  click_and_wait(tab, "Open")
 }
 
 // Lists the numbered bubbles that the shelf marks, and sees that a screen reader is told the same.

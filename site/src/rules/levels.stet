@@ -1,13 +1,16 @@
-// The bubbles on offer: three lessons, a ladder of harder ones, and one for each day.
+// The bubbles on offer: three lessons, a ladder of harder ones, one for each day and one for each
+// code.
 import time { Date }
 import ./blower { Recipe, blow }
 import ./board { Board, Spot }
+import ./codes { Code }
+import ./free
 import ./puzzle { Puzzle }
 
 pub const last_number = 24
 
 pub type Number = Int where 1 <= it <= last_number
-pub type Level = numbered(Number) | daily(Date)
+pub type Level = numbered(Number) | daily(Date) | free(Code)
 
 const falling_one_row = ["1001001001", "1001001001", "1221221221", "1111111111"]
 const falling_two_rows = ["0220110220", "0220220220", "0110220110", "0000000000"]
@@ -32,6 +35,7 @@ pub fn Level.puzzle(self) -> Puzzle {
     :numbered(3) => lesson(joined_at_the_back, [(0, 0), (4, 0), (4, 0)])
     :numbered(number) => blow(recipe_for(number), number)
     :daily(date) => blow(daily_recipe, seed_for(date))
+    :free(code) => free.puzzle_for(code)
   }
 }
 
@@ -51,6 +55,7 @@ pub fn Level.title(self) -> Text {
   match self {
     :numbered(number) => "Bubble {number}"
     :daily(_) => "Daily bubble"
+    :free(code) => code.kind.difficulty.label
   }
 }
 
@@ -59,11 +64,13 @@ pub fn Level.key(self) -> Text {
   match self {
     :numbered(number) => "{number}"
     :daily(date) => "{date}"
+    :free(code) => code.text()
   }
 }
 
 pub fn Level.from_key(key: Str) -> Level? {
   if Date.parse(key) is some(date) { return :daily(date) }
+  if Code.parse(key) is some(code) { return :free(code) }
   :numbered(try Number.of(try key.to_int()))
 }
 

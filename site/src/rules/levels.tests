@@ -1,6 +1,7 @@
 import codec
 import sha256
 import ./fall { drain }
+import ./free { every_kind }
 import ./game { Game }
 import ./patch { all_patches }
 import ./solver { hasty_move_count }
@@ -63,7 +64,7 @@ test "the ladder ends at its last bubble" {
 }
 
 test "a level is found again by its key" {
-  key = each("1", "24", "2027-01-08")
+  key = each("1", "24", "2027-01-08", "M4T-2718")
   expect Level.from_key(key)?.key() == key
   expect Level.from_key(each("", "0", "25", "2027-02-30")) is none
 }
@@ -74,11 +75,11 @@ test "any level's key leads back to that level" (level: Level) {
 }
 
 // Saved stars and games only name their level, so a change to the blower, the solver or the random
-// numbers would change what they mean. If one of the next two tests fails, undo the change, or give
-// the new bubbles new keys.
+// numbers would change what they mean. If one of the next three tests fails, undo the change, or
+// give the new bubbles new keys.
 const offered: Str = embed "golden/offered.txt"
 
-test "every numbered bubble stays as it is, and so do some daily ones" {
+test "every numbered bubble stays as it is, and so do some daily and free ones" {
   lines = offered.lines()
   expect lines.size > last_number
   for i, line in lines {
@@ -94,6 +95,16 @@ test "thirteen months of daily bubbles are all different, and stay as they are" 
   lines = day("2027-01-01").through(day("2028-01-31")).map(date => described(:daily(date)))
   expect Set.of(lines.map(line => line.cut_last(':').1 else "")).size == 396
   expect codec.hex(sha256.sha256(lines.join("\n"))[..8]) == "c8596ded7eff1809"
+}
+
+test "a hundred free bubbles of each kind are all different, and stay as they are" {
+  set_time_limit(120s)
+  lines = every_kind().flat_map(kind => {
+    List.filled_by(100, i => described(:free(Code { kind, serial: 1 + i * 10_000 })))
+  })
+
+  expect Set.of(lines.map(line => line.cut_last(':').1 else "")).size == 2700
+  expect codec.hex(sha256.sha256(lines.join("\n"))[..8]) == "d53cbf72578641e8"
 }
 
 fn day(text: Str) -> Date { Date.parse(text) else panic("that's no date") }

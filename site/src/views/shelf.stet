@@ -7,6 +7,7 @@ import ../rules/levels { Level, last_number }
 import ../rules/progress { Stars }
 import ../state/play
 import ../state/saved
+import ./free_play { FreePlay }
 
 // The day is read each time the shelf opens, since the page may have been left up overnight.
 var opened_on: Date? = none
@@ -19,7 +20,7 @@ fn close() {
 }
 
 // Choosing the bubble that's being played goes back to it, and keeps its moves.
-fn choose(level: Level) {
+pub fn choose(level: Level) {
   if level != play.level or not play.can_move or play.is_overtaken { play.open(level) }
   close()
 }
@@ -44,6 +45,7 @@ pub view Shelf() {
       <div class="levels">
         for number in 1..=last_number { <LevelButton level={:numbered(number)} number={number}/> }
       </div>
+      <FreePlay/>
     </Dialog>
   }
 }
@@ -74,6 +76,7 @@ view UnderWayMark() {
 pub view Title(level: Level) {
   <span>{level.title()}</span>
   if level is :daily(date) { " " <small>{locale.date(date)}</small> }
+  if level is :free(code) { " " <small class="code">{code.text()}</small> }
 }
 
 pub view StarRow(stars: Stars) {

@@ -33,3 +33,11 @@
 2028-02-29: 4 colors, par 10 of 13: 2222203300 2200003013 1033321312 1002221120 2332212212
 2127-01-08: 4 colors, par 11 of 14: 0102031101 0102331120 3221120300 1033033123 3220011112
 9999-12-31: 4 colors, par 12 of 15: 3001111020 0120010101 1211123120 1222031212 2322030033
+S3G-1: 3 colors, par 6 of 9: 12021110 12000120 21102022 20011200
+S3F-999999: 3 colors, par 6 of 6: 20000022 21122022 01011211 02200011
+M4T-2718: 4 colors, par 6 of 7: 3222213333 2102131111 2131123111 3031023300 3023311100
+M5G-77: 5 colors, par 8 of 11: 4122214444 4120213433 2300043222 1333331444 1110102422
+M4F-1: 4 colors, par 10 of 10: 1031110313 3130100313 2023231232 3213110212 3330300011
+L4T-31415: 4 colors, par 8 of 9: 000100123232 300110033331 211211030302 210221100002 000032123333
+L3F-1: 3 colors, par 9 of 9: 102000200112 100100012222 221111212220 111200101000 202022211222
+L5F-999999: 5 colors, par 9 of 9: 233233434444 222221330040 022022040000 344442421101 311111222233
