@@ -278,6 +278,14 @@ small.code { font-family: var(--font-sans); letter-spacing: 0.03em }
 .code-form input { color: var(--ink); background: var(--glass) }
 .refusal { grid-column: 1 / -1; margin: 0; font-size: 0.875rem; color: var(--rose) }
 
+.my-list p { margin: 0; font-size: 0.875rem; color: var(--soft-ink) }
+.my-list ul { display: grid; gap: 0.35rem; margin: 0; padding: 0; list-style: none }
+.my-list li { margin: 0 }
+.my-list li button { width: 100%; min-height: 2.75rem; text-align: start }
+.my-list li button[aria-current] { border-color: var(--ink) }
+.my-list small { margin-left: 0.4rem; font-size: 0.875rem }
+.my-list .stars { margin-left: auto }
+
 /* A small screen has the two maps side by side. */
 
 @media (max-width: 52rem), (max-height: 36rem) {

@@ -131,3 +131,18 @@ pub fn marked_bubbles(tab: BrowserTab) -> List<Text> {
   click_and_wait(tab, "Close")
   seen
 }
+
+// Reads the list on the open shelf, as a screen reader would.
+pub fn listed(tab: BrowserTab) -> List<Text> {
+  List.filled_by(
+    tab.count(css(".my-list li")),
+    i => tab.name_of(css(".my-list li:nth-child({i + 1}) button")),
+  )
+}
+
+pub fn my_list(tab: BrowserTab) -> List<Text> {
+  tab.click("Bubbles")
+  rows = listed(tab)
+  click_and_wait(tab, "Close")
+  rows
+}

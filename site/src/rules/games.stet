@@ -22,9 +22,13 @@ pub data Games {
   kept: Map<Text, Bookmark> = Map(),
   // The lone bookmark of the page's earlier version, as it was when it was last taken in.
   inherited: Bookmark = Bookmark {},
+  // The later a bubble was last played, the higher its number here. No clock can upset that.
+  turns: Map<Text, Int> = Map(),
 }
 
 Games is Json
+
+pub fn Games.turn_of(self, level: Str) -> Int { @turns.get(level) else 0 }
 
 spec fn has_taken_in(games: Games, save: Save) -> Bool {
   kept = games.kept.get(save.place.level)
@@ -37,6 +41,13 @@ fn Games.keep(edit self, save: Save) {
     other == save.place.level or @kept.get(other) == (old @kept).get(other)
   }
 
+  // This bubble becomes the latest played, and the others keep their order.
+  claim every other: Text {
+    other == save.place.level
+      or (old self).turn_of(other) == @turn_of(other) < @turn_of(save.place.level)
+  }
+
+  @turns[save.place.level] = max(0, @turns.values().max() else 0) + 1
   @last = save.place
   if save.is_worth_keeping {
     @kept[save.place.level] = save.place

@@ -74,6 +74,9 @@ pub fn Level.from_key(key: Str) -> Level? {
   :numbered(try Number.of(try key.to_int()))
 }
 
+// So no two bubbles share their stars, their best or their kept try.
+pub proof fn a_key_leads_back(level: Level) { claim Level.from_key(level.key()) == level }
+
 pub fn Level.next(self) -> Level? {
   :numbered(number) = self else return none
   :numbered(try Number.of(number + 1))

@@ -1,9 +1,11 @@
 // The browser's storage. The stars, the bests and the kept tries are shared by all tabs, but each
 // tab plays its own game, and the one that moved last is the one that's resumed.
 import storage
+import time { Date }
 import ../rules/bests { Bests }
 import ../rules/games { Games, Save, Waiting, queue }
 import ../rules/levels { Level }
+import ../rules/listing { my_list }
 import ../rules/progress { Bookmark, Record, Stars, Try, stars_for }
 import ../rules/sitting { Sitting }
 
@@ -47,6 +49,8 @@ pub fn award(level: Level, won: Try) {
 }
 
 pub fn is_under_way(level: Level) -> Bool { @games.is_under_way(level.key()) }
+
+pub fn listed(today: Date) -> List<Level> { my_list(@games, @record, today) }
 
 pub fn opened(level: Level) -> Sitting {
   read_again()

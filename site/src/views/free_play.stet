@@ -14,7 +14,11 @@ view CodeForm() {
   var is_refused = false
 
   fn submit() {
-    if Code.parse(tidied(@typed)) is some(code) { shelf.choose(:free(code)) } else { @is_refused = true }
+    if Code.parse(tidied(@typed)) is some(code) {
+      shelf.choose(:free(code))
+    } else {
+      @is_refused = true
+    }
   }
 
   <form class="code-form" on.submit={submit()}>

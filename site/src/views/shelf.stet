@@ -8,6 +8,7 @@ import ../rules/progress { Stars }
 import ../state/play
 import ../state/saved
 import ./free_play { FreePlay }
+import ./my_list { MyList }
 
 // The day is read each time the shelf opens, since the page may have been left up overnight.
 var opened_on: Date? = none
@@ -46,6 +47,7 @@ pub view Shelf() {
         for number in 1..=last_number { <LevelButton level={:numbered(number)} number={number}/> }
       </div>
       <FreePlay/>
+      <MyList today={today}/>
     </Dialog>
   }
 }
@@ -69,7 +71,7 @@ view LevelButton(level: Level, number: Int) {
   </button>
 }
 
-view UnderWayMark() {
+pub view UnderWayMark() {
   <span class="under-way" role="img" aria-label="in progress"><Icon name={icons.bookmark}/></span>
 }
 

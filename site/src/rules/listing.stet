@@ -1,0 +1,67 @@
+// The player's own list, of the free bubbles and earlier daily ones that they've played.
+import time { Date }
+import ./games { Games }
+import ./levels { Level }
+import ./progress { Record }
+
+spec fn belongs(level: Level, games: Games, record: Record, today: Date) -> Bool {
+  has_progress = (record.stars.get(level.key()) else 0) > 0 or games.kept.has(level.key())
+  match level {
+    :numbered(_) => false
+    :daily(date) => has_progress and date < today
+    :free(_) => has_progress
+  }
+}
+
+spec fn may_precede(one: Level, other: Level, games: Games) -> Bool {
+  match (one, other) {
+    (:free(_), :free(_)) => games.turn_of(one.key()) >= games.turn_of(other.key())
+    (:free(_), :daily(_)) => true
+    (:daily(first), :daily(second)) => first >= second
+    else => false
+  }
+}
+
+pub fn my_list(games: Games, record: Record, today: Date) -> List<Level> {
+  claim every level: Level { result.has(level) == belongs(level, games, record, today) }
+  claim every i in 1..result.size { may_precede(result[i - 1], result[i], games) }
+
+  played_levels(games, record)
+    .filter(level => level is :free(_) or (level is :daily(date) and date < today))
+    .sorted_by(level => rank(level, games))
+    .reversed()
+}
+
+// A try that a restart has set aside is kept too.
+fn played_levels(games: Games, record: Record) -> List<Level> {
+  claim every level: Level {
+    result.has(level) == (record.stars_at(level.key()) > 0 or games.kept.has(level.key()))
+  }
+
+  won = record.stars.keys().filter(key => record.stars_at(key) > 0 and not games.kept.has(key))
+  levels_named(games.kept.keys() + won)
+}
+
+// A key that names no level, or spells one in some other way, is passed over.
+fn levels_named(keys: [Text]) -> List<Level> {
+  claim every level: Level { result.has(level) == keys.has(level.key()) }
+
+  prove every level: Level { Level.from_key(level.key()) == level } by {
+    levels.a_key_leads_back(level)
+  }
+
+  var named = List<Level>()
+  for key in keys {
+    if Level.from_key(key) is some(level) and level.key() == key { named.push(level) }
+  }
+
+  named
+}
+
+// The list begins with the highest.
+fn rank(level: Level, games: Games) -> (Int, Int, Int, Int) {
+  match level {
+    :daily(date) => (0, date.year, date.month, date.day)
+    else => (1, games.turn_of(level.key()), 0, 0)
+  }
+}
