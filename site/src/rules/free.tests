@@ -50,3 +50,10 @@ test "so is any other" (code: Code) {
 test "each kind has a number 1 of its own to fall back on" {
   for kind in every_kind() { expect search(Code { kind, serial: 1 }) is not none }
 }
+
+// A search of the first 60,000 of this kind found just these two.
+test "a code whose candidates all fail still has a bubble" {
+  code = Code.parse(each("S3F-11852", "S3F-19777")) else panic("that's no code")
+  expect search(code) is none and puzzle_for(code) == puzzle_for(Code { ..code, serial: 1 })
+  check(code)
+}
