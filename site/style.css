@@ -274,7 +274,14 @@ dialog small, dialog hgroup p { color: var(--soft-ink) }
 .shelf section { display: grid; gap: 0.6rem }
 small.code { font-family: var(--font-sans); letter-spacing: 0.03em }
 
+.free-play .segmented { display: flex; width: 100%; background: var(--glass) }
+.free-play .segmented button { flex: 1; min-height: 2.25rem; background: none }
+.free-play .segmented button[aria-pressed="true"] { color: #1b1848; background: var(--ink) }
+.terms { margin: 0; min-height: 3lh; font-size: 0.875rem; color: var(--soft-ink) }
+.free-play .primary { min-height: 2.75rem }
+
 .code-form { display: grid; grid-template-columns: 1fr auto; align-items: end; gap: 0.5rem }
+.code-form button { align-self: end }
 .code-form input { color: var(--ink); background: var(--glass) }
 .refusal { grid-column: 1 / -1; margin: 0; font-size: 0.875rem; color: var(--rose) }
 
@@ -285,6 +292,15 @@ small.code { font-family: var(--font-sans); letter-spacing: 0.03em }
 .my-list li button[aria-current] { border-color: var(--ink) }
 .my-list small { margin-left: 0.4rem; font-size: 0.875rem }
 .my-list .stars { margin-left: auto }
+
+/* A wide screen has free play and the list beside the numbered bubbles. */
+
+.shelves, .shelves > div { display: grid; gap: 1rem; align-content: start }
+
+@media (min-width: 60rem) {
+  dialog.shelf { width: 58rem }
+  .shelves { grid-template-columns: 29rem 1fr; gap: 2rem }
+}
 
 /* A small screen has the two maps side by side. */
 

@@ -1,15 +1,19 @@
 // The player's own list, of the free bubbles and earlier daily ones that they've played.
 import time { Date }
+import ./codes { Code, Serial, last_serial }
 import ./games { Games }
 import ./levels { Level }
 import ./progress { Record }
 
+spec fn has_progress(level: Level, games: Games, record: Record) -> Bool {
+  (record.stars.get(level.key()) else 0) > 0 or games.kept.has(level.key())
+}
+
 spec fn belongs(level: Level, games: Games, record: Record, today: Date) -> Bool {
-  has_progress = (record.stars.get(level.key()) else 0) > 0 or games.kept.has(level.key())
   match level {
     :numbered(_) => false
-    :daily(date) => has_progress and date < today
-    :free(_) => has_progress
+    :daily(date) => has_progress(level, games, record) and date < today
+    :free(_) => has_progress(level, games, record)
   }
 }
 
@@ -34,9 +38,7 @@ pub fn my_list(games: Games, record: Record, today: Date) -> List<Level> {
 
 // A try that a restart has set aside is kept too.
 fn played_levels(games: Games, record: Record) -> List<Level> {
-  claim every level: Level {
-    result.has(level) == (record.stars_at(level.key()) > 0 or games.kept.has(level.key()))
-  }
+  claim every level: Level { result.has(level) == has_progress(level, games, record) }
 
   won = record.stars.keys().filter(key => record.stars_at(key) > 0 and not games.kept.has(key))
   levels_named(games.kept.keys() + won)
@@ -64,4 +66,28 @@ fn rank(level: Level, games: Games) -> (Int, Int, Int, Int) {
     :daily(date) => (0, date.year, date.month, date.day)
     else => (1, games.turn_of(level.key()), 0, 0)
   }
+}
+
+// Goes round from the code that was drawn to the first of its kind that isn't in the list.
+pub fn first_unlisted(drawn: Code, games: Games, record: Record) -> Code? {
+  claim if not has_progress(:free(drawn), games, record) { result == drawn }
+  claim if result is some(code) {
+    code.kind == drawn.kind and not has_progress(:free(code), games, record)
+  } else {
+    every serial: Serial { has_progress(:free(Code { ..drawn, serial }), games, record) }
+  }
+
+  for step in 0..last_serial {
+    invariant every serial: Serial {
+      if (serial - drawn.serial).floor_mod(last_serial) < step {
+        has_progress(:free(Code { ..drawn, serial }), games, record)
+      }
+    }
+
+    code = Code { ..drawn, serial: (drawn.serial - 1 + step) % last_serial + 1 }
+    key = Level.free(code).key()
+    if record.stars_at(key) == 0 and not games.kept.has(key) { return code }
+  }
+
+  none
 }

@@ -4,6 +4,7 @@ import ../picture/globe { Globe }
 import ../picture/scene { Happening }
 import ../picture/tiles
 import ../rules/board { Spot }
+import ../rules/codes { Code, Kind, last_serial }
 import ../rules/game { Fall }
 import ../rules/hint { Hint }
 import ../rules/levels { Level }
@@ -84,6 +85,12 @@ pub fn open(level: Level) {
   @level = level
   @sitting = saved.opened(level)
   begin()
+}
+
+// A code is repeated only when all of its kind are in the player's list.
+pub fn blow(kind: Kind) {
+  drawn = Code { kind, serial: 1 + Random.below(last_serial) }
+  open(:free(saved.unlisted_from(drawn) else drawn))
 }
 
 pub fn restart() {

@@ -3,9 +3,10 @@
 import storage
 import time { Date }
 import ../rules/bests { Bests }
+import ../rules/codes { Code, Kind }
 import ../rules/games { Games, Save, Waiting, queue }
 import ../rules/levels { Level }
-import ../rules/listing { my_list }
+import ../rules/listing { first_unlisted, my_list }
 import ../rules/progress { Bookmark, Record, Stars, Try, stars_for }
 import ../rules/sitting { Sitting }
 
@@ -24,6 +25,7 @@ live bests_writer = storage.slot("bests", Bests {})
 live old_bookmark = storage.slot("bookmark", Bookmark {})
 
 live sound = storage.slot("sound", true)
+live choices = storage.slot("choices", Kind {})
 
 var won_here = Record {}
 live record = @stored_record.value.joined(@won_here)
@@ -37,6 +39,7 @@ live shared_games = @stored_games.value.inheriting(@old_bookmark.value)
 pub live games = @shared_games.caught_up(@waiting)
 
 pub live is_sound_on = @sound.value
+pub live chosen_kind = @choices.value
 
 pub fn stars_at(level: Level) -> Stars { @record.stars_at(level.key()) }
 
@@ -51,6 +54,11 @@ pub fn award(level: Level, won: Try) {
 pub fn is_under_way(level: Level) -> Bool { @games.is_under_way(level.key()) }
 
 pub fn listed(today: Date) -> List<Level> { my_list(@games, @record, today) }
+
+pub fn unlisted_from(drawn: Code) -> Code? {
+  read_again()
+  first_unlisted(drawn, @games, @record)
+}
 
 pub fn opened(level: Level) -> Sitting {
   read_again()
@@ -68,12 +76,18 @@ pub fn keep_sound(is_on: Bool) {
   catch_up()
 }
 
+pub fn keep_choices(kind: Kind) {
+  @choices.set(kind)
+  catch_up()
+}
+
 // Every save ends with this, which writes whatever the browser doesn't have yet.
 fn catch_up() {
   read_again()
   if @record != @stored_record.value or @record_writer.has_failed { @record_writer.set(@record) }
   if @bests != @stored_bests.value or @bests_writer.has_failed { @bests_writer.set(@bests) }
   if @sound.has_failed { @sound.set(@is_sound_on) }
+  if @choices.has_failed { @choices.set(@chosen_kind) }
   if @waiting.is_empty() { return }
   @games_writer.set(@games)
   if not @games_writer.has_failed { @waiting.clear() }

@@ -20,6 +20,8 @@ view Cleared() {
     <p>{verdict()}</p>
     if play.level.next() is some(next) {
       <button class="primary" autofocus on.click={play.open(next)}>"Next bubble"</button>
+    } else if play.level is :free(code) {
+      <button class="primary" autofocus on.click={play.blow(code.kind)}>"Next bubble"</button>
     } else {
       <button class="primary" autofocus on.click={shelf.open()}>"Choose another"</button>
     }

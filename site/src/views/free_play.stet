@@ -1,12 +1,48 @@
 // The part of the shelf that opens free bubbles.
-import ../rules/codes { Code, tidied }
+import ../rules/codes { BubbleSize, Code, Difficulty, Kind, tidied }
+import ../state/play
+import ../state/saved
 import ./shelf
 
 pub view FreePlay() {
+  live kind = saved.chosen_kind
+
+  fn blow() {
+    play.blow(@kind)
+    shelf.close()
+  }
+
   <section class="free-play" aria-label="Free play">
     <h3>"Free play"</h3>
+    <div class="segmented" role="group" aria-label="Size">
+      for size in BubbleSize.all { <Choice kind={Kind { ..@kind, size }}>{size.label}</Choice> }
+    </div>
+    <div class="segmented" role="group" aria-label="Colors">
+      for colors in 3..=5 { <Choice kind={Kind { ..@kind, colors }}>"{colors} colors"</Choice> }
+    </div>
+    <div class="segmented" role="group" aria-label="Difficulty">
+      for difficulty in Difficulty.all {
+        <Choice kind={Kind { ..@kind, difficulty }}>{difficulty.label}</Choice>
+      }
+    </div>
+    <p class="terms" role="status">
+      "{@kind.size.columns} columns by {@kind.size.rows} rows. {terms_of(@kind.difficulty)}"
+    </p>
+    <button class="primary" autofocus={play.level is :free(_)} on.click={blow()}>"Blow"</button>
     <CodeForm/>
   </section>
+}
+
+view Choice(kind: Kind, children: view()) {
+  <button aria-pressed={kind == saved.chosen_kind} on.click={saved.keep_choices(kind)}>
+    children()
+  </button>
+}
+
+table terms_of(difficulty: Difficulty) -> Str {
+  :gentle => "You get par plus three moves."
+  :tricky => "You get par plus one move, and always clearing the largest patch loses."
+  :fiendish => "You get just par. Always clearing the largest patch loses, and so does always leaving the fewest patches."
 }
 
 view CodeForm() {

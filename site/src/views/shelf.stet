@@ -15,7 +15,7 @@ var opened_on: Date? = none
 
 pub fn open() { @opened_on = locale.local_date(Clock.now()) }
 
-fn close() {
+pub fn close() {
   @opened_on = none
   play.wait_out_double_click()
 }
@@ -37,17 +37,23 @@ pub view Shelf() {
           <Icon name={icons.x}/>
         </button>
       </header>
-      <button class="daily" on.click={choose(:daily(today))}>
-        <Icon name={icons.calendar_days}/>
-        <span><Title level={:daily(today)}/></span>
-        if saved.is_under_way(:daily(today)) { <UnderWayMark/> }
-        <StarRow stars={saved.stars_at(:daily(today))}/>
-      </button>
-      <div class="levels">
-        for number in 1..=last_number { <LevelButton level={:numbered(number)} number={number}/> }
+      <div class="shelves">
+        <div>
+          <button class="daily" on.click={choose(:daily(today))}>
+            <Icon name={icons.calendar_days}/>
+            <span><Title level={:daily(today)}/></span>
+            if saved.is_under_way(:daily(today)) { <UnderWayMark/> }
+            <StarRow stars={saved.stars_at(:daily(today))}/>
+          </button>
+          <div class="levels">
+            for number in 1..=last_number { <LevelButton level={:numbered(number)} number={number}/> }
+          </div>
+        </div>
+        <div>
+          <FreePlay/>
+          <MyList today={today}/>
+        </div>
       </div>
-      <FreePlay/>
-      <MyList today={today}/>
     </Dialog>
   }
 }
