@@ -74,6 +74,15 @@ pub fn Level.from_key(key: Str) -> Level? {
   :numbered(try Number.of(try key.to_int()))
 }
 
+// This takes only the key's own spelling, where `from_key` would read 007 as 7.
+pub fn Level.named(key: Str) -> Level? {
+  claim every level: Level { (result == level) == (level.key() == key) }
+
+  prove every level: Level { Level.from_key(level.key()) == level } by { a_key_leads_back(level) }
+  level = try Level.from_key(key)
+  if level.key() == key { level } else { none }
+}
+
 // So no two bubbles share their stars, their best or their kept try.
 pub proof fn a_key_leads_back(level: Level) { claim Level.from_key(level.key()) == level }
 

@@ -44,18 +44,11 @@ fn played_levels(games: Games, record: Record) -> List<Level> {
   levels_named(games.kept.keys() + won)
 }
 
-// A key that names no level, or spells one in some other way, is passed over.
 fn levels_named(keys: [Text]) -> List<Level> {
   claim every level: Level { result.has(level) == keys.has(level.key()) }
 
-  prove every level: Level { Level.from_key(level.key()) == level } by {
-    levels.a_key_leads_back(level)
-  }
-
   var named = List<Level>()
-  for key in keys {
-    if Level.from_key(key) is some(level) and level.key() == key { named.push(level) }
-  }
+  for key in keys { named.push(Level.named(key) else continue) }
 
   named
 }

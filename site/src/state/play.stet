@@ -8,8 +8,10 @@ import ../rules/codes { Code, Kind, last_serial }
 import ../rules/game { Fall }
 import ../rules/hint { Hint }
 import ../rules/levels { Level }
+import ../rules/links { Destination }
 import ../rules/progress { stars_for }
 import ../rules/sitting { Sitting }
+import ./address
 import ./saved
 import ./sound
 import ./turning
@@ -22,6 +24,9 @@ pub live help = @current.help
 
 var aim: Spot? = none
 pub var clue: Hint? = none
+
+// Where the link that opened the page led, until the player goes on.
+pub var arrival: Destination? = none
 
 // A hint is never shown for free, and the patch that it rings begins a way to win.
 tested claim if @clue is not none { @help != :unaided }
@@ -68,7 +73,13 @@ pub live still_tiles = if @preview is some(fall) {
   tiles.at_rest(@game.board)
 }
 
-task resume {
+task start {
+  linked = address.take_link()
+  if linked is some(:bubble(level)) { open(level) } else { resume() }
+  @arrival = linked
+}
+
+fn resume() {
   place = saved.games.last
   @level = Level.from_key(place.level) else return
   @sitting = Sitting.resumed(place, @level.puzzle())
@@ -152,6 +163,7 @@ action show_solution() {
 fn show(happening: Happening) {
   @aim = none
   @clue = none
+  @arrival = none
   @latest = happening
   @latest_at = Clock.monotonic()
   save()

@@ -1,5 +1,6 @@
 // The counter and the buttons beside the bubble.
 import icons { Icon }
+import locale
 import ../rules/levels { advice_for }
 import ../state/play
 import ../state/saved
@@ -29,11 +30,17 @@ pub view Heading() {
 }
 
 pub view Advice() {
-  <p class="advice" class.hint={play.clue is not none} role="status">
+  live is_astray = play.arrival is some(:not_out_yet(_) | :nowhere)
+
+  <p class="advice" class.hint={play.clue is not none or @is_astray} role="status">
     if play.is_showing_solution {
       "Here's one way to empty it. Press Restart when you want to try for yourself."
     } else if play.clue is some(clue) {
       {hint_text(clue)}
+    } else if play.arrival is some(:not_out_yet(date)) {
+      "The bubble for {locale.date(date)} isn't out yet, so here's another."
+    } else if play.arrival is some(:nowhere) {
+      "There's no such bubble as that link names, so here's another."
     } else {
       {advice_for(play.level)}
     }

@@ -1,0 +1,13 @@
+// The page's address, which can name a bubble.
+import browser
+import locale
+import router
+import ../rules/codes { tidied }
+import ../rules/links { Destination, destination }
+
+// Takes any link out of the address, so that a reload opens the game that was played last.
+pub fn take_link() -> Destination? {
+  name = try router.query("bubble")
+  router.replace(Href.on_this_site(window.location.pathname) else "/")
+  destination(tidied(name), try locale.local_date(Clock.now()))
+}
