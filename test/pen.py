@@ -5,120 +5,37 @@ The pen leaves the page's range each time that it's lifted. Its first tap has to
 so that its second clears the patch. That's tried on the bubble and on the map.
 """
 import functools
-import http.server
-import itertools
-import json
-import os
-import shutil
-import signal
-import subprocess
-import sys
-import tempfile
-import threading
-import time
+
+from chromium import Tab, browsing
 
 
-class Site(http.server.SimpleHTTPRequestHandler):
-    def log_message(self, *_):
-        pass
-
-
-class Tab:
-    """A tab with storage of its own, driven by the DevTools protocol."""
-
-    ids = itertools.count()
-
-    def __init__(self, browser, url):
-        self.browser, self.session = browser, {}
-        context = self.call("Target.createBrowserContext")
-        target = self.call("Target.createTarget", url="about:blank", **context)
-        self.session = self.call("Target.attachToTarget", flatten=True, **target)
-        self.call("Emulation.setDeviceMetricsOverride",
-                  width=400, height=800, deviceScaleFactor=1, mobile=False)
-        self.call("Page.navigate", url=url)
-
-    def call(self, method, **params):
-        request = {"id": next(self.ids), "method": method, "params": params, **self.session}
-        self.browser.stdin.write(json.dumps(request).encode() + b"\0")
-        self.browser.stdin.flush()
-        while True:
-            text = b""
-            while (byte := self.browser.stdout.read(1)) != b"\0":
-                assert byte, "Chromium has stopped"
-                text += byte
-            reply = json.loads(text)
-            if reply.get("id") == request["id"]:
-                assert "result" in reply, reply
-                return reply["result"]
-
-    def evaluate(self, code):
-        reply = self.call("Runtime.evaluate", expression=code, returnByValue=True, awaitPromise=True)
-        assert "exceptionDetails" not in reply, reply
-        return reply["result"].get("value")
-
-    def text(self, selector):
-        return self.evaluate(f"document.querySelector('{selector}')?.textContent")
-
-    def tap_with_pen(self, selector, across, down):
-        box = self.evaluate(f"document.querySelector('{selector}').getBoundingClientRect().toJSON()")
-        place = {"x": box["x"] + across * box["width"], "y": box["y"] + down * box["height"]}
-        pen = functools.partial(self.call, "Input.dispatchMouseEvent", pointerType="pen")
-        pen(type="mousePressed", button="left", clickCount=1, force=0.5, **place)
-        pen(type="mouseReleased", button="left", clickCount=1, **place)
-        pen(type="mouseMoved", x=-1, y=-1)
-        self.evaluate("new Promise(done => requestAnimationFrame(() => requestAnimationFrame(done)))")
+def tap_with_pen(tab, selector, across, down):
+    box = tab.evaluate(f"document.querySelector('{selector}').getBoundingClientRect().toJSON()")
+    place = {"x": box["x"] + across * box["width"], "y": box["y"] + down * box["height"]}
+    pen = functools.partial(tab.call, "Input.dispatchMouseEvent", pointerType="pen")
+    pen(type="mousePressed", button="left", clickCount=1, force=0.5, **place)
+    pen(type="mouseReleased", button="left", clickCount=1, **place)
+    pen(type="mouseMoved", x=-1, y=-1)
+    tab.evaluate("new Promise(done => requestAnimationFrame(() => requestAnimationFrame(done)))")
 
 
 def check(tab, selector, across, down):
-    while tab.text(".counter") is None:
-        time.sleep(0.1)
     tab.evaluate(f"""left = []; document.querySelector('{selector}')
         .addEventListener('pointerleave', event => left.push(event.pointerType))""")
 
-    tab.tap_with_pen(selector, across, down)
+    tap_with_pen(tab, selector, across, down)
 
     # Chromium moves its mouse along with this pen, and may report that leaving too after a layout.
     assert tab.evaluate("left[0]") == "pen", f"the pen didn't leave {selector}"
     assert tab.text(".counter") == "5 moves left", f"the first tap on {selector} made a move"
     assert tab.text(".forecast").startswith("Clears 2 sky cells"), f"no preview stayed on {selector}"
 
-    tab.tap_with_pen(selector, across, down)
+    tap_with_pen(tab, selector, across, down)
     assert tab.text(".counter") == "4 moves left", f"the second tap on {selector} made no move"
     assert tab.text("#cell-4-1") == "rose", f"the second tap on {selector} cleared another patch"
 
 
-def start_chromium(profile):
-    names = [os.environ.get("CHROME"), os.environ.get("CHROME_PATH"),
-             "chrome-headless-shell", "chromium", "chromium-browser", "google-chrome"]
-    program = next((name for name in names if name and shutil.which(name)), None)
-    assert program, "Chromium isn't on PATH, or named by CHROME_PATH"
-    command = [program, "--headless", "--remote-debugging-pipe", "--disable-background-networking",
-               f"--user-data-dir={profile}"]
-    if os.environ.get("STET_NO_BROWSER_SANDBOX"):
-        command.append("--no-sandbox")
-
-    # Chromium reads the protocol from descriptor 3, and writes it to 4.
-    return subprocess.Popen(["sh", "-c", 'exec "$@" 3<&0 4>&1 </dev/null >/dev/null 2>&1', "sh", *command],
-                            stdin=subprocess.PIPE, stdout=subprocess.PIPE)
-
-
-def main():
-    signal.signal(signal.SIGALRM, lambda *_: sys.exit("this took over two minutes"))
-    signal.alarm(120)
-    handler = functools.partial(Site, directory=os.environ["SITE"])
-    server = http.server.ThreadingHTTPServer(("127.0.0.1", 0), handler)
-    threading.Thread(target=server.serve_forever, daemon=True).start()
-    url = f"http://127.0.0.1:{server.server_port}/"
-
-    with tempfile.TemporaryDirectory(ignore_cleanup_errors=True) as profile:
-        browser = start_chromium(profile)
-        try:
-            # Both of these points are in the first bubble's cell (4, 1).
-            check(Tab(browser, url), "canvas", 0.41, 0.59)
-            check(Tab(browser, url), ".now .map", 0.45, 0.625)
-        finally:
-            browser.terminate()
-            browser.wait()
-
-
-main()
+with browsing() as (browser, url):
+    # Both of these points are in the first bubble's cell (4, 1).
+    check(Tab(browser, url), "canvas", 0.41, 0.59)
+    check(Tab(browser, url), ".now .map", 0.45, 0.625)

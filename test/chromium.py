@@ -1,0 +1,91 @@
+"""Serves the built site and drives it in Chromium, for the scripts beside this."""
+import contextlib
+import functools
+import http.server
+import itertools
+import json
+import os
+import shutil
+import signal
+import subprocess
+import sys
+import tempfile
+import threading
+import time
+
+
+class Site(http.server.SimpleHTTPRequestHandler):
+    def log_message(self, *_):
+        pass
+
+
+class Tab:
+    """A tab with storage of its own, driven by the DevTools protocol."""
+
+    ids = itertools.count()
+
+    def __init__(self, browser, url):
+        self.browser, self.session = browser, {}
+        context = self.call("Target.createBrowserContext")
+        target = self.call("Target.createTarget", url="about:blank", **context)
+        self.session = self.call("Target.attachToTarget", flatten=True, **target)
+        self.call("Emulation.setDeviceMetricsOverride",
+                  width=400, height=800, deviceScaleFactor=1, mobile=False)
+        self.call("Page.navigate", url=url)
+        while self.text(".counter") is None:
+            time.sleep(0.1)
+
+    def call(self, method, **params):
+        request = {"id": next(self.ids), "method": method, "params": params, **self.session}
+        self.browser.stdin.write(json.dumps(request).encode() + b"\0")
+        self.browser.stdin.flush()
+        while True:
+            text = b""
+            while (byte := self.browser.stdout.read(1)) != b"\0":
+                assert byte, "Chromium has stopped"
+                text += byte
+            reply = json.loads(text)
+            if reply.get("id") == request["id"]:
+                assert "result" in reply, reply
+                return reply["result"]
+
+    def evaluate(self, code):
+        reply = self.call("Runtime.evaluate", expression=code, returnByValue=True, awaitPromise=True)
+        assert "exceptionDetails" not in reply, reply
+        return reply["result"].get("value")
+
+    def text(self, selector):
+        return self.evaluate(f"document.querySelector('{selector}')?.textContent")
+
+
+def start_chromium(profile):
+    names = [os.environ.get("CHROME"), os.environ.get("CHROME_PATH"),
+             "chrome-headless-shell", "chromium", "chromium-browser", "google-chrome"]
+    program = next((name for name in names if name and shutil.which(name)), None)
+    assert program, "Chromium isn't on PATH, or named by CHROME_PATH"
+    command = [program, "--headless", "--remote-debugging-pipe", "--disable-background-networking",
+               f"--user-data-dir={profile}"]
+    if os.environ.get("STET_NO_BROWSER_SANDBOX"):
+        command.append("--no-sandbox")
+
+    # Chromium reads the protocol from descriptor 3, and writes it to 4.
+    return subprocess.Popen(["sh", "-c", 'exec "$@" 3<&0 4>&1 </dev/null >/dev/null 2>&1', "sh", *command],
+                            stdin=subprocess.PIPE, stdout=subprocess.PIPE)
+
+
+@contextlib.contextmanager
+def browsing():
+    """Gives a browser and the site's address, for up to two minutes."""
+    signal.signal(signal.SIGALRM, lambda *_: sys.exit("this took over two minutes"))
+    signal.alarm(120)
+    handler = functools.partial(Site, directory=os.environ["SITE"])
+    server = http.server.ThreadingHTTPServer(("127.0.0.1", 0), handler)
+    threading.Thread(target=server.serve_forever, daemon=True).start()
+
+    with tempfile.TemporaryDirectory(ignore_cleanup_errors=True) as profile:
+        browser = start_chromium(profile)
+        try:
+            yield browser, f"http://127.0.0.1:{server.server_port}/"
+        finally:
+            browser.terminate()
+            browser.wait()
