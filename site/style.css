@@ -140,7 +140,11 @@ canvas.aiming { cursor: pointer }
 @media (hover: hover) { .for-fingers { display: none } }
 
 .controls { grid-area: controls; display: flex; gap: 0.5rem }
-.controls button { flex: 1; min-height: 2.75rem }
+.controls button { flex: auto; min-height: 2.75rem; padding-inline: 0.4rem; white-space: nowrap }
+
+.toasts { --toasts-inset: 3.5rem 1rem auto auto }
+.toast { color: var(--ink); background: #2b2670 }
+dialog textarea { width: 100%; min-height: 0; color: var(--ink); background: var(--glass); resize: none }
 
 /* The cycle of colors */
 
@@ -313,6 +317,7 @@ small.code { font-family: var(--font-sans); letter-spacing: 0.03em }
   .counter strong { font-size: 2.2rem }
   .pips span { flex-basis: 0.7rem }
   .advice, .forecast, .ending p { font-size: 0.85rem }
+  .controls button { flex: 1; flex-direction: column; gap: 0; padding: 0; font-size: 0.8rem; line-height: 1.2 }
   .swatch { width: 1.4rem }
   .maps { grid-template-columns: 1fr 1fr }
   .maps small { display: none }

@@ -54,6 +54,14 @@ class Tab:
         assert "exceptionDetails" not in reply, reply
         return reply["result"].get("value")
 
+    def click(self, label):
+        self.evaluate(f"""[...document.querySelectorAll('button')]
+            .find(button => (button.ariaLabel ?? button.textContent) == '{label}').click()""")
+        self.wait_for_paint()
+
+    def wait_for_paint(self):
+        self.evaluate("new Promise(done => requestAnimationFrame(() => requestAnimationFrame(done)))")
+
     def text(self, selector):
         return self.evaluate(f"document.querySelector('{selector}')?.textContent")
 

@@ -16,7 +16,7 @@ def tap_with_pen(tab, selector, across, down):
     pen(type="mousePressed", button="left", clickCount=1, force=0.5, **place)
     pen(type="mouseReleased", button="left", clickCount=1, **place)
     pen(type="mouseMoved", x=-1, y=-1)
-    tab.evaluate("new Promise(done => requestAnimationFrame(() => requestAnimationFrame(done)))")
+    tab.wait_for_paint()
 
 
 def check(tab, selector, across, down):

@@ -6,6 +6,7 @@ import ./views/ending { Ending }
 import ./views/keys
 import ./views/maps { Maps }
 import ./views/panel { Advice, Controls, Forecast, Heading }
+import ./views/sharing { CopyResult }
 import ./views/shelf { Shelf }
 import ./views/toolbar { Toolbar }
 
@@ -27,5 +28,6 @@ view Page() {
       <Controls/>
     </main>
     <Shelf/>
+    <CopyResult/>
   </div>
 }

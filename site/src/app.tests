@@ -1,4 +1,4 @@
-import test_tabs { css, wait }
+import test_tabs { css, open_blank_tab, wait }
 import ./helpers {
   canvas, clear_lesson, click_cell, counter, map_rows, open_game, open_page, paint_at, place_of,
   point_at_cell, touch_cell,
@@ -165,6 +165,23 @@ test "the largest bubble and its buttons fit on the screen, as does the daily on
   tab.click(bubble)
   tab.resize(width, height)
   expect not tab.overflows_horizontally(css("html"))
+  for part in [canvas, css(".controls")] {
+    box = tab.bounding_box(part)
+    expect box.y >= 0.0 and box.y + box.height <= F64(height)
+  }
+}
+
+test "the largest free bubble fits on a phone that has a touch screen, with its best" {
+  set_time_limit(120s)
+  (width, height) = each((360, 740), (844, 390))
+  tab = open_blank_tab()
+  tab.add_touch_screen()
+  tab.set_frame_rate(3)
+  tab.resize(width, height)
+  tab.store(:local, "bests", `{"moves":{"L5F-999999":10}}`)
+  tab.visit("/?bubble=L5F-999999")
+  expect tab.is_visible("Best 10") and not tab.overflows_horizontally(css("html"))
+  expect not tab.overflows_horizontally(css(".controls button"))
   for part in [canvas, css(".controls")] {
     box = tab.bounding_box(part)
     expect box.y >= 0.0 and box.y + box.height <= F64(height)

@@ -3,7 +3,12 @@ import browser
 import locale
 import router
 import ../rules/codes { tidied }
+import ../rules/levels { Level }
 import ../rules/links { Destination, destination }
+
+pub fn link_to(level: Level) -> Text {
+  "{window.origin}{window.location.pathname}?bubble={level.key()}"
+}
 
 // Takes any link out of the address, so that a reload opens the game that was played last.
 pub fn take_link() -> Destination? {

@@ -4,6 +4,7 @@ import locale
 import ../rules/levels { advice_for }
 import ../state/play
 import ../state/saved
+import ./sharing { CopyLink }
 import ./shelf { Title }
 import ./wording { forecast, hint_text }
 
@@ -70,5 +71,6 @@ pub view Controls() {
     <button disabled={not play.can_restart} on.click={play.restart()}>
       <Icon name={icons.rotate_ccw}/>"Restart"
     </button>
+    <CopyLink/>
   </div>
 }
