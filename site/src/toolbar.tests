@@ -1,4 +1,4 @@
-import test_tabs { wait }
+import test_tabs { css, wait }
 import ./helpers { click_on_map, counter, open_page, waste_moves }
 
 with test_tabs
@@ -13,6 +13,13 @@ test "the game ignores its keys while the help is open" {
   expect not tab.is_visible("Falling changes color.") and counter(tab) == "4 moves left"
   tab.press("r")
   expect counter(tab) == "5 moves left"
+}
+
+test "the help tells of free play, codes, links, the list, bests and the map's frames" {
+  tab = open_page()
+  tab.click("How to play")
+  topics = ["Blow", "Fiendish", "M4T-2718", "Copy link", "My list", "Your best", "cells that fell"]
+  for words in topics { expect tab.has_text(css(".help"), words) }
 }
 
 test "muting lasts through a reload" {
