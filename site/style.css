@@ -361,6 +361,9 @@ small.code { font-family: var(--font-sans); letter-spacing: 0.03em }
   }
 
   .stage { width: min(100% + 1rem, max(100dvh - 30.5rem, 15rem)) }
+  .ending { gap: 0 }
+  .ending h2 { font-size: 1.8rem }
+  .ending .primary { margin-top: 0.4rem }
   .maps { display: contents }
   .now { grid-area: now }
   .now .map { height: 7.75rem; aspect-ratio: auto }
