@@ -135,6 +135,15 @@ pub proof fn playing_one_bubble_changes_no_other(stored: Games, played: Sitting,
   }
 }
 
+// A code or a link opens a bubble and saves it at once. The harm to rule out is a try lost by that.
+pub proof fn opening_a_bubble_loses_no_try(stored: Games, left: Sitting, level: Str) {
+  spec before = after_playing(stored, [], left, level)
+  spec after = after_playing(before, [], before.opened(level, left.current.game.puzzle), level)
+  claim every key: Text { after.kept.get(key) == before.kept.get(key) }
+
+  a_try_comes_back_as_it_was(stored, [], left, level)
+}
+
 // This is what a tab writes, and what it goes by if that's refused.
 fn after_playing(
   stored: Games,
