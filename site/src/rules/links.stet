@@ -6,10 +6,13 @@ pub type Destination = bubble(Level) | not_out_yet(Date) | nowhere
 
 pub fn destination(key: Str, today: Date) -> Destination {
   claim every level: Level {
-    (result == :bubble(level)) == (level.key() == key and not (level is :daily(date) and date > today))
+    (result == :bubble(level))
+      == (level.key() == key and not (level is :daily(date) and date > today))
   }
 
-  claim every date: Date { (result == :not_out_yet(date)) == ("{date}" == key and date > today) }
+  claim every date: Date {
+    (result == :not_out_yet(date)) == ("{date}" == key and date > today)
+  }
 
   match Level.named(key) {
     some(:daily(date)) if date > today => :not_out_yet(date)

@@ -15,10 +15,14 @@ pub view FreePlay() {
   <section class="free-play" aria-label="Free play">
     <h3>"Free play"</h3>
     <div class="segmented" role="group" aria-label="Size">
-      for size in BubbleSize.all { <Choice kind={Kind { ..@kind, size }}>{size.label}</Choice> }
+      for size in BubbleSize.all {
+        <Choice kind={Kind { ..@kind, size }}>{size.label}</Choice>
+      }
     </div>
     <div class="segmented" role="group" aria-label="Colors">
-      for colors in 3..=5 { <Choice kind={Kind { ..@kind, colors }}>"{colors} colors"</Choice> }
+      for colors in 3..=5 {
+        <Choice kind={Kind { ..@kind, colors }}>"{colors} colors"</Choice>
+      }
     </div>
     <div class="segmented" role="group" aria-label="Difficulty">
       for difficulty in Difficulty.all {
@@ -40,8 +44,8 @@ view Choice(kind: Kind, children: view()) {
 }
 
 table terms_of(difficulty: Difficulty) -> Str {
-  :gentle => "You get par plus three moves."
-  :tricky => "You get par plus one move, and always clearing the largest patch loses."
+  :gentle   => "You get par plus three moves."
+  :tricky   => "You get par plus one move, and always clearing the largest patch loses."
   :fiendish => "You get just par. Always clearing the largest patch loses, and so does always leaving the fewest patches."
 }
 

@@ -12,7 +12,11 @@ action copy_link() {
   skip if running
 
   link = address.link_to(play.level)
-  if await Clipboard.write(link) { toasts.show("Link copied.", kind: :success, duration: 2s) } else { @uncopied = link }
+  if await Clipboard.write(link) {
+    toasts.show("Link copied.", kind: :success, duration: 2s)
+  } else {
+    @uncopied = link
+  }
 }
 
 fn close() {
@@ -36,7 +40,13 @@ pub view CopyResult() {
         </button>
       </header>
       <p>"This browser wouldn't copy it, so here it is to copy by hand."</p>
-      <textarea aria-label="Link" readonly autofocus value={link} on.mount={element.select()}></textarea>
+      <textarea
+        aria-label="Link"
+        readonly
+        autofocus
+        value={link}
+        on.mount={element.select()}
+      ></textarea>
     </Dialog>
   }
 }

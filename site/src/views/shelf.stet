@@ -46,7 +46,9 @@ pub view Shelf() {
             <StarRow stars={saved.stars_at(:daily(today))}/>
           </button>
           <div class="levels">
-            for number in 1..=last_number { <LevelButton level={:numbered(number)} number={number}/> }
+            for number in 1..=last_number {
+              <LevelButton level={:numbered(number)} number={number}/>
+            }
           </div>
         </div>
         <div>
