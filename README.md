@@ -2,7 +2,7 @@
 
 A puzzle wrapped around a soap bubble. Clear a patch of one color, and the cells above it drain into the gap, each taking one step through a cycle of colors for every row that it falls. Empty the bubble before your moves run out, or it pops.
 
-There are 24 bubbles, of which the first three are lessons, and a new one each day.
+There are 24 bubbles, of which the first three are lessons, and a new one each day. Free play blows as many more as you like, and any bubble can be shared by a link.
 
 - **Point** at a patch to preview its fall, and **click** to clear it. With a finger, tap once to preview and again to clear.
 - **Drag** to turn the bubble, or play on the unrolled map, which shows all of it at once.
@@ -12,7 +12,7 @@ It's written in Stet, whose pages are experimental. This one has only been tried
 
     stet run --watch     # serves it at http://127.0.0.1:8080
     stet prove           # proves the claims
-    stet test --scripts  # runs the tests, many of them in Chromium, and one with Python
+    stet test --scripts  # runs the tests, many of them in Chromium, and three with Python
     stet release         # writes the site to site/dist
 
 ## The rules, and what's proved
@@ -20,29 +20,37 @@ It's written in Stet, whose pages are experimental. This one has only been tried
 These are proved for every board and every game. All but one of the proofs stop at the rules and the preview, and don't cover the handlers that call them.
 
 - **A cell's color advances by exactly the number of rows that it fell,** wrapping around the cycle. It falls one row for each cleared cell below it, and a cell with none below it keeps its place and its color. No board can hold a color from outside its cycle.
-- **A tap clears exactly one patch:** every cell of that color that's joined to the tapped one by a side, including across the back, and no other. The patch lists each cell once, and a tap on any of them leaves the same board.
+- **A tap clears exactly one patch:** every cell of that color that's joined to the tapped one by a side, including across the back, and no other. The patch lists each cell once, and a tap on any of them leaves the same board. The list of a board's patches has each of them once.
 - **Every bubble holds a sequence that clears it in time,** and playing that sequence wins. This is checked on every call: the only way to make a `Puzzle` plays its solution through, and refuses it if it fails.
+- **A free bubble is full, and as hard as its difficulty says.** It has its code's size and colors, and par plus three, one or no moves. No way of breaking ties wins a Tricky one by always clearing the largest patch, or a Fiendish one by that or by always leaving the fewest patches. This is checked on every call too: a candidate is offered only once every tie has been followed, and that search is proved to miss none.
 - **A move does just what its preview worked out,** and costs one move. A tap on no cell, or after the game has ended, changes nothing.
 - **A preview's beads are right.** A cell is given one exactly when it will fall, with the number of rows and the color that it will land with, and the painter writes that number. Any mark that's painted is for its cell's color, or on a bead for the color that it will land with. That the beads and the marks reach the canvas is only tested.
+- **The cells that fell** are worked out exactly, at the places where they land. That the second map frames them is only tested.
 - **The bubble pops** exactly when the moves are used up and cells remain, so the last move can still win.
 - **Undo** brings back the board from before the last tap, and gives back the move. It works whenever there's a tap to take back and the game hasn't ended, and never afterward.
 - **A hint's route wins,** once the moves that it names have been taken back. A later hint never turns back someone who has followed it. That a hint asks for few undos is only tested.
 - **Stars** follow the rule below, given how much help a try had. Recording a result keeps that bubble's best, and changes no other's. Joining a tab's stars with the stored ones lowers neither.
+- **A best** becomes the fewer of itself and an unaided win's moves, and no other try changes it. None is lost or gets worse by that, and joining a tab's bests with the stored ones keeps the better of each.
 - **A saved game comes back as it was,** with all that can be undone, the help that it had, the last hint's route and any offer to undo a restart. A solution that was being shown starts afresh, and so does an ended try when its bubble is opened again. Writing it to the browser and reading it back is only tested.
-- **Saving one bubble's try changes no other's,** and marks that bubble if its unfinished try has a move or a hint, but not if it's fresh or has ended. A save that had to wait changes a kept try only if that's still the one that it was to replace.
+- **Saving one bubble's try changes no other's,** and marks that bubble if its unfinished try has a move or a hint, but not if it's fresh or has ended. Opening a bubble whose try the page saved, and saving it again, changes no kept try. A save that had to wait changes a kept try only if that's still the one that it was to replace.
 - **A restart begins a fresh, unaided try, and Undo brings back the unfinished one whole.** A second restart changes nothing, and a move or a hint ends the offer. A try that had ended, or was showing the solution, is never offered, and no undo washes out a hint.
 - **A pen or a finger that leaves doesn't move the aim,** so its preview stays for the second tap. This one is about a handler, `leave`.
-- **No two days have the same seed.** That their bubbles differ is only tested, for thirteen months.
+- **Every code reads back as itself,** and no other text reads as a code. No two bubbles are saved under the same name. Allowing for case and spaces is only tested.
+- **A link leads to just the bubble that it names,** unless that's a day after the today that it's given. Reading the address and the clock is only tested.
+- **The list has just the bubbles that it should,** the free ones first by when they were played, and then the earlier days, newest first. Taking in a save makes that bubble the latest played, and leaves the others in order. That none is listed twice is only tested, as is More.
+- **A draw for Blow keeps its kind and isn't in the list,** unless all 999,999 of that kind are.
+- **No two days have the same seed, and no two codes.** That their bubbles differ is only tested, for thirteen months and 2,700 codes.
 
 Finding a patch, a fall, a tap, an undo and playing a saved game again are proved to end without a panic. The search for a hint is proved to end. The other claims are about calls that return. Many assume that playing a solution through returns, which is proved too, unless it runs out of stack. It goes one call deeper for each tap.
 
 ## What's only tested
 
 - **That the generator comes up with a bubble.** It tries at random until it has enough, and nothing proves that it ends. The tests try every numbered bubble, and several hundred dates.
-- **That the bubbles stay the same.** Saved stars and games name only their bubble, so site/src/rules/golden/offered.txt pins all 24 and some daily ones, and a hash pins every day from January 2027 to January 2028. Three of them are checked in the browser too.
+- **That every code gets a bubble, within two seconds.** A code tries at most 40 candidates, and if they all fail it shares the bubble of its kind's number 1. A test finds all 27 of those. Two of the first 60,000 S3F codes fall back like that. test/blowing.py times every kind on the built site. On the machine that this was written on, most took under 0.1 s, and the slowest code found took 0.6 s. No phone has been timed.
+- **That the bubbles stay the same.** Saved stars and games name only their bubble, so site/src/rules/golden/offered.txt pins all 24 and some daily and free ones. Hashes pin every day from January 2027 to January 2028, and a hundred codes of each kind. Three of the older bubbles and 54 free ones are checked in the browser too.
 - **That the move which is made is the one on the screen.** Generated mixes of mouse, finger and keyboard compare each move with the preview from before it. Stet's test tabs have no pen, so test/pen.py taps the built site with one.
-- **What the page does with the rules:** where a click lands, however the bubble is turned, the colors and the marks' shapes on the canvas, the animation, the maps, the wording, gestures, keys, saving and the layout. After every event of a page test, three claims check that a hint on the screen has been counted against the stars, that its ringed patch begins a way to win, and that its route has been remembered.
-- **That the handlers save each change, on top of what's stored now.** The tests have several tabs, a full storage, and what the page's earlier version saved. A browser has no lock on its storage, so two tabs that saved within a few milliseconds could still lose one save. Only a click, a tap or a key saves, so one player can't do that.
+- **What the page does with the rules:** where a click lands, however the bubble is turned, the colors and the marks' shapes on the canvas, the animation, the maps, the wording, gestures, keys, saving, links and the layout. Stet's test tabs always copy, so test/uncopied.py tries a browser that won't. After every event of a page test, three claims check that a hint on the screen has been counted against the stars, that its ringed patch begins a way to win, and that its route has been remembered.
+- **That the handlers save each change, on top of what's stored now.** The tests have several tabs, a full storage, and what the page's earlier version saved. A browser has no lock on its storage, so two tabs that saved within a few milliseconds could still lose one save. Only a click, a tap, a key or opening a link saves, so one player can hardly do that.
 - **That a muted page starts no note,** through a move, a win, a pop and a solution, and that an unmuted one does. A fake speaker listens.
 
 Nothing checks the film, the spray, or what the notes sound like.
@@ -57,8 +65,8 @@ Nothing checks the film, the spray, or what the notes sound like.
 - Only the patch that's being previewed can be cleared. A click, a tap or Enter on any other previews it, as when it has just fallen under a resting mouse.
 - Clicks are ignored while cells are falling, so that a double click costs one move. They're also ignored for half a second after a bubble appears or a dialog closes, so that a double click on a button costs none.
 - The daily bubble changes at the player's own midnight, and its stars aren't part of the total. Its heading shows its own date, since a reload can resume an earlier day's.
-- The stars, the tries and the sound setting are kept in the browser, and shared by its tabs. The lone game that the page's earlier version saved is taken in as a kept try.
-- Stars, tries and muting that the browser had no room for go in with that tab's next save that works, of any kind. Until then they last as long as the tab isn't reloaded. Such a try is dropped if another tab has changed that bubble's kept try meanwhile.
+- The stars, the bests, the tries, the choices and the sound setting are kept in the browser, and shared by its tabs. The lone game that the page's earlier version saved is taken in as a kept try.
+- Stars, bests, tries, choices and muting that the browser had no room for go in with that tab's next save that works, of any kind. Until then they last as long as the tab isn't reloaded. Such a try is dropped if another tab has changed that bubble's kept try meanwhile.
 
 ## Kept tries, and undoing a restart
 
@@ -77,6 +85,7 @@ Nothing checks the film, the spray, or what the notes sound like.
 - A link ends in `?bubble=` and a code, a number or a date, and opening it is like choosing that bubble on the shelf. A link to a later day or to no bubble, such as `007`, says so and opens the game that was played last. The page then takes the link out of its address, so a reload is like any other.
 - The list has the free bubbles with stars or a kept try, even one that's set aside, latest played first. Then it has such daily bubbles from before today, newest first. It shows ten more at each press of More, and drops nothing for its age.
 - A bubble's best is the fewest moves of its unaided wins. Stars from before there were bests have none. Bests last through other tabs and a full storage, as stars do.
+- A tab that still has the page's earlier version leaves bests and free bubbles' stars and tries alone. Its next save forgets the order that they were played in.
 - No code or link loses a kept try, lowers stars or worsens a best.
 - "After the fall" marks the cells that fell. When H or U rings a patch, Enter clears it. On a phone 360 by 740, every cell of the unrolled map is at least 24 pixels each way, with the bubble in view.
 
@@ -90,9 +99,9 @@ Nothing checks the film, the spray, or what the notes sound like.
 
 | In site/src | What it has |
 |-|-|
-| rules/ | The board, patches, falls, the game, hints, stars and what's saved of a try, with their claims. `sitting` undoes a restart, and `games` keeps each bubble's try. `blower` makes puzzles by playing backward from an empty bubble, and `solver` looks for shorter ways. |
+| rules/ | The board, patches, falls, the game, hints, stars and what's saved of a try, with their claims. `sitting` undoes a restart, and `games` keeps each bubble's try. `blower` makes puzzles by playing backward from an empty bubble, and `solver` looks for shorter ways. `free` picks the puzzle for each of the `codes`, by asking `habits` whether it's hard enough. `bests`, `links` and `listing` have the rest of free play's rules. |
 | picture/ | The projection onto the bubble, the timeline of a fall, and the painting. |
-| state/ | The game that's being played, the bubble's turning, storage and sound. |
+| state/ | The game that's being played, the bubble's turning, storage, the address and sound. |
 | views/ | The canvas and its pointer, the maps, the panel and the dialogs. |
 
-The page uses Stet's look, icons, dialog, tooltips, shortcuts and extra/gestures. It leaves two parts that might have fitted. extra/undo would keep the history outside `Game`, whose claims tie it to the move counter. widgets/list_keys moves along one axis, and the map has two.
+The page uses Stet's look, icons, dialog, toasts, tooltips, shortcuts and extra/gestures. It leaves some parts that might have fitted. extra/undo would keep the history outside `Game`, whose claims tie it to the move counter. widgets/list_keys moves along one axis, and the map has two. extra/data_table sorts and pages rows of columns, and the player's list is buttons in one fixed order. widgets/tabs would hide two of the shelf's three parts. A bad link is explained above the bubble and not in a toast, so that the words stay until the player goes on, and cover nothing.
