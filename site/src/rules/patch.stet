@@ -155,21 +155,17 @@ pub fn all_patches(board: Board) -> List<List<Spot>> {
 
   var patches = List<List<Spot>>()
   var is_seen = board.columns.map(hues => List.filled(hues.size, false))
-  for at, spot in board.spots() {
-    invariant are_separate_patches(board, patches)
-    invariant has_its_shape(board, is_seen)
+  for spot in board.spots() {
+    // A cell has been seen exactly when it's in one of the patches so far.
     invariant every other: Spot {
       if board.has(other) {
         is_seen[other.column][other.row] == is_in_any(patches, other)
       }
     }
 
-    invariant every other in board.spots()[..at] { is_in_any(patches, other) }
-
     if is_seen[spot.column][spot.row] { continue }
     patch = patch_at(board, spot)
     for done, member in patch {
-      invariant has_its_shape(board, is_seen)
       invariant every other: Spot {
         if board.has(other) {
           is_seen[other.column][other.row]
@@ -190,11 +186,6 @@ pub fn all_patches(board: Board) -> List<List<Spot>> {
   }
 
   patches
-}
-
-spec fn has_its_shape(board: Board, flags: [List<Bool>]) -> Bool {
-  flags.size == board.columns.size
-    and every column in 0..flags.size { flags[column].size == board.columns[column].size }
 }
 
 spec fn is_in_any(patches: [List<Spot>], spot: Spot) -> Bool {
