@@ -1,4 +1,4 @@
-import test_tabs { css, wait }
+import test_tabs { css, role, wait }
 import ./helpers {
   click_and_wait, heading, listed, make_moves, moves_and_cells, my_list, open_code, open_page, par,
 }
@@ -94,7 +94,7 @@ test "tries that the browser refused are listed in order, and keep it once they'
   order = [2, 3, 1].map(serial => "Gentle S3G-{serial} in progress 0 of 3 stars")
   expect my_list(tab) == order
   tab.set_storage_full(false)
-  tab.click("Mute")
+  tab.click(role(:button, "Mute"))
   tab.reload()
   expect my_list(tab) == order
 }
