@@ -89,6 +89,16 @@ Nothing checks the film, the spray, or what the notes sound like.
 - No code or link loses a kept try, lowers stars or worsens a best.
 - "After the fall" marks the cells that fell. When H or U rings a patch, Enter clears it. On a phone 360 by 740, every cell of the unrolled map is at least 24 pixels each way, with the bubble in view.
 
+## One move fewer
+
+- After a win, with or without hints, the result offers One move fewer if the win took more moves than par. At par or under it doesn't, since the brief offers a bubble only when the page holds a sequence that clears it in time, and par is the length of the one that it holds. A watched solution never has the button.
+- It starts the same board as a fresh, unaided try, with one move fewer than the win took, and the heading adds "Challenge". Par doesn't change. Undo, hints, pops, stars and bests work as usual, with the shorter counter, and winning a challenge can lead to the next.
+- Restart, Try again, Watch a solution and a reload keep the shorter counter, even once the challenge has ended. Play again gives the usual moves, and so does choosing the bubble on the shelf after a win or a pop, or while its solution is shown.
+- An unfinished challenge with a move or a hint is that bubble's kept try, and comes back as a challenge. So does one whose restart can still be undone. One that hasn't begun lasts through a reload, and through choosing its own bubble on the shelf, but not through opening another bubble or a link.
+- Copy link gives the ordinary bubble's link.
+- A challenge never lowers stars or worsens a best. It changes no bubble: opened afresh, each has its usual board, par and moves.
+- A tab that still has the page's earlier version knows no challenges. Its next save turns each saved one into an ordinary try, with the same taps and help.
+
 ## What the owner has decided
 
 - A restart begins an unaided try, even after a hint or a watched solution. Learning a route is fair play.
