@@ -11,12 +11,16 @@ pub data Fall { before: Board, patch: List<Spot>, after: Board }
 
 pub type Game {
   pub readonly puzzle: Puzzle,
+  // A challenge allows fewer moves than its puzzle does.
+  pub readonly move_limit: Int,
   pub readonly board: Board,
   pub readonly taps: List<Spot>,
   // The board as it was before each tap.
   earlier: List<Board>,
 }
-  claim @earlier.size == @taps.size <= @puzzle.move_limit
+  // However short the counter is, the puzzle's solution fits in it.
+  claim @puzzle.solution.size <= @move_limit <= @puzzle.move_limit
+  claim @earlier.size == @taps.size <= @move_limit
   claim (@earlier.first() else @board) == @puzzle.board
   claim every board in @earlier { not board.is_empty() }
   // Nothing changes the board but the taps, so they're all that has to be saved.
@@ -26,21 +30,42 @@ pub type Game {
 
 pub fn Game.new(take puzzle: Puzzle) -> Game {
   claim result.puzzle == puzzle and result.board == puzzle.board and result.taps.is_empty()
-  claim result.is_won_by(puzzle.solution)
+  claim result.move_limit == puzzle.move_limit and result.is_won_by(puzzle.solution)
 
-  Game { board: puzzle.board, taps: [], earlier: [], puzzle }
+  Game { move_limit: puzzle.move_limit, board: puzzle.board, taps: [], earlier: [], puzzle }
+}
+
+// Returns none unless this is fewer moves than usual, and enough for the puzzle's solution.
+pub fn Game.challenge(take puzzle: Puzzle, move_limit: Int) -> Game? {
+  claim (result is not none) == (puzzle.solution.size <= move_limit < puzzle.move_limit)
+  claim if result is some(game) {
+    game.puzzle == puzzle and game.move_limit == move_limit and game.taps.is_empty()
+  }
+
+  if not (puzzle.par() <= move_limit < puzzle.move_limit) { return none }
+  Game { ..Game(puzzle), move_limit }
+}
+
+pub fn Game.is_challenge(self) -> Bool { @move_limit < @puzzle.move_limit }
+
+// Returns this game as it was before its first tap.
+pub fn Game.at_start(self) -> Game {
+  claim result.puzzle == @puzzle and result.board == @puzzle.board and result.taps.is_empty()
+  claim result.move_limit == @move_limit and result.is_won_by(@puzzle.solution)
+
+  Game { ..Game(copy @puzzle), move_limit: @move_limit }
 }
 
 pub fn Game.moves_left(self) -> Int {
-  claim result >= 0 and result + @taps.size == @puzzle.move_limit
+  claim result >= 0 and result + @taps.size == @move_limit
 
-  @puzzle.move_limit - @taps.size
+  @move_limit - @taps.size
 }
 
 // A bubble that's emptied by the very last move is cleared, and doesn't pop.
 pub fn Game.outcome(self) -> Outcome {
   claim (result == :cleared) == @board.is_empty()
-  claim (result == :popped) == (not @board.is_empty() and @taps.size == @puzzle.move_limit)
+  claim (result == :popped) == (not @board.is_empty() and @taps.size == @move_limit)
 
   if @board.is_empty() { return :cleared }
   if @moves_left() == 0 { :popped } else { :playing }
@@ -67,6 +92,7 @@ pub fn Game.tap(edit self, spot: Spot) -> Fall? {
     @board == fall.after
       and @taps == old @taps + [spot]
       and @puzzle == old @puzzle
+      and @move_limit == old @move_limit
       and @earlier == old @earlier + [old @board]
   } else {
     identical(self, old self)
@@ -90,6 +116,7 @@ pub fn Game.undo(edit self) {
     @earlier + [@board] == old @earlier
       and @taps == (old @taps)[..@taps.size]
       and @puzzle == old @puzzle
+      and @move_limit == old @move_limit
   } else {
     identical(self, old self)
   }
@@ -114,9 +141,7 @@ pub fn Game.follow(edit self, route: [Spot]) {
 
   // A game that's played again from its taps comes back as it was, with all that can be undone.
   claim every saved: Game {
-    if old @taps.is_empty() and saved.puzzle == old @puzzle and saved.taps == route {
-      self == saved
-    }
+    if saved.at_start() == old self and saved.taps == route { self == saved }
   }
 
   claim terminates
@@ -128,7 +153,7 @@ pub fn Game.follow(edit self, route: [Spot]) {
     }
 
     invariant every saved: Game {
-      if old @taps.is_empty() and saved.puzzle == old @puzzle and saved.taps == route {
+      if saved.at_start() == old self and saved.taps == route {
         @taps == route[..done]
           and @earlier == saved.earlier[..done]
           and @board == (saved.earlier.get(done) else saved.board)

@@ -118,10 +118,16 @@ pub proof fn a_try_comes_back_as_it_was(
   spec game = left.current.game
   spec games = after_playing(stored, waiting, left, level)
   spec back = games.opened(level, game.puzzle)
-  claim if game.outcome() == :playing and left.current.help != :shown {
+
+  // A challenge that hasn't begun isn't kept, so its bubble opens with the usual moves.
+  spec is_unbegun_challenge =
+    game.is_challenge() and left.current == left.current.anew() and left.set_aside is none
+  claim if game.outcome() == :playing and left.current.help != :shown and not is_unbegun_challenge {
     back == left
   } else {
-    back == Sitting(game.puzzle) and not back.can_undo()
+    back == Sitting(game.puzzle)
+      and back.current.game.moves_left() == game.puzzle.move_limit
+      and not back.can_undo()
   }
 
   claim games.last == left.bookmark(level)

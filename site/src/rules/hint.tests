@@ -38,3 +38,9 @@ test "after any blunders, following hints wins without a second retreat" {
 
   expect game.outcome() == :cleared
 }
+
+test "a hint goes by a challenge's shorter counter" {
+  var game = Game.challenge(Level.numbered(1).puzzle(), 4) else panic("there's no such challenge")
+  _ = game.tap(Spot { column: 1, row: 2 })
+  expect find(game, []) == Hint { undos: 1, route: game.puzzle.solution }
+}

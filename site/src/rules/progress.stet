@@ -60,15 +60,45 @@ pub fn Try.fresh(take puzzle: Puzzle) -> Try {
   Try { game: Game(puzzle) }
 }
 
+// Returns a fresh try with the same counter, which may be a challenge's.
+pub fn Try.anew(self) -> Try {
+  claim result.game.board == @game.puzzle.board
+    and result.game.puzzle == @game.puzzle
+    and result.game.move_limit == @game.move_limit
+    and result.game.taps.is_empty()
+    and result.help == :unaided
+
+  Try { game: @game.at_start() }
+}
+
+// Returns the challenge that this win leads to. The page knows no way to beat par, so it never asks
+// for that.
+pub fn Try.one_move_fewer(self) -> Try? {
+  claim (result is not none)
+    == (@game.board.is_empty() and @help != :shown and @game.taps.size > @game.puzzle.solution.size)
+  claim if result is some(next) {
+    next == next.anew()
+      and next.game.puzzle == @game.puzzle
+      and next.game.moves_left() == @game.taps.size - 1
+      and next.game.is_challenge()
+  }
+
+  // The harm to rule out is a challenge that can't be won.
+  claim if result is some(next) { next.game.is_won_by(@game.puzzle.solution) }
+
+  if @game.outcome() != :cleared or @help == :shown { return none }
+  Try { game: try Game.challenge(@game.puzzle, @game.taps.size - 1) }
+}
+
 pub fn Try.is_fresh(self) -> Bool {
-  claim result == (self == Try.fresh(@game.puzzle))
+  claim result == (self == @anew())
 
   @game.taps.is_empty() and @help == :unaided and @promised.is_empty()
 }
 
 // Returns true if this is the player's own unfinished try, and has had a move or a hint.
 pub fn Try.is_under_way(self) -> Bool {
-  claim if @game.outcome() != :playing or @help == :shown or self == Try.fresh(@game.puzzle) {
+  claim if @game.outcome() != :playing or @help == :shown or self == @anew() {
     not result
   } else if @game.taps.size > 0 or @help == :hinted {
     result
@@ -86,21 +116,30 @@ pub data Bookmark {
   promised: List<Spot> = [],
   // This try was restarted, so the board is fresh until Undo brings it back.
   is_set_aside: Bool = false,
+  // The moves that this try began with, if it's a challenge.
+  challenge: Int? = none,
 }
 
 Bookmark is Json
 
 pub fn Try.bookmark(self, level: Str) -> Bookmark {
-  Bookmark { level, taps: @game.taps, help: @help, promised: @promised }
+  challenge = if @game.is_challenge() { some(@game.move_limit) } else { none }
+  Bookmark { level, taps: @game.taps, help: @help, promised: @promised, challenge }
 }
 
 pub fn Bookmark.resumed(self, take puzzle: Puzzle) -> Try {
-  var game = Game(puzzle)
+  var game = @first_game(puzzle)
 
   // A solution that was being shown isn't the player's game.
   if @help == :shown { return Try { game } }
   game.follow(@taps)
   Try { game, help: @help, promised: @promised }
+}
+
+// A counter that no challenge could have had gives way to the usual one.
+fn Bookmark.first_game(self, take puzzle: Puzzle) -> Game {
+  move_limit = @challenge else return Game(puzzle)
+  Game.challenge(puzzle, move_limit) else Game(puzzle)
 }
 
 // This compares the whole try, so a field that's added to it has to be saved too.

@@ -9,7 +9,7 @@ pub type Sitting { pub readonly current: Try, pub readonly set_aside: Try? }
   // A try that has ended, or was showing the solution, can never be brought back.
   claim if @set_aside is some(left) { left.game.outcome() == :playing and left.help != :shown }
   // Bringing one back never costs a move or a hint of the new try, and never changes the bubble.
-  claim if @set_aside is some(left) { @current == Try.fresh(left.game.puzzle) and left != @current }
+  claim if @set_aside is some(left) { @current == left.anew() and left != @current }
 
 pub fn Sitting.new(take puzzle: Puzzle) -> Sitting {
   Sitting { current: Try.fresh(puzzle), set_aside: none }
@@ -35,16 +35,26 @@ pub fn Sitting.take_hint(edit self) -> Hint {
 }
 
 pub fn Sitting.begin_solution(edit self) {
+  claim @current.game == (old @current).game.at_start() and @current.help == :shown
+
   @set_aside = none
-  @current = Try { game: Game(@current.game.puzzle), help: :shown }
+  @current = Try { game: @current.game.at_start(), help: :shown }
 }
 
 pub fn Sitting.restart(edit self) {
-  claim @current == Try.fresh(old @current.game.puzzle)
+  claim @current == (old @current).anew()
 
   if @current.is_fresh() { return }
-  left = replace(edit @current, Try.fresh(@current.game.puzzle))
+  left = replace(edit @current, @current.anew())
   @set_aside = if left.is_under_way() { left } else { none }
+}
+
+// Returns the challenge that's on offer, if there is one.
+pub fn Sitting.one_move_fewer(self) -> Sitting? {
+  claim result?.current == @current.one_move_fewer()
+  claim if result is some(next) { not next.can_undo() }
+
+  Sitting { current: try @current.one_move_fewer(), set_aside: none }
 }
 
 pub fn Sitting.can_undo(self) -> Bool { @set_aside is not none or @current.game.can_undo() }
