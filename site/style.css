@@ -104,13 +104,20 @@ canvas.aiming { cursor: pointer }
 .ending .stars { font-size: clamp(1.5rem, 4vw, 2.4rem) }
 .ending .primary { margin-top: 0.7rem; padding-inline: 1.75rem; min-height: 2.75rem; border-radius: 2rem }
 
+/* Side by side, these reach the rim of a small bubble, which mustn't show through their words. */
+.replays { display: flex; gap: 0.4rem; white-space: nowrap }
+.replays button:not(:only-child) { margin-top: 0.4rem; padding-inline: 0.6rem; font-size: 0.875rem; border: 1px solid var(--glass-edge); border-radius: 2rem; background: #1b1848 }
+.replays button:not(:only-child):hover { background: #2b2670 }
+
 @keyframes appear { from { opacity: 0; scale: 0.92 } }
 
 /* The counter and the buttons */
 
 .heading { grid-area: heading; display: grid; grid-template-columns: 1fr auto; align-items: end; gap: 0.6rem }
-.heading h2 { margin: 0; font-size: 1.9rem; font-weight: 500; line-height: 1.15 }
-.heading small { display: block; font-size: max(0.5em, 0.8rem); color: var(--soft-ink) }
+.heading h2 { display: flex; flex-wrap: wrap; align-items: baseline; column-gap: 0.4rem; margin: 0; font-size: 1.9rem; font-weight: 500; line-height: 1.15 }
+.heading span:has(+ small) { width: 100% }
+.heading small { font-size: max(0.5em, 0.8rem); color: var(--soft-ink) }
+.challenge { font: 600 max(0.5em, 0.8rem) / 1 var(--font-sans); color: var(--gold) }
 .par, .counter { margin: 0; color: var(--soft-ink) }
 .best { color: var(--gold) }
 .counter strong { font-size: 3rem; font-weight: 300; line-height: 1; color: var(--ink) }

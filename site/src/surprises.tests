@@ -75,10 +75,12 @@ test "a press that costs a move leaves the board that was previewed before it" (
 test "whatever uncovers the board, a click just after it makes no move, and a later one does" {
   set_time_limit(120s)
   won: List<(Int, Int)> = [(1, 1), (4, 1), (7, 1), (0, 0)]
+  won_over_par: List<(Int, Int)> = [(1, 2), (1, 1), (4, 1), (7, 1), (0, 0)]
   popped: List<(Int, Int)> = [(1, 2), (4, 2), (7, 2), (1, 1), (4, 1)]
   ways: List<(List<(Int, Int)>, List<Text>)> = [
     (won, ["Next bubble"]),
     (won, ["Play again"]),
+    (won_over_par, ["One move fewer"]),
     (popped, ["Try again"]),
     ([], ["Bubbles", "Bubble 2, 0 stars"]),
     ([], ["Bubbles", "Bubble 1, 0 stars"]),

@@ -51,6 +51,7 @@ pub live is_showing_solution = show_solution.running
 pub live can_move = @outcome == :playing and not @is_showing_solution
 pub live can_undo = @can_move and @sitting.can_undo()
 pub live can_restart = not @current.is_fresh()
+pub live offers_challenge = @sitting.one_move_fewer() is not none
 
 // Another tab has since saved a try of its own at this bubble.
 pub live is_overtaken =
@@ -107,6 +108,17 @@ pub fn blow(kind: Kind) {
 pub fn restart() {
   if not @can_restart { return }
   @sitting.restart()
+  begin()
+}
+
+// Unlike a restart, this leaves a challenge for the usual moves.
+pub fn play_again() {
+  @sitting = Sitting(@game.puzzle)
+  begin()
+}
+
+pub fn take_challenge() {
+  @sitting = @sitting.one_move_fewer() else return
   begin()
 }
 

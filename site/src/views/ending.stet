@@ -25,7 +25,12 @@ view Cleared() {
     } else {
       <button class="primary" autofocus on.click={shelf.open()}>"Choose another"</button>
     }
-    <button class="ghost" on.click={play.restart()}>"Play again"</button>
+    <div class="replays">
+      <button class="ghost" on.click={play.play_again()}>"Play again"</button>
+      if play.offers_challenge {
+        <button class="ghost" on.click={play.take_challenge()}>"One move fewer"</button>
+      }
+    </div>
   </section>
 }
 

@@ -13,7 +13,10 @@ pub view Heading() {
 
   <div class="heading">
     <hgroup>
-      <h2><Title level={play.level}/></h2>
+      <h2>
+        <Title level={play.level}/>
+        if play.game.is_challenge() { " " <span class="challenge">"Challenge"</span> }
+      </h2>
       <p class="par">
         "Par {play.game.puzzle.par()} · "
         if saved.best_at(play.level) is some(best) { <span class="best">"Best {best}"</span> " · " }
@@ -25,7 +28,7 @@ pub view Heading() {
       if @left == 1 { " move left" } else { " moves left" }
     </p>
     <div class="pips" aria-hidden="true">
-      for move in 0..play.game.puzzle.move_limit { <span class.spent={move >= @left}></span> }
+      for move in 0..play.game.move_limit { <span class.spent={move >= @left}></span> }
     </div>
   </div>
 }
