@@ -200,3 +200,52 @@ test "the result's three buttons are whole on a phone, and nothing overlaps them
     }
   }
 }
+
+test "a daily bubble's challenge counts from the moves used, and doesn't move the map on a phone" {
+  set_time_limit(120s)
+  taps = [
+    (0, 4), (1, 0), (0, 1), (8, 2), (6, 2), (5, 2), (0, 0), (2, 0), (3, 0), (0, 0), (9, 0), (5, 0),
+  ]
+  tab = open_game("2027-01-08", taps)
+  tab.resize(each(320, 360), 740)
+  before = tab.bounding_box(css(".now"))
+  expect result_buttons(tab) == ["Choose another", "Play again", "One move fewer"]
+  click_and_wait(tab, "One move fewer")
+  expect heading(tab) == "Daily bubble Jan 8, 2027 Challenge" and moves_and_cells(tab) == (11, 50)
+  expect tab.bounding_box(css(".now")) == before
+}
+
+test "a try that was saved before there were challenges has the usual moves" {
+  set_time_limit(120s)
+  place = `{"level":"1","taps":[{"column":1,"row":1}],"help":"unaided","promised":[],"is_set_aside":false}`
+  tab = open_page()
+  tab.store(:local, "games", "\{\"last\":{place},\"kept\":\{\"1\":{place}},\"turns\":\{\"1\":2}}")
+  tab.reload()
+  expect heading(tab) == "Bubble 1" and moves_and_cells(tab) == (4, 38)
+  expect marked_bubbles(tab) == ["1"]
+}
+
+// Both tabs make the same move, so only the counter tells their tries apart.
+test "where one tab has a challenge and another the ordinary bubble, the later save is kept" {
+  set_time_limit(120s)
+  ordinary = open_page()
+  challenged = open_first_challenge()
+  (first, second, moves) = each((ordinary, challenged, 3), (challenged, ordinary, 4))
+  for tab in [first, second] { make_moves(tab, [(1, 1)]) }
+  expect moves_and_cells(ordinary) == (4, 38) and moves_and_cells(challenged) == (3, 38)
+  open_bubble(first, 1)
+  expect moves_and_cells(first) == (moves, 38)
+}
+
+test "a challenge that couldn't be saved goes in with the next save that works" {
+  set_time_limit(120s)
+  tab = open_game("1", in_five)
+  tab.set_storage_full(true)
+  click_and_wait(tab, "One move fewer")
+  make_moves(tab, [(1, 1)])
+  tab.set_storage_full(false)
+  open_bubble(tab, 2)
+  tab.reload()
+  open_bubble(tab, 1)
+  expect heading(tab) == "Bubble 1 Challenge" and moves_and_cells(tab) == (3, 38)
+}
