@@ -149,6 +149,9 @@ canvas.aiming { cursor: pointer }
 .controls { grid-area: controls; display: flex; gap: 0.5rem }
 .controls button { flex: auto; min-height: 2.75rem; padding-inline: 0.4rem; white-space: nowrap }
 
+/* Stet's notices are light, so their buttons can't have the page's ink. */
+#notices button { color: inherit }
+
 .toasts { --toasts-inset: 3.5rem 1rem auto auto }
 .toast { color: var(--ink); background: #2b2670 }
 dialog textarea { width: 100%; min-height: 0; color: var(--ink); background: var(--glass); resize: none }

@@ -1,0 +1,41 @@
+#!/usr/bin/env python3
+"""Measures the contrast of the word Dismiss, since Stet's own test tabs can't read a style."""
+import time
+
+from chromium import Tab, browsing
+
+# Paints each background from the page's up to the button's, and then the color of its words.
+COLORS = """(() => {
+    const button = [...document.querySelectorAll('button')].find(it => it.textContent == 'Dismiss')
+    if (!button) return null
+    const pen = new OffscreenCanvas(1, 1).getContext('2d')
+    const paint = color => {
+        pen.fillStyle = color
+        pen.fillRect(0, 0, 1, 1)
+        return [...pen.getImageData(0, 0, 1, 1).data.slice(0, 3)]
+    }
+    const behind = it => {
+        if (it.parentElement) behind(it.parentElement)
+        return paint(getComputedStyle(it).backgroundColor)
+    }
+    return [behind(button), paint(getComputedStyle(button).color)]
+})()"""
+
+
+def luminance(color):
+    red, green, blue = (part / 3294.6 if part <= 10 else ((part / 255 + 0.055) / 1.055) ** 2.4 for part in color)
+    return 0.2126 * red + 0.7152 * green + 0.0722 * blue
+
+
+with browsing() as (browser, url):
+    tab = Tab(browser, url)
+    tab.call("Emulation.setDeviceMetricsOverride", width=360, height=740, deviceScaleFactor=1, mobile=False)
+    tab.evaluate("Storage.prototype.setItem = () => { throw new DOMException('', 'QuotaExceededError') }")
+    while (colors := tab.evaluate(COLORS)) is None:
+        tab.click("Column 2, row 2: sky")
+        time.sleep(0.2)
+
+    assert tab.text(".counter") == "4 moves left", "no move was made"
+    darker, lighter = sorted(map(luminance, colors))
+    contrast = (lighter + 0.05) / (darker + 0.05)
+    assert contrast >= 4.5, f"the contrast is {contrast:.1f}, and WCAG asks for 4.5"
