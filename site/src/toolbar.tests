@@ -22,6 +22,12 @@ test "the help tells of free play, codes, links, the list, bests and the map's f
   for words in topics { expect tab.has_text(css(".help"), words) }
 }
 
+test "the help tells of One move fewer" {
+  tab = open_page()
+  tab.click("How to play")
+  expect tab.has_text(css(".help"), "One move fewer is a challenge: after a win over par")
+}
+
 test "muting lasts through a reload" {
   tab = open_page()
   tab.click("Mute")

@@ -84,6 +84,10 @@ view Help(on.close) {
       " It's the fewest moves in which you've won that bubble without a hint."
     </p>
     <p>
+      <strong>"One move fewer is a challenge:"</strong>
+      " after a win over par, it starts the same bubble with one move fewer than you just used."
+    </p>
+    <p>
       <strong>"Free play never runs out."</strong>
       " Under Bubbles, choose a size, the colors and a difficulty, and press Blow. Gentle allows par"
       " plus three moves. Tricky allows par plus one, and always clearing the largest patch loses."
