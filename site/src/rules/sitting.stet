@@ -19,6 +19,7 @@ pub fn Sitting.tap(edit self, spot: Spot) -> Fall? {
   claim result == (old @current).game.preview(spot)
   claim if result is none { self == old self } else { @set_aside is none }
   claim @current.help == old @current.help and @current.promised == old @current.promised
+  claim @current.anew() == (old @current).anew()
 
   move = try @current.game.tap(spot)
   @set_aside = none
@@ -62,6 +63,7 @@ pub fn Sitting.can_undo(self) -> Bool { @set_aside is not none or @current.game.
 // Takes back the restart, if that's still on offer, and otherwise the last tap.
 pub fn Sitting.undo(edit self) {
   claim if old @set_aside is some(left) { @current == left and @set_aside is none }
+  claim @current.anew() == (old @current).anew()
 
   // A pop is final, and no undo washes out a hint.
   claim if (old @current).game.outcome() != :playing { self == old self }
