@@ -2,7 +2,7 @@
 
 A puzzle wrapped around a soap bubble. Clear a patch of one color, and the cells above it drain into the gap, each taking one step through a cycle of colors for every row that it falls. Empty the bubble before your moves run out, or it pops.
 
-There are 24 bubbles, of which the first three are lessons, and a new one each day. Free play blows as many more as you like, and any bubble can be shared by a link.
+There are 24 bubbles, of which the first three are lessons, and a new one each day. Free play blows as many more as you like, and any bubble can be shared by a link. After a win over par, One move fewer challenges you to do better.
 
 - **Point** at a patch to preview its fall, and **click** to clear it. With a finger, tap once to preview and again to clear.
 - **Drag** to turn the bubble, or play on the unrolled map, which shows all of it at once.
@@ -12,7 +12,7 @@ It's written in Stet, whose pages are experimental. This one has only been tried
 
     stet run --watch     # serves it at http://127.0.0.1:8080
     stet prove           # proves the claims
-    stet test --scripts  # runs the tests, many of them in Chromium, and three with Python
+    stet test --scripts  # runs the tests, many of them in Chromium, and four with Python
     stet release         # writes the site to site/dist
 
 ## The rules, and what's proved
@@ -31,9 +31,10 @@ These are proved for every board and every game. All but one of the proofs stop 
 - **A hint's route wins,** once the moves that it names have been taken back. A later hint never turns back someone who has followed it. That a hint asks for few undos is only tested.
 - **Stars** follow the rule below, given how much help a try had. Recording a result keeps that bubble's best, and changes no other's. Joining a tab's stars with the stored ones lowers neither.
 - **A best** becomes the fewer of itself and an unaided win's moves, and no other try changes it. None is lost or gets worse by that, and joining a tab's bests with the stored ones keeps the better of each.
-- **A saved game comes back as it was,** with all that can be undone, the help that it had, the last hint's route and any offer to undo a restart. A solution that was being shown starts afresh, and so does an ended try when its bubble is opened again. Writing it to the browser and reading it back is only tested.
+- **A saved game comes back as it was,** with its counter, all that can be undone, the help that it had, the last hint's route and any offer to undo a restart. A solution that was being shown starts afresh. So does an ended try, or a challenge that hasn't begun, when its bubble is opened again, and it then has its usual board, par and moves. Writing it to the browser and reading it back is only tested.
 - **Saving one bubble's try changes no other's,** and marks that bubble if its unfinished try has a move or a hint, but not if it's fresh or has ended. Opening a bubble whose try the page saved, and saving it again, changes no kept try. A save that had to wait changes a kept try only if that's still the one that it was to replace.
 - **A restart begins a fresh, unaided try, and Undo brings back the unfinished one whole.** A second restart changes nothing, and a move or a hint ends the offer. A try that had ended, or was showing the solution, is never offered, and no undo washes out a hint.
+- **A challenge follows exactly the wins over par that weren't watched,** and is a fresh, unaided try at the same bubble with one move fewer than the win took. The page's solution wins it. No tap, undo, restart or watched solution changes how many moves it began with. The rules above for stars and bests hold for a challenge too, so it can't lower the one or worsen the other. That Play again gives the usual moves is only tested.
 - **A pen or a finger that leaves doesn't move the aim,** so its preview stays for the second tap. This one is about a handler, `leave`.
 - **Every code reads back as itself,** and no other text reads as a code. No two bubbles are saved under the same name. Allowing for case and spaces is only tested.
 - **A link leads to just the bubble that it names,** unless that's a day after the today that it's given. Reading the address and the clock is only tested.
@@ -49,7 +50,7 @@ Finding a patch, a fall, a tap, an undo and playing a saved game again are prove
 - **That every code gets a bubble, within two seconds.** A code tries at most 40 candidates, and if they all fail it shares the bubble of its kind's number 1. A test finds all 27 of those. Two of the first 60,000 S3F codes fall back like that. test/blowing.py times every kind on the built site. On the machine that this was written on, most took under 0.1 s, and the slowest code found took 0.6 s. No phone has been timed.
 - **That the bubbles stay the same.** Saved stars and games name only their bubble, so site/src/rules/golden/offered.txt pins all 24 and some daily and free ones. Hashes pin every day from January 2027 to January 2028, and a hundred codes of each kind. Three of the older bubbles and 54 free ones are checked in the browser too.
 - **That the move which is made is the one on the screen.** Generated mixes of mouse, finger and keyboard compare each move with the preview from before it. Stet's test tabs have no pen, so test/pen.py taps the built site with one.
-- **What the page does with the rules:** where a click lands, however the bubble is turned, the colors and the marks' shapes on the canvas, the animation, the maps, the wording, gestures, keys, saving, links and the layout. Stet's test tabs always copy, so test/uncopied.py tries a browser that won't. After every event of a page test, three claims check that a hint on the screen has been counted against the stars, that its ringed patch begins a way to win, and that its route has been remembered.
+- **What the page does with the rules:** where a click lands, however the bubble is turned, the colors and the marks' shapes on the canvas, the animation, the maps, the wording, gestures, keys, saving, links and the layout. Stet's test tabs always copy, so test/uncopied.py tries a browser that won't. They can't read a style, so test/dismiss.py measures the contrast of a notice's Dismiss button. After every event of a page test, three claims check that a hint on the screen has been counted against the stars, that its ringed patch begins a way to win, and that its route has been remembered.
 - **That the handlers save each change, on top of what's stored now.** The tests have several tabs, a full storage, and what the page's earlier version saved. A browser has no lock on its storage, so two tabs that saved within a few milliseconds could still lose one save. Only a click, a tap, a key or opening a link saves, so one player can hardly do that.
 - **That a muted page starts no note,** through a move, a win, a pop and a solution, and that an unmuted one does. A fake speaker listens.
 
@@ -97,7 +98,7 @@ Nothing checks the film, the spray, or what the notes sound like.
 - An unfinished challenge with a move or a hint is that bubble's kept try, and comes back as a challenge. So does one whose restart can still be undone. One that hasn't begun lasts through a reload, and through choosing its own bubble on the shelf, but not through opening another bubble or a link.
 - Copy link gives the ordinary bubble's link.
 - A challenge never lowers stars or worsens a best. It changes no bubble: opened afresh, each has its usual board, par and moves.
-- A tab that still has the page's earlier version knows no challenges. Its next save turns each saved one into an ordinary try, with the same taps and help.
+- A tab that still has the page's earlier version knows no challenges. It opens a saved one as an ordinary try, with the same taps and help, and its next save makes them all ordinary.
 
 ## What the owner has decided
 
@@ -109,7 +110,7 @@ Nothing checks the film, the spray, or what the notes sound like.
 
 | In site/src | What it has |
 |-|-|
-| rules/ | The board, patches, falls, the game, hints, stars and what's saved of a try, with their claims. `sitting` undoes a restart, and `games` keeps each bubble's try. `blower` makes puzzles by playing backward from an empty bubble, and `solver` looks for shorter ways. `free` picks the puzzle for each of the `codes`, by asking `habits` whether it's hard enough. `bests`, `links` and `listing` have the rest of free play's rules. |
+| rules/ | The board, patches, falls, the game, hints, stars and what's saved of a try, with their claims. `progress` works out the challenge that a win leads to, `sitting` undoes a restart, and `games` keeps each bubble's try. `blower` makes puzzles by playing backward from an empty bubble, and `solver` looks for shorter ways. `free` picks the puzzle for each of the `codes`, by asking `habits` whether it's hard enough. `bests`, `links` and `listing` have the rest of free play's rules. |
 | picture/ | The projection onto the bubble, the timeline of a fall, and the painting. |
 | state/ | The game that's being played, the bubble's turning, storage, the address and sound. |
 | views/ | The canvas and its pointer, the maps, the panel and the dialogs. |
