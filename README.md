@@ -17,32 +17,44 @@ It's written in Stet, whose pages are experimental. This one has only been tried
 
 ## The rules, and what's proved
 
-These are proved for every board and every game. All but one of the proofs stop at the rules and the preview, and don't cover the handlers that call them.
+These are proved for every board and every game, except where one says otherwise. The proofs cover the rules and the preview. That the page calls them rightly, and shows and stores their answers, is only tested. That includes the last step inside the rules, where `Sitting` passes a tap, an undo or a hint on to the game.
+
+### Playing
 
 - **A cell's color advances by exactly the number of rows that it fell,** wrapping around the cycle. It falls one row for each cleared cell below it, and a cell with none below it keeps its place and its color. No board can hold a color from outside its cycle.
-- **A tap clears exactly one patch:** every cell of that color that's joined to the tapped one by a side, including across the back, and no other. The patch lists each cell once, and a tap on any of them leaves the same board. The list of a board's patches has each of them once.
-- **Every bubble holds a sequence that clears it in time,** and playing that sequence wins. This is checked on every call: the only way to make a `Puzzle` plays its solution through, and refuses it if it fails.
-- **A free bubble is full, and as hard as its difficulty says.** It has its code's size and colors, and par plus three, one or no moves. No way of breaking ties wins a Tricky one by always clearing the largest patch, or a Fiendish one by that or by always leaving the fewest patches. This is checked on every call too: a candidate is offered only once every tie has been followed, and that search is proved to miss none.
+- **A tap clears exactly one patch:** every cell of that color that's joined to the tapped one by a side, including across the back, and no other. A tap on any of its cells leaves the same board, and no cell or patch is counted twice.
+- **Every bubble holds a sequence that clears it in time,** and playing that sequence wins. This is checked on every call: a bubble is made only once its solution has been played through.
 - **A move does just what its preview worked out,** and costs one move. A tap on no cell, or after the game has ended, changes nothing.
-- **A preview's beads are right.** A cell is given one exactly when it will fall, with the number of rows and the color that it will land with, and the painter writes that number. Any mark that's painted is for its cell's color, or on a bead for the color that it will land with. That the beads and the marks reach the canvas is only tested.
-- **The cells that fell** are worked out exactly, at the places where they land. That the second map frames them is only tested.
+- **A preview is right.** A cell gets a bead exactly when it will fall, with the number of rows and the color that it will land with. Any mark that's painted on a cell or a bead of the bubble is the one for its color. The places where the falling cells land are worked out exactly. That the beads and marks reach the canvas, and that the second map frames those places, is only tested.
 - **The bubble pops** exactly when the moves are used up and cells remain, so the last move can still win.
 - **Undo** brings back the board from before the last tap, and gives back the move. It works whenever there's a tap to take back and the game hasn't ended, and never afterward.
 - **A hint's route wins,** once the moves that it names have been taken back. A later hint never turns back someone who has followed it. That a hint asks for few undos is only tested.
-- **Stars** follow the rule below, given how much help a try had. Recording a result keeps that bubble's best, and changes no other's. Joining a tab's stars with the stored ones lowers neither.
-- **A best** becomes the fewer of itself and an unaided win's moves, and no other try changes it. None is lost or gets worse by that, and joining a tab's bests with the stored ones keeps the better of each.
-- **A saved game comes back as it was,** with its counter, all that can be undone, the help that it had, the last hint's route and any offer to undo a restart. A solution that was being shown starts afresh. So does an ended try, or a challenge that hasn't begun, when its bubble is opened again, and it then has its usual board, par and moves. Writing it to the browser and reading it back is only tested.
-- **Saving one bubble's try changes no other's,** and marks that bubble if its unfinished try has a move or a hint, but not if it's fresh or has ended. Opening a bubble whose try the page saved, and saving it again, changes no kept try. A save that had to wait changes a kept try only if that's still the one that it was to replace.
-- **A restart begins a fresh, unaided try, and Undo brings back the unfinished one whole.** A second restart changes nothing, and a move or a hint ends the offer. A try that had ended, or was showing the solution, is never offered, and no undo washes out a hint.
-- **A challenge follows exactly the wins over par that weren't watched,** and is a fresh, unaided try at the same bubble with one move fewer than the win took. The page's solution wins it. No tap, undo, restart or watched solution changes how many moves it began with. The rules above for stars and bests hold for a challenge too, so it can't lower the one or worsen the other. That Play again gives the usual moves is only tested.
-- **A pen or a finger that leaves doesn't move the aim,** so its preview stays for the second tap. This one is about a handler, `leave`.
-- **Every code reads back as itself,** and no other text reads as a code. No two bubbles are saved under the same name. Allowing for case and spaces is only tested.
-- **A link leads to just the bubble that it names,** unless that's a day after the today that it's given. Reading the address and the clock is only tested.
-- **The list has just the bubbles that it should,** the free ones first by when they were played, and then the earlier days, newest first. Taking in a save makes that bubble the latest played, and leaves the others in order. That none is listed twice is only tested, as is More.
-- **A draw for Blow keeps its kind and isn't in the list,** unless all 999,999 of that kind are.
-- **No two days have the same seed, and no two codes.** That their bubbles differ is only tested, for thirteen months and 2,700 codes.
+- **A restart begins a fresh, unaided try, and Undo brings back the unfinished one whole,** until the new try's first move or hint. A second restart changes nothing. A try that had ended, or was showing the solution, never comes back, and no undo washes out a hint.
+- **Lifting a pen or a finger away leaves its preview alone.** This is proved of the one handler that hears it leave. That the second tap then clears the patch is only tested.
 
-Finding a patch, a fall, a tap, an undo and playing a saved game again are proved to end without a panic. The search for a hint is proved to end. The other claims are about calls that return. Many assume that playing a solution through returns, which is proved too, unless it runs out of stack. It goes one call deeper for each tap.
+### Stars, bests and challenges
+
+- **Stars:** a win earns one, two if it took no hint, and three if it also made par. A watched solution earns none. A bubble keeps the most that it has earned, and a result changes no other bubble's stars. Pooling two tabs' stars lowers neither's.
+- **A best** is the fewest moves of a bubble's unaided wins. No other try changes it, and no result loses it or makes it worse. Pooling two tabs' bests keeps the better of each.
+- **A challenge is offered after every win over par, and after nothing else.** A watched solution isn't a win. The challenge is a fresh, unaided try at the same bubble, with one move fewer than the win took, and the page's solution wins it. No tap, undo, restart or watched solution changes how many moves it began with. Like any try, it can't lower stars or worsen a best. That Play again gives the usual moves is only tested.
+
+### Saved games
+
+- **A saved game comes back as it was,** with its counter, all that can be undone, the help that it had, the last hint's route and any offer to undo a restart.
+- **A bubble opens afresh, with its usual board, par and moves,** if its last try had ended, was showing the solution, or was a challenge that was left before it began.
+- **Saving one bubble's try changes no other's,** and opening a bubble loses no kept try. A bubble is marked just while its unfinished try has a move or a hint.
+- **A save that the browser refused can't later replace a different try** that another tab has kept meanwhile. That refused saves all go in with the next one that works is only tested.
+
+### Free play, links and the list
+
+- **A free bubble is full, and as hard as its difficulty says.** It has its code's size and colors, and par plus three moves if it's Gentle, par plus one if Tricky, and just par if Fiendish. Always clearing the largest patch loses a Tricky or a Fiendish one, and always leaving the fewest patches loses a Fiendish one, however ties are broken. This is checked on every call, by a search that's proved to miss no tie.
+- **Every code reads back as itself,** and no other text reads as a code. No two bubbles are saved under the same name. Allowing for case and spaces is only tested.
+- **A link leads to just the bubble that it names,** unless that's a day after today. Writing the link, and reading the address and the clock, is only tested.
+- **My list has just the free bubbles and earlier daily ones that have stars or a kept try.** The free ones come first, latest played first, and then the days, newest first. Saving a bubble makes it the latest played, and leaves the others in order. That none is listed twice is only tested, as is More.
+- **Blow draws a code of the chosen kind that isn't in My list,** unless all 999,999 of that kind are.
+- **No two days have the same seed for their bubble, nor do any two codes.** That the bubbles differ is only tested, for thirteen months and 2,700 codes. A rare code does share another's bubble, as the next section says.
+
+Finding a patch, a fall, a tap, an undo and playing a saved game again are proved to end without a panic. The search for a hint is proved to end. The other proofs hold whenever the code finishes. Many assume that playing a solution through finishes, which is proved too, unless it runs out of stack. It goes one call deeper for each tap.
 
 ## What's only tested
 
@@ -98,7 +110,7 @@ Nothing checks the film, the spray, or what the notes sound like.
 - An unfinished challenge with a move or a hint is that bubble's kept try, and comes back as a challenge. So does one whose restart can still be undone. One that hasn't begun lasts through a reload, and through choosing its own bubble on the shelf, but not through opening another bubble or a link.
 - Copy link gives the ordinary bubble's link.
 - A challenge never lowers stars or worsens a best. It changes no bubble: opened afresh, each has its usual board, par and moves.
-- A tab that still has the page's earlier version knows no challenges. It opens a saved one as an ordinary try, with the same taps and help, and its next save makes them all ordinary.
+- A tab that still has the page's earlier version knows no challenges. It opens a saved one as an ordinary try, with the same taps and help. While a challenge is saved, that tab can't save its tries, and says so. If the site is rolled back to that version, its next save makes them all ordinary.
 
 ## What the owner has decided
 
