@@ -20,20 +20,22 @@ class Site(http.server.SimpleHTTPRequestHandler):
 
 
 class Tab:
-    """A tab with storage of its own, driven by the DevTools protocol."""
+    """A tab, driven by the DevTools protocol. It has storage of its own, unless it's `beside` another."""
 
     ids = itertools.count()
 
-    def __init__(self, browser, url):
+    def __init__(self, browser, url, beside=None):
         self.browser, self.session = browser, {}
-        context = self.call("Target.createBrowserContext")
-        target = self.call("Target.createTarget", url="about:blank", **context)
+        self.context = beside.context if beside else self.call("Target.createBrowserContext")
+        target = self.call("Target.createTarget", url="about:blank", newWindow=True, **self.context)
         self.session = self.call("Target.attachToTarget", flatten=True, **target)
         self.call("Emulation.setDeviceMetricsOverride",
                   width=400, height=800, deviceScaleFactor=1, mobile=False)
+        self.visit(url)
+
+    def visit(self, url):
         self.call("Page.navigate", url=url)
-        while self.text(".counter") is None:
-            time.sleep(0.1)
+        self.wait_for(".counter")
 
     def call(self, method, **params):
         request = {"id": next(self.ids), "method": method, "params": params, **self.session}
@@ -64,6 +66,28 @@ class Tab:
 
     def text(self, selector):
         return self.evaluate(f"document.querySelector('{selector}')?.textContent")
+
+    def press(self, selector):
+        self.evaluate(f"document.querySelector('{selector}').click()")
+        self.wait_for_paint()
+
+    def moves_and_cells(self):
+        return int(self.text(".counter strong")), self.evaluate("document.querySelectorAll('.now .tile').length")
+
+    def play(self, *taps):
+        """A first click only previews, and none counts while cells are falling."""
+        for column, row in taps:
+            before = self.text(".counter")
+            while self.text(".counter") == before:
+                self.press(f"#cell-{column}-{row}")
+
+    def open_bubble(self, number):
+        self.click("Bubbles")
+        self.press(f".level:nth-child({number})")
+
+    def wait_for(self, selector):
+        while self.text(selector) is None:
+            time.sleep(0.05)
 
 
 def start_chromium(profile):

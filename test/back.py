@@ -1,0 +1,57 @@
+#!/usr/bin/env python3
+"""Goes Back and Forward to pages that Chromium has kept alive, where Stet's own test tabs load them afresh."""
+import time
+
+from chromium import Tab, browsing
+
+BACK, FORWARD = -1, 1
+
+
+def leave_for(tab, url):
+    tab.evaluate("was_left = true")
+    tab.visit(url)
+
+
+def go(tab, way):
+    history = tab.call("Page.getNavigationHistory")
+    tab.evaluate("was_left = true")
+    tab.call("Page.navigateToHistoryEntry", entryId=history["entries"][history["currentIndex"] + way]["id"])
+    time.sleep(0.3)
+    tab.wait_for(".counter")
+    assert tab.evaluate("window.was_left"), "the page was loaded afresh, so this shows nothing"
+
+
+def stars_won(tab):
+    tab.wait_for(".ending")
+    return tab.evaluate("document.querySelector('.ending .stars').ariaLabel")
+
+
+def check_moves_and_hint(browser, url):
+    tab = Tab(browser, url)
+    tab.play((1, 1))
+    leave_for(tab, f"{url}?bubble=M4T-2718")
+    tab.open_bubble(1)
+    tab.click("Hint")
+    tab.play((4, 1), (7, 1))
+    go(tab, BACK)
+    assert tab.text(".heading h2") == "Bubble 1"
+    assert tab.moves_and_cells() == (2, 34), f"Back showed {tab.moves_and_cells()}"
+    tab.play((0, 0))
+    assert stars_won(tab) == "1 of 3 stars" and tab.text(".best") is None, "Back washed out the hint"
+    go(tab, FORWARD)
+    assert tab.moves_and_cells() == (1, 0) and stars_won(tab) == "1 of 3 stars", "Forward lost the win"
+
+
+def check_pop(browser, url):
+    tab = Tab(browser, url)
+    tab.play((1, 2), (4, 2), (7, 2), (1, 1))
+    leave_for(tab, f"{url}?bubble=1")
+    tab.play((4, 1))
+    go(tab, BACK)
+    assert tab.moves_and_cells() == (0, 24) and tab.text(".ending h2") == "Pop!", "Back took back the pop"
+    assert tab.text(".controls button:disabled") == "Undo"
+
+
+with browsing() as (browser, url):
+    for check in [check_moves_and_hint, check_pop]:
+        check(browser, url)
