@@ -1,10 +1,13 @@
 #!/usr/bin/env python3
 """Goes Back and Forward to pages that Chromium has kept alive, where Stet's own test tabs load them afresh."""
+import operator
+import random
 import time
 
 from chromium import Tab, browsing
 
 BACK, FORWARD = -1, 1
+POPPING = [(1, 2), (4, 2), (7, 2), (1, 1), (4, 1)]
 
 
 def leave_for(tab, url):
@@ -44,14 +47,66 @@ def check_moves_and_hint(browser, url):
 
 def check_pop(browser, url):
     tab = Tab(browser, url)
-    tab.play((1, 2), (4, 2), (7, 2), (1, 1))
+    tab.play(*POPPING[:4])
     leave_for(tab, f"{url}?bubble=1")
-    tab.play((4, 1))
+    tab.play(POPPING[4])
     go(tab, BACK)
     assert tab.moves_and_cells() == (0, 24) and tab.text(".ending h2") == "Pop!", "Back took back the pop"
     assert tab.text(".controls button:disabled") == "Undo"
 
 
+def seen(tab):
+    return tab.evaluate("""[
+        document.querySelector('.page').innerText,
+        ...[...document.querySelectorAll('button')].map(it => [it.className, it.ariaLabel, it.disabled]),
+    ]""")
+
+
+def watch_solution(tab):
+    tab.open_bubble(1)
+    tab.click("Restart")
+    tab.play(*POPPING)
+    tab.wait_for(".ending")
+    tab.click("Watch a solution")
+
+
+def make_a_move(tab):
+    before = tab.text(".counter")
+    while tab.text(".counter") == before:
+        tab.press(".now .cell:has(.tile)")
+
+
+def show_link(tab):
+    tab.evaluate("delete Navigator.prototype.clipboard; document.execCommand = () => false")
+    tab.click("Copy link")
+    tab.wait_for("dialog")
+
+
+# Each of these changes what's saved, or leaves something on the screen that a reload wouldn't.
+DEEDS = [
+    make_a_move,
+    watch_solution,
+    show_link,
+    lambda tab: tab.open_bubble(19),
+    lambda tab: tab.press(".now .cell:has(.tile)"),
+    *(operator.methodcaller("click", button) for button in ["Hint", "Undo", "Restart", "Bubbles", "How to play"]),
+]
+
+
+def check_against_reloads(browser, url):
+    """Does every deed in each of two pages, in a drawn order, and goes between the pages after each."""
+    tab = Tab(browser, f"{url}?bubble=nowhere")
+    leave_for(tab, f"{url}?bubble=24")
+    reloaded = Tab(browser, url, beside=tab)
+    draw = random.Random(1)
+    for deeds in zip(draw.sample(DEEDS, len(DEEDS)), draw.sample(DEEDS, len(DEEDS))):
+        for deed, way in zip(deeds, [BACK, FORWARD]):
+            deed(tab)
+            go(tab, way)
+            reloaded.visit(url)
+            assert seen(tab) == seen(reloaded), f"a reload shows {seen(reloaded)[0]!r}, and not {seen(tab)[0]!r}"
+
+
 with browsing() as (browser, url):
-    for check in [check_moves_and_hint, check_pop]:
+    for check in [check_against_reloads, check_moves_and_hint, check_pop]:
         check(browser, url)
