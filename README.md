@@ -86,6 +86,7 @@ Nothing checks the film, the spray, or what the notes sound like.
 - Each bubble keeps its unfinished try. Opening it, from the shelf or by Next bubble, brings back its moves, what can be undone, its help and the last hint's route, which the next hint keeps to. The ring isn't drawn again until Hint is pressed. A try that had ended, or was showing the solution, starts afresh.
 - The shelf marks each bubble whose unfinished try has a move or a hint. A screen reader calls it "in progress".
 - A reload opens the game that was played last, even if it had ended. Opening a bubble counts as playing it.
+- Back and Forward show that game too, with any dialog closed, and save nothing. If the browser kept the page alive, its refused saves are still waiting, and the last of them is that game unless another page has saved since.
 - Where two tabs play the same bubble, each goes on with its own game, and the later save is kept. If that's an unfinished try, choosing the bubble on the shelf opens it in either tab.
 - After an unfinished try is restarted, Undo brings it back whole. The offer lasts, through a reload or a visit to another bubble, until the new try's first move or hint. Meanwhile R does nothing, and the shelf doesn't mark that bubble. A try that had ended, or was showing the solution, is never brought back.
 

@@ -55,6 +55,21 @@ def check_pop(browser, url):
     assert tab.text(".controls button:disabled") == "Undo"
 
 
+def check_refused_save(browser, url):
+    tab = Tab(browser, url)
+    tab.evaluate("Storage.prototype.setItem = () => { throw new DOMException('', 'QuotaExceededError') }")
+    tab.play((1, 1))
+    leave_for(tab, f"{url}?bubble=nowhere")
+    go(tab, BACK)
+    assert tab.moves_and_cells() == (4, 38), "Back lost the latest move, which couldn't be saved"
+    go(tab, FORWARD)
+    tab.open_bubble(2)
+    go(tab, BACK)
+    assert tab.text(".heading h2") == "Bubble 2", "a refused save hid a later one"
+    tab.open_bubble(1)
+    assert tab.moves_and_cells() == (4, 38), "the refused try was lost"
+
+
 def seen(tab):
     return tab.evaluate("""[
         document.querySelector('.page').innerText,
@@ -108,5 +123,5 @@ def check_against_reloads(browser, url):
 
 
 with browsing() as (browser, url):
-    for check in [check_against_reloads, check_moves_and_hint, check_pop]:
+    for check in [check_moves_and_hint, check_pop, check_refused_save, check_against_reloads]:
         check(browser, url)

@@ -1,3 +1,4 @@
+import browser
 import ./state/play
 import ./state/sound { Speaker, WebAudio }
 import ./views/bubble { Bubble }
@@ -11,6 +12,16 @@ import ./views/shelf { Shelf }
 import ./views/toolbar { Toolbar }
 
 with Speaker = WebAudio {}
+
+// Back and Forward can bring the page back just as it was left, however much has been played since.
+task resume_on_return {
+  window.on_pageshow(event => if event.persisted {
+    shelf.close()
+    sharing.close()
+    toolbar.close_help()
+    play.resume()
+  })
+}
 
 view Page() {
   <div class="page" on.keydown={keys.press(event)}>

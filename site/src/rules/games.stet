@@ -30,6 +30,8 @@ Games is Json
 
 pub fn Games.turn_of(self, level: Str) -> Int { @turns.get(level) else 0 }
 
+fn Games.latest_turn(self) -> Int { max(0, @turns.values().max() else 0) }
+
 spec fn has_taken_in(games: Games, save: Save) -> Bool {
   kept = games.kept.get(save.place.level)
   games.last == save.place and if save.is_worth_keeping { kept == save.place } else { kept is none }
@@ -47,7 +49,7 @@ fn Games.keep(edit self, save: Save) {
       or (old self).turn_of(other) == @turn_of(other) < @turn_of(save.place.level)
   }
 
-  @turns[save.place.level] = max(0, @turns.values().max() else 0) + 1
+  @turns[save.place.level] = @latest_turn() + 1
   @last = save.place
   if save.is_worth_keeping {
     @kept[save.place.level] = save.place
@@ -56,13 +58,17 @@ fn Games.keep(edit self, save: Save) {
   }
 }
 
-// A save that the browser doesn't have yet, and the try that it had for that bubble at the time.
-pub data Waiting { save: Save, replaces: Bookmark? }
+// A save that the browser doesn't have yet, with its try for that bubble and its latest turn then.
+pub data Waiting { save: Save, replaces: Bookmark?, follows: Int }
 
 // Puts this save last in line, in place of any that's waiting for the same bubble.
 pub fn queue(edit waiting: List<Waiting>, stored: Games, take save: Save) {
   waiting.retain(earlier => earlier.save.place.level != save.place.level)
-  waiting.push(Waiting { replaces: stored.kept.get(save.place.level), save })
+  waiting.push(Waiting {
+    replaces: stored.kept.get(save.place.level),
+    follows: stored.latest_turn(),
+    save,
+  })
 }
 
 // Takes in a tab's waiting saves, oldest first. Where another tab has since saved a different try,
@@ -84,6 +90,15 @@ pub fn Games.caught_up(self, waiting: [Waiting]) -> Games {
   }
 
   games
+}
+
+// A waiting save is the latest only until another page saves.
+pub fn Games.played_last(self, waiting: [Waiting]) -> Bookmark {
+  if waiting.last() is some(late) and late.follows == @latest_turn() {
+    late.save.place
+  } else {
+    @last
+  }
 }
 
 pub fn Games.opened(self, level: Str, take puzzle: Puzzle) -> Sitting {
@@ -148,6 +163,24 @@ pub proof fn opening_a_bubble_loses_no_try(stored: Games, left: Sitting, level: 
   claim every key: Text { after.kept.get(key) == before.kept.get(key) }
 
   a_try_comes_back_as_it_was(stored, [], left, level)
+}
+
+// Back and Forward show this game, so a refused save mustn't hide one that was made after it.
+pub proof fn the_later_save_is_resumed(stored: Games, refused: Save, later: Save) {
+  spec waiting = queued(stored, refused)
+  claim stored.played_last(waiting) == refused.place
+  claim after_saving(stored, later).played_last(waiting) == later.place
+}
+
+fn queued(stored: Games, save: Save) -> List<Waiting> {
+  var waiting = List<Waiting>()
+  queue(edit waiting, stored, save)
+  waiting
+}
+
+fn after_saving(take stored: Games, save: Save) -> Games {
+  stored.keep(save)
+  stored
 }
 
 // This is what a tab writes, and what it goes by if that's refused.

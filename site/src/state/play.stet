@@ -80,11 +80,14 @@ task start {
   @arrival = linked
 }
 
-fn resume() {
-  place = saved.games.last
+// Shows the game that was played last, and saves nothing.
+pub fn resume() {
+  place = saved.played_last()
   @level = Level.from_key(place.level) else return
   @sitting = Sitting.resumed(place, @level.puzzle())
+  show_solution.stop()
   turning.face_front(@columns)
+  show(:blown)
   face_what_is_left()
 }
 
@@ -126,6 +129,7 @@ fn begin() {
   show_solution.stop()
   turning.face_front(@columns)
   show(:blown)
+  save()
   wait_out_double_click()
 }
 
@@ -135,6 +139,7 @@ pub fn undo() {
   undoes_restart = @sitting.set_aside is not none
   @sitting.undo()
   show(:undone)
+  save()
   if undoes_restart { face_what_is_left() }
   if given is some(followed) and followed.undos > 0 {
     offer(Hint { ..followed, undos: followed.undos - 1 })
@@ -178,7 +183,6 @@ fn show(happening: Happening) {
   @arrival = none
   @latest = happening
   @latest_at = Clock.monotonic()
-  save()
   if happening is :tapped(move) { wait_for_drain(move) } else { wait_for_drain.stop() }
 }
 
@@ -230,6 +234,7 @@ pub fn choose(spot: Spot) {
 fn tap(spot: Spot) {
   move = @sitting.tap(spot) else return
   show(:tapped(move))
+  save()
   sound.play_move(move, @outcome)
   if @stars > 0 { saved.award(@level, @current) }
 }

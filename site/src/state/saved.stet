@@ -60,6 +60,11 @@ pub fn unlisted_from(drawn: Code) -> Code? {
   first_unlisted(drawn, @games, @record)
 }
 
+pub fn played_last() -> Bookmark {
+  read_again()
+  @shared_games.played_last(@waiting)
+}
+
 pub fn opened(level: Level) -> Sitting {
   read_again()
   @games.opened(level.key(), level.puzzle())

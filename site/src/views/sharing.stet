@@ -19,7 +19,7 @@ action copy_link() {
   }
 }
 
-fn close() {
+pub fn close() {
   @uncopied = none
   play.wait_out_double_click()
 }

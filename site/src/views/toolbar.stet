@@ -9,14 +9,14 @@ import ./cycle { Cycle }
 import ./keys
 import ./shelf
 
+var shows_help = false
+
+pub fn close_help() {
+  @shows_help = false
+  play.wait_out_double_click()
+}
+
 pub view Toolbar() {
-  var shows_help = false
-
-  fn close_help() {
-    @shows_help = false
-    play.wait_out_double_click()
-  }
-
   <header>
     <h1>"Draining Bubble Colors"</h1>
     <button class="ghost" on.click={shelf.open()}><Icon name={icons.bubbles}/>"Bubbles"</button>
