@@ -1,0 +1,104 @@
+// What a tab does once another has played on at its bubble.
+import test_tabs { BrowserTab, wait }
+import ./helpers {
+  click_and_wait, heading, make_moves, moves_and_cells, open_bubble, open_game, open_page,
+}
+
+with test_tabs
+
+const winning: List<(Int, Int)> = [(1, 2), (1, 1), (4, 1), (7, 1), (0, 0)]
+const popping: List<(Int, Int)> = [(1, 2), (4, 2), (7, 2), (1, 1), (4, 1)]
+
+fn play_elsewhere(taps: [(Int, Int)]) {
+  other = open_page()
+  other.visit("/?bubble=1")
+  wait(1s)
+  make_moves(other, taps)
+  other.close()
+}
+
+fn come_back(tab: BrowserTab) {
+  for number in [2, 1] { open_bubble(tab, number) }
+}
+
+test "starting afresh leaves the try that another tab has kept since" {
+  set_time_limit(120s)
+  ways: List<(List<(Int, Int)>, Text, Int)> = [
+    (winning, "Play again", 5),
+    (winning, "Restart", 5),
+    (winning, "One move fewer", 4),
+    (popping, "Try again", 5),
+    (popping, "Watch a solution", 5),
+  ]
+  (taps, button, moves) = ways[each(0..ways.size)]
+  tab = open_game("1", taps)
+  play_elsewhere([(1, 1), (4, 1)])
+  tab.click(button)
+  expect moves_and_cells(tab) == (moves, 40) and tab.is_disabled("Undo")
+  come_back(tab)
+  expect moves_and_cells(tab) == (3, 36)
+}
+
+test "a move after starting afresh is the later save, and so is a hint" {
+  set_time_limit(120s)
+  tab = open_game("1", winning)
+  play_elsewhere([(1, 1), (4, 1)])
+  click_and_wait(tab, "Play again")
+  moves = each(true, false)
+  if moves { make_moves(tab, [(1, 2)]) } else { tab.click("Hint") }
+  come_back(tab)
+  expect moves_and_cells(tab) == if moves { (4, 36) } else { (5, 40) }
+}
+
+test "restarting an unfinished try leaves another tab's, until the restart is undone" {
+  set_time_limit(120s)
+  tab = open_game("1", [(1, 1)])
+  play_elsewhere([(4, 1)])
+  click_and_wait(tab, "Restart")
+  expect moves_and_cells(tab) == (5, 40) and tab.is_enabled("Undo")
+  undoes = each(false, true)
+  if undoes { tab.click("Undo") }
+  come_back(tab)
+  expect moves_and_cells(tab) == if undoes { (4, 38) } else { (3, 36) }
+}
+
+test "restarting a try that another tab has popped doesn't save it to be undone" {
+  set_time_limit(120s)
+  tab = open_game("1", popping[..4])
+  play_elsewhere(popping[4..])
+  click_and_wait(tab, "Restart")
+  if each(true, false) { tab.reload() } else { come_back(tab) }
+  expect moves_and_cells(tab) == (5, 40) and tab.is_disabled("Undo")
+}
+
+test "another tab's try lasts through a whole solution, and through a challenge's reload" {
+  set_time_limit(120s)
+  watches = each(true, false)
+  tab = open_game("1", if watches { popping } else { winning })
+  play_elsewhere([(1, 1), (4, 1)])
+  if watches {
+    tab.click("Watch a solution")
+    wait(10s)
+    click_and_wait(tab, "Try again")
+  } else {
+    tab.click("One move fewer")
+    tab.reload()
+    expect heading(tab) == "Bubble 1 Challenge" and moves_and_cells(tab) == (4, 40)
+  }
+
+  come_back(tab)
+  expect moves_and_cells(tab) == (3, 36)
+}
+
+test "starting afresh leaves a try that was kept while this tab slept, or while storage was full" {
+  set_time_limit(120s)
+  tab = open_page()
+  make_moves(tab, [(1, 2)])
+  place = `{"level":"1","taps":[{"column":1,"row":1}]}`
+  tab.store(:local, "games", `{"kept":{"1":` + place + "}}", is_heard: false)
+  tab.set_storage_full(each(false, true))
+  click_and_wait(tab, "Restart")
+  tab.set_storage_full(false)
+  come_back(tab)
+  expect moves_and_cells(tab) == (4, 38)
+}
