@@ -1,5 +1,6 @@
 import browser
 import ./state/play
+import ./state/saved
 import ./state/sound { Speaker, WebAudio }
 import ./views/bubble { Bubble }
 import ./views/cycle { Cycle }
@@ -12,6 +13,9 @@ import ./views/shelf { Shelf }
 import ./views/toolbar { Toolbar }
 
 with Speaker = WebAudio {}
+
+// Only a move, a hint or an undo may save this tab's try in the place of another tab's.
+claim never uses saved.keep_game except [play.tap, play.ask_for_hint, play.undo]
 
 // Back and Forward can bring the page back just as it was left, however much has been played since.
 task resume_on_return {
