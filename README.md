@@ -88,6 +88,7 @@ Nothing checks the film, the spray, or what the notes sound like.
 - A reload opens the game that was played last, even if it had ended. Opening a bubble counts as playing it.
 - Back and Forward show that game too, with any dialog closed, and save nothing. If the browser kept the page alive, its refused saves are still waiting, and the last of them is that game unless another page has saved since.
 - Where two tabs play the same bubble, each goes on with its own game, and the later save is kept. If that's an unfinished try, choosing the bubble on the shelf opens it in either tab.
+- Play again, One move fewer, Restart, Try again and Watch a solution leave a try that another tab has kept since. It stays kept until this tab makes a move, takes a hint or undoes. A reload opens the fresh board meanwhile. If another tab had changed or ended the try that was restarted, the offer to undo that lasts only while it's on the screen.
 - After an unfinished try is restarted, Undo brings it back whole. The offer lasts, through a reload or a visit to another bubble, until the new try's first move or hint. Meanwhile R does nothing, and the shelf doesn't mark that bubble. A try that had ended, or was showing the solution, is never brought back.
 
 ## Free play, links and bests

@@ -5,14 +5,13 @@ import ./progress { Bookmark }
 import ./puzzle { Puzzle }
 import ./sitting { Sitting }
 
-// A bookmark alone doesn't say whether its game has ended, and it takes a while to make its puzzle.
-pub data Save { place: Bookmark, is_worth_keeping: Bool }
+// The game that a reload is to open, and the try that its bubble is to keep.
+pub data Save { place: Bookmark, kept: Bookmark? }
 
 pub fn Save.of(sitting: Sitting, level: Str) -> Save {
-  Save {
-    place: sitting.bookmark(level),
-    is_worth_keeping: sitting.current.is_under_way() or sitting.set_aside is not none,
-  }
+  place = sitting.bookmark(level)
+  is_worth_keeping = sitting.current.is_under_way() or sitting.set_aside is not none
+  Save { kept: if is_worth_keeping { some(place) } else { none }, place }
 }
 
 pub data Games {
@@ -33,8 +32,7 @@ pub fn Games.turn_of(self, level: Str) -> Int { @turns.get(level) else 0 }
 fn Games.latest_turn(self) -> Int { max(0, @turns.values().max() else 0) }
 
 spec fn has_taken_in(games: Games, save: Save) -> Bool {
-  kept = games.kept.get(save.place.level)
-  games.last == save.place and if save.is_worth_keeping { kept == save.place } else { kept is none }
+  games.last == save.place and games.kept.get(save.place.level) == save.kept
 }
 
 fn Games.keep(edit self, save: Save) {
@@ -51,8 +49,8 @@ fn Games.keep(edit self, save: Save) {
 
   @turns[save.place.level] = @latest_turn() + 1
   @last = save.place
-  if save.is_worth_keeping {
-    @kept[save.place.level] = save.place
+  if save.kept is some(unfinished) {
+    @kept[save.place.level] = unfinished
   } else {
     _ = @kept.swap_remove(save.place.level)
   }
@@ -103,6 +101,24 @@ pub fn Games.played_last(self, waiting: [Waiting]) -> Bookmark {
 
 pub fn Games.opened(self, level: Str, take puzzle: Puzzle) -> Sitting {
   if @kept.get(level) is some(place) { Sitting.resumed(place, puzzle) } else { Sitting(puzzle) }
+}
+
+// Opening a bubble counts as playing it, and leaves its kept try as it is.
+pub fn Games.opening(self, level: Str) -> Save {
+  place = @kept.get(level) else return Save { place: Bookmark { level }, kept: none }
+  Save { place: Bookmark { ..place, level }, kept: place }
+}
+
+// Returns true if another tab has kept, changed or ended this bubble's try since this was saved.
+pub fn Games.has_overtaken(self, sitting: Sitting, level: Str) -> Bool {
+  @kept.get(level) != Save.of(sitting, level).kept
+}
+
+// A fresh board takes the place of this tab's own try alone. If that has been overtaken, it isn't
+// saved even as set aside, or Undo could take back another tab's pop or hint after a reload.
+pub fn Games.starting_afresh(self, left: Sitting, fresh: Sitting, level: Str) -> Save {
+  if not @has_overtaken(left, level) { return Save.of(fresh, level) }
+  Save { place: fresh.current.bookmark(level), kept: @kept.get(level) }
 }
 
 // A try that a restart has set aside doesn't count, since the bubble opens with a fresh board.
@@ -157,12 +173,30 @@ pub proof fn playing_one_bubble_changes_no_other(stored: Games, played: Sitting,
 }
 
 // A code or a link opens a bubble and saves it at once. The harm to rule out is a try lost by that.
-pub proof fn opening_a_bubble_loses_no_try(stored: Games, left: Sitting, level: Str) {
-  spec before = after_playing(stored, [], left, level)
-  spec after = after_playing(before, [], before.opened(level, left.current.game.puzzle), level)
-  claim every key: Text { after.kept.get(key) == before.kept.get(key) }
+pub proof fn opening_a_bubble_loses_no_try(stored: Games, level: Str, puzzle: Puzzle) {
+  spec after = after_saving(stored, stored.opening(level))
+  claim every key: Text { after.kept.get(key) == stored.kept.get(key) }
+  claim after.last.level == level
+    and Sitting.resumed(after.last, puzzle) == stored.opened(level, puzzle)
+}
 
-  a_try_comes_back_as_it_was(stored, [], left, level)
+// This tab saved `left`, and then another may have saved `theirs`.
+pub proof fn starting_afresh_loses_no_other_tabs_try(
+  stored: Games,
+  left: Sitting,
+  theirs: Sitting,
+  fresh: Sitting,
+  level: Str,
+) {
+  spec alone = after_playing(stored, [], left, level)
+  claim alone.starting_afresh(left, fresh, level) == Save.of(fresh, level)
+
+  spec before = after_playing(alone, [], theirs, level)
+  spec after = after_saving(before, before.starting_afresh(left, fresh, level))
+  claim if before.kept.get(level) != alone.kept.get(level) {
+    after.last == fresh.current.bookmark(level)
+      and every key: Text { after.kept.get(key) == before.kept.get(key) }
+  }
 }
 
 // Back and Forward show this game, so a refused save mustn't hide one that was made after it.

@@ -98,7 +98,7 @@ fn save() {
 
 pub fn open(level: Level) {
   @level = level
-  @sitting = saved.opened(level)
+  @sitting = saved.open(level)
   begin()
 }
 
@@ -110,18 +110,19 @@ pub fn blow(kind: Kind) {
 
 pub fn restart() {
   if not @can_restart { return }
-  @sitting.restart()
-  begin()
+  var restarted = @sitting
+  restarted.restart()
+  start_afresh(restarted)
 }
 
 // Unlike a restart, this leaves a challenge for the usual moves.
-pub fn play_again() {
-  @sitting = Sitting(@game.puzzle)
-  begin()
-}
+pub fn play_again() { start_afresh(Sitting(@game.puzzle)) }
 
-pub fn take_challenge() {
-  @sitting = @sitting.one_move_fewer() else return
+pub fn take_challenge() { start_afresh(@sitting.one_move_fewer() else return) }
+
+fn start_afresh(take fresh: Sitting) {
+  saved.keep_fresh_start(@level, @sitting, fresh)
+  @sitting = fresh
   begin()
 }
 
@@ -129,7 +130,6 @@ fn begin() {
   show_solution.stop()
   turning.face_front(@columns)
   show(:blown)
-  save()
   wait_out_double_click()
 }
 

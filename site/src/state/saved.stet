@@ -65,14 +65,25 @@ pub fn played_last() -> Bookmark {
   @shared_games.played_last(@waiting)
 }
 
-pub fn opened(level: Level) -> Sitting {
+pub fn open(level: Level) -> Sitting {
   read_again()
-  @games.opened(level.key(), level.puzzle())
+  sitting = @games.opened(level.key(), level.puzzle())
+  keep(@games.opening(level.key()))
+  sitting
 }
 
 pub fn keep_game(level: Level, sitting: Sitting) {
   read_again()
-  queue(edit @waiting, @shared_games, Save.of(sitting, level.key()))
+  keep(Save.of(sitting, level.key()))
+}
+
+pub fn keep_fresh_start(level: Level, left: Sitting, fresh: Sitting) {
+  read_again()
+  keep(@games.starting_afresh(left, fresh, level.key()))
+}
+
+fn keep(take save: Save) {
+  queue(edit @waiting, @shared_games, save)
   catch_up()
 }
 
