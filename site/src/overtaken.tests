@@ -1,5 +1,5 @@
 // What a tab does once another has played on at its bubble.
-import test_tabs { BrowserTab, wait }
+import test_tabs { BrowserTab, css, wait }
 import ./helpers {
   click_and_wait, heading, make_moves, moves_and_cells, open_bubble, open_game, open_page,
 }
@@ -101,4 +101,38 @@ test "starting afresh leaves a try that was kept while this tab slept, or while 
   tab.set_storage_full(false)
   come_back(tab)
   expect moves_and_cells(tab) == (4, 38)
+}
+
+test "choosing the bubble on the screen doesn't take back another tab's pop" {
+  set_time_limit(120s)
+  tab = open_page()
+  make_moves(tab, popping[..4])
+  play_elsewhere(popping[4..])
+  expect moves_and_cells(tab).0 == 1
+  open_bubble(tab, 1)
+  expect moves_and_cells(tab) == (5, 40) and tab.is_disabled("Undo")
+}
+
+test "choosing the bubble on the screen goes back to its game and hint, and counts as playing it" {
+  set_time_limit(120s)
+  tab = open_page()
+  make_moves(tab, [(1, 1)])
+  tab.click("Hint")
+  open_page().visit("/?bubble=2")
+  wait(1s)
+  open_bubble(tab, 1)
+  expect tab.count(css(".cell.hinted")) == 1
+  tab.reload()
+  expect heading(tab) == "Bubble 1" and moves_and_cells(tab) == (4, 38)
+}
+
+test "choosing the bubble on the screen finds a hint that was taken while this tab slept" {
+  set_time_limit(120s)
+  tab = open_page()
+  make_moves(tab, [(1, 1)])
+  place = `{"level":"1","taps":[{"column":1,"row":1}],"help":"hinted"}`
+  tab.store(:local, "games", `{"kept":{"1":` + place + "}}", is_heard: false)
+  open_bubble(tab, 1)
+  make_moves(tab, [(4, 1), (7, 1), (0, 0)])
+  expect tab.name_of(css(".ending .stars")) == "1 of 3 stars"
 }
