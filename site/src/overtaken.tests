@@ -136,3 +136,53 @@ test "choosing the bubble on the screen finds a hint that was taken while this t
   make_moves(tab, [(4, 1), (7, 1), (0, 0)])
   expect tab.name_of(css(".ending .stars")) == "1 of 3 stars"
 }
+
+type Deed = nothing | move | hint | undo | restart | finish
+
+fn do(tab: BrowserTab, deed: Deed) {
+  match deed {
+    :nothing => {}
+    :move => make_moves(tab, [(4, 1)])
+    :hint => tab.press("h")
+    :undo => tab.press("u")
+    :restart => tab.press("r")
+    :finish => for spot in winning[1..] {
+      if not tab.is_visible(css(".ending")) { make_moves(tab, [spot]) }
+    }
+  }
+
+  wait(1s)
+}
+
+fn game_on(tab: BrowserTab) -> (Text, (Int, Int), Bool, Bool) {
+  (heading(tab), moves_and_cells(tab), tab.is_enabled("Undo"), tab.is_enabled("Restart"))
+}
+
+test "whatever two tabs did, the shelf gives both the same game, and a reload then opens it" {
+  set_time_limit(120s)
+  (mine, theirs) = (each(Deed.hint, Deed.undo, Deed.restart), Deed.all[each(0..Deed.all.size)])
+  tab = open_game("1", winning[..1])
+  do(tab, mine)
+  other = open_page()
+  do(other, theirs)
+  come_back(other)
+  from_another_bubble = game_on(other)
+  open_bubble(other, 2)
+
+  open_bubble(tab, 1)
+  expect game_on(tab) == from_another_bubble
+  tab.reload()
+  expect game_on(tab) == from_another_bubble
+}
+
+test "a challenge that hasn't begun lasts through the shelf unless another tab played that bubble" {
+  set_time_limit(120s)
+  (before, after, moves) = each((0, 0, 4), (0, 5, 5), (4, 5, 5))
+  tab = open_game("1", winning)
+  play_elsewhere(popping[..before])
+  click_and_wait(tab, "One move fewer")
+  play_elsewhere(popping[before..after])
+  open_bubble(tab, 1)
+  tab.reload()
+  expect moves_and_cells(tab) == (moves, 40)
+}
