@@ -87,7 +87,8 @@ Nothing checks the film, the spray, or what the notes sound like.
 - The shelf marks each bubble whose unfinished try has a move or a hint. A screen reader calls it "in progress".
 - A reload opens the game that was played last, even if it had ended. Opening a bubble counts as playing it.
 - Back and Forward show that game too, with any dialog closed, and save nothing. If the browser kept the page alive, its refused saves are still waiting, and the last of them is that game unless another page has saved since.
-- Where two tabs play the same bubble, each goes on with its own game, and the later save is kept. If that's an unfinished try, choosing the bubble on the shelf opens it in either tab.
+- Where two tabs play the same bubble, each goes on with its own game, and the later save is kept.
+- Choosing the bubble that's on the screen goes straight back to its unfinished game. If another tab has since ended or changed that bubble's kept try, it opens as it would from another bubble. Either way it counts as playing it. A tab that slept goes by what's kept now, so it misses a try that was both begun and ended meanwhile.
 - Play again, One move fewer, Restart, Try again and Watch a solution leave a try that another tab has kept since. It stays kept until this tab makes a move, takes a hint or undoes. A reload opens the fresh board meanwhile. If another tab had changed or ended the try that was restarted, the offer to undo that lasts only while it's on the screen.
 - After an unfinished try is restarted, Undo brings it back whole. The offer lasts, through a reload or a visit to another bubble, until the new try's first move or hint. Meanwhile R does nothing, and the shelf doesn't mark that bubble. A try that had ended, or was showing the solution, is never brought back.
 

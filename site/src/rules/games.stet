@@ -199,6 +199,24 @@ pub proof fn starting_afresh_loses_no_other_tabs_try(
   }
 }
 
+// The harm to rule out is the shelf going back to a try that has popped or had a hint elsewhere.
+pub proof fn going_back_ignores_no_other_tab(
+  stored: Games,
+  mine: Sitting,
+  theirs: Sitting,
+  level: Str,
+) {
+  spec alone = after_playing(stored, [], mine, level)
+  claim not alone.has_overtaken(mine, level)
+
+  spec both = after_playing(alone, [], theirs, level)
+  claim if mine.current.is_under_way() and not both.has_overtaken(mine, level) {
+    theirs.current.game.outcome() == :playing
+      and theirs.current.help == mine.current.help
+      and theirs.current.game.taps == mine.current.game.taps
+  }
+}
+
 // Back and Forward show this game, so a refused save mustn't hide one that was made after it.
 pub proof fn the_later_save_is_resumed(stored: Games, refused: Save, later: Save) {
   spec waiting = queued(stored, refused)

@@ -53,9 +53,14 @@ pub live can_undo = @can_move and @sitting.can_undo()
 pub live can_restart = not @current.is_fresh()
 pub live offers_challenge = @sitting.one_move_fewer() is not none
 
-// Another tab has since saved a try of its own at this bubble.
-pub live is_overtaken =
-  saved.games.kept.get(@level.key()) is some(place) and place != @sitting.bookmark(@level.key())
+// Another tab's try can come and go, and leave nothing in storage to show for it.
+var was_overtaken = false
+
+task notice_other_tabs {
+  run while not @was_overtaken and saved.games.has_overtaken(@sitting, @level.key())
+
+  @was_overtaken = true
+}
 
 // With nothing else to preview, the page previews the hint.
 pub live preview = if @is_showing_solution {
@@ -85,21 +90,27 @@ pub fn resume() {
   place = saved.played_last()
   @level = Level.from_key(place.level) else return
   @sitting = Sitting.resumed(place, @level.puzzle())
-  show_solution.stop()
-  turning.face_front(@columns)
-  show(:blown)
+  show_new_board()
   face_what_is_left()
 }
 
 // A solution plays by itself, so saving its moves could wipe out a try that's made in another tab.
 fn save() {
-  if @help != :shown { saved.keep_game(@level, @sitting) }
+  if @help == :shown { return }
+  saved.keep_game(@level, @sitting)
+  @was_overtaken = false
 }
 
 pub fn open(level: Level) {
   @level = level
   @sitting = saved.open(level)
   begin()
+}
+
+// Choosing the bubble that's being played goes back to it, unless another tab has played on.
+pub fn go_to(level: Level) {
+  is_going_on = level == @level and @can_move and not @was_overtaken
+  if not (is_going_on and saved.go_back_to(level, @sitting)) { open(level) }
 }
 
 // A code is repeated only when all of its kind are in the player's list.
@@ -127,10 +138,15 @@ fn start_afresh(take fresh: Sitting) {
 }
 
 fn begin() {
+  show_new_board()
+  wait_out_double_click()
+}
+
+fn show_new_board() {
+  @was_overtaken = false
   show_solution.stop()
   turning.face_front(@columns)
   show(:blown)
-  wait_out_double_click()
 }
 
 pub fn undo() {

@@ -72,6 +72,14 @@ pub fn open(level: Level) -> Sitting {
   sitting
 }
 
+// Makes this the game that was played last, or returns false if another tab has overtaken it.
+pub fn go_back_to(level: Level, sitting: Sitting) -> Bool {
+  read_again()
+  if @games.has_overtaken(sitting, level.key()) { return false }
+  keep(Save.of(sitting, level.key()))
+  true
+}
+
 pub fn keep_game(level: Level, sitting: Sitting) {
   read_again()
   keep(Save.of(sitting, level.key()))
@@ -106,7 +114,11 @@ fn catch_up() {
   if @choices.has_failed { @choices.set(@chosen_kind) }
   if @waiting.is_empty() { return }
   @games_writer.set(@games)
-  if not @games_writer.has_failed { @waiting.clear() }
+  if @games_writer.has_failed { return }
+  @waiting.clear()
+
+  // That slot would hear of this a moment later, and until then this tab would seem overtaken.
+  @stored_games.read_again()
 }
 
 // A tab that was frozen has missed what the others saved meanwhile.

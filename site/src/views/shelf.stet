@@ -20,9 +20,8 @@ pub fn close() {
   play.wait_out_double_click()
 }
 
-// Choosing the bubble that's being played goes back to it, and keeps its moves.
 pub fn choose(level: Level) {
-  if level != play.level or not play.can_move or play.is_overtaken { play.open(level) }
+  play.go_to(level)
   close()
 }
 
