@@ -85,6 +85,11 @@ class Tab:
         self.click("Bubbles")
         self.press(f".level:nth-child({number})")
 
+    def close_all(self):
+        """Closes this tab and those beside it."""
+        self.session = {}
+        self.call("Target.disposeBrowserContext", **self.context)
+
     def wait_for(self, selector):
         while self.text(selector) is None:
             time.sleep(0.05)
