@@ -10,24 +10,67 @@ from chromium import Tab, browsing
 
 POPPING = [(1, 2), (4, 2), (7, 2), (1, 1), (4, 1)]
 SLOW_CODE = "L3F-3296"
-BEGIN = "new BroadcastChannel('busy').postMessage(0)"
+OPEN, HINT = ".code-form button", ".controls button:nth-child(2)"
+
+# This tells the other tab that the work has begun, and notes when its event ends.
+BEGIN = "new BroadcastChannel('busy').postMessage(0); queueMicrotask(() => ended = Date.now())"
 
 
+# Each of these sets the busy tab up, and returns the work to do.
 def follow_link(tab, url):
     tab.call("Page.enable")
     tab.call("Page.addScriptToEvaluateOnNewDocument", source=f"""
         const replace = history.replaceState.bind(history)
         history.replaceState = (...parts) => {{ {BEGIN}; replace(...parts) }}""")
-    tab.visit(f"{url}?bubble={SLOW_CODE}")
-    assert tab.text(".heading .code") == SLOW_CODE
+
+    def work():
+        tab.visit(f"{url}?bubble={SLOW_CODE}")
+        assert tab.text(".heading .code") == SLOW_CODE
+
+    return work
 
 
-def check(browser, url, work, taps, expected):
+def pressing(tab, *selectors):
+    """Each press is an event of its own, which is already waiting when the last one ends."""
+    first, *rest = (f"document.querySelector('{selector}').click()" for selector in selectors)
+    queued = "".join(f"setTimeout(() => {press});" for press in rest)
+    return lambda: tab.evaluate(f"{queued} {BEGIN}; {first}; new Promise(done => setTimeout(done))")
+
+
+def type_code(tab):
+    tab.click("Bubbles")
+    tab.evaluate("document.querySelector('.code-form input').focus()")
+    tab.call("Input.insertText", text=SLOW_CODE)
+
+
+def open_code(tab, _):
+    type_code(tab)
+    return pressing(tab, OPEN)
+
+
+def open_code_and_press_on(tab, _):
+    type_code(tab)
+    return pressing(tab, OPEN, HINT)
+
+
+def open_last_bubble(tab, _):
+    tab.click("Bubbles")
+    return pressing(tab, ".level:last-child")
+
+
+def take_hint(tab, _):
+    tab.open_bubble(24)
+    tab.play((0, 0), (4, 0), (8, 0))
+    return pressing(tab, HINT)
+
+
+def check(browser, url, way, taps, expected):
     """Makes the last of these taps during the work, and slows the busy tab until that's long enough."""
-    for slowness in [1, 4, 16, 64]:
+    for slowness in [3, 12, 48]:
         player = Tab(browser, url)
         player.play(*taps[:-1])
         busy = Tab(browser, url, beside=player)
+        work = way(busy, url)
         time.sleep(1.5)
         cell = "#cell-{}-{}".format(*taps[-1])
         player.press(cell)
@@ -39,22 +82,22 @@ def check(browser, url, work, taps, expected):
         }}); 0""")
 
         busy.call("Emulation.setCPUThrottlingRate", rate=slowness)
-        work(busy, url)
-        finished = busy.evaluate("Date.now()")
+        work()
         busy.call("Emulation.setCPUThrottlingRate", rate=1)
-        was_meanwhile = player.evaluate("moved") + 100 < finished
+        was_meanwhile = player.evaluate("moved") + 100 < busy.evaluate("ended")
         time.sleep(0.5)
         assert player.moves_and_cells()[0] == 5 - len(taps), "no move was made"
         for number in [2, 1]:
             player.open_bubble(number)
-        assert player.moves_and_cells() == expected, f"{work.__name__} left {player.moves_and_cells()}"
+        assert player.moves_and_cells() == expected, f"{way.__name__} left {player.moves_and_cells()}"
         player.close_all()
         if was_meanwhile:
             return
 
-    assert False, f"{work.__name__} was over before the move, so this shows nothing"
+    assert False, f"{way.__name__} was over before the move, so this shows nothing"
 
 
 with browsing() as (browser, url):
-    check(browser, url, follow_link, [(1, 1)], (4, 38))
+    for way in [follow_link, open_code, open_code_and_press_on, open_last_bubble, take_hint]:
+        check(browser, url, way, [(1, 1)], (4, 38))
     check(browser, url, follow_link, POPPING, (5, 40))
