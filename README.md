@@ -79,14 +79,15 @@ Nothing checks the film, the spray, or what the notes sound like.
 - Clicks are ignored while cells are falling, so that a double click costs one move. They're also ignored for half a second after a bubble appears or a dialog closes, so that a double click on a button costs none.
 - The daily bubble changes at the player's own midnight, and its stars aren't part of the total. Its heading shows its own date, since a reload can resume an earlier day's.
 - The stars, the bests, the tries, the choices and the sound setting are kept in the browser, and shared by its tabs. The lone game that the page's earlier version saved is taken in as a kept try.
-- Stars, bests, tries, choices and muting that the browser had no room for go in with that tab's next save that works, of any kind. Until then they last as long as the tab isn't reloaded. Such a try is dropped if another tab has changed that bubble's kept try meanwhile.
+- Stars, bests, tries, choices and muting that the browser had no room for go in with that tab's next save that works, of any kind. Until then they last as long as the tab isn't reloaded. Such a try is dropped if another tab has changed that bubble's kept try meanwhile, and isn't the game that was played last if another tab has played since.
 
 ## Kept tries, and undoing a restart
 
 - Each bubble keeps its unfinished try. Opening it, from the shelf or by Next bubble, brings back its moves, what can be undone, its help and the last hint's route, which the next hint keeps to. The ring isn't drawn again until Hint is pressed. A try that had ended, or was showing the solution, starts afresh.
 - The shelf marks each bubble whose unfinished try has a move or a hint. A screen reader calls it "in progress".
 - A reload opens the game that was played last, even if it had ended. Opening a bubble counts as playing it.
-- Back and Forward show that game too, with any dialog closed, and save nothing. If the browser kept the page alive, its refused saves are still waiting, and the last of them is that game unless another page has saved since.
+- Back and Forward show that game too, with any dialog closed.
+- However long a bubble takes to open, or a hint to find, what another tab saves meanwhile lasts.
 - Where two tabs play the same bubble, each goes on with its own game, and the later save is kept.
 - Choosing the bubble that's on the screen goes straight back to its unfinished game. If another tab has since ended or changed that bubble's kept try, it opens as it would from another bubble. Either way it counts as playing it. A tab that slept goes by what's kept now, so it misses a try that was both begun and ended meanwhile.
 - Play again, One move fewer, Restart, Try again and Watch a solution leave a try that another tab has kept since. It stays kept until this tab makes a move, takes a hint or undoes. A reload opens the fresh board meanwhile. If another tab had changed or ended the try that was restarted, the offer to undo that lasts only while it's on the screen.

@@ -64,9 +64,13 @@ def take_hint(tab, _):
     return pressing(tab, HINT)
 
 
-def check(browser, url, way, taps, expected):
+# With each is how many times slower the busy tab is made at first.
+WAYS = {follow_link: 2, open_code: 2, open_code_and_press_on: 2, open_last_bubble: 24, take_hint: 24}
+
+
+def check(browser, url, way, least_slowness, taps, expected):
     """Makes the last of these taps during the work, and slows the busy tab until that's long enough."""
-    for slowness in [3, 12, 48]:
+    for slowness in (least_slowness * 2**doublings for doublings in range(4)):
         player = Tab(browser, url)
         player.play(*taps[:-1])
         busy = Tab(browser, url, beside=player)
@@ -98,6 +102,6 @@ def check(browser, url, way, taps, expected):
 
 
 with browsing() as (browser, url):
-    for way in [follow_link, open_code, open_code_and_press_on, open_last_bubble, take_hint]:
-        check(browser, url, way, [(1, 1)], (4, 38))
-    check(browser, url, follow_link, POPPING, (5, 40))
+    for way, slowness in WAYS.items():
+        check(browser, url, way, slowness, [(1, 1)], (4, 38))
+    check(browser, url, follow_link, WAYS[follow_link], POPPING, (5, 40))

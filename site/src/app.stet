@@ -1,4 +1,6 @@
 import browser
+import ./rules/games { Games }
+import ./rules/levels { Level }
 import ./state/play
 import ./state/saved
 import ./state/sound { Speaker, WebAudio }
@@ -17,6 +19,9 @@ with Speaker = WebAudio {}
 // Only a move, a hint or an undo may save this tab's try in the place of another tab's.
 claim never uses saved.keep_game except [play.tap, play.ask_for_hint, play.undo]
 
+// Making a puzzle is long work, so it's done where the saves that follow are held.
+claim never uses Level.puzzle except [play.make_puzzle, play.sitting, Games.inheriting]
+
 // Back and Forward can bring the page back just as it was left, however much has been played since.
 task resume_on_return {
   window.on_pageshow(event => if event.persisted {
@@ -28,6 +33,10 @@ task resume_on_return {
 }
 
 view Page() {
+  if play.has_started { <Table/> }
+}
+
+view Table() {
   <div class="page" on.keydown={keys.press(event)}>
     <Toolbar/>
     <main>

@@ -105,6 +105,31 @@ test "a refused try gives way to another tab's later save of that bubble, and of
   expect moves_and_cells(tab) == (4, 38)
 }
 
+test "a refused try that goes in late isn't the game played last, if another tab has played since" {
+  set_time_limit(120s)
+  (tab, other) = (open_page(), open_page())
+  tab.set_storage_full(true)
+  make_moves(tab, [(1, 1)])
+  tab.set_storage_full(false)
+  open_bubble(other, 2)
+  tab.click("Mute")
+  tab.reload()
+  expect tab.is_visible("Bubble 2") and marked_bubbles(tab) == ["1"]
+}
+
+test "a refused pop that goes in late is final, though another tab has opened that try since" {
+  set_time_limit(120s)
+  tab = open_page()
+  waste_moves(tab, 4)
+  tab.set_storage_full(true)
+  make_moves(tab, [(4, 1)])
+  tab.set_storage_full(false)
+  open_page().visit("/?bubble=1")
+  tab.click("Mute")
+  tab.reload()
+  expect tab.is_visible("Pop!")
+}
+
 test "muting that couldn't be saved goes in with the next move" {
   set_time_limit(120s)
   tab = open_page()

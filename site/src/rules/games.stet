@@ -31,12 +31,8 @@ pub fn Games.turn_of(self, level: Str) -> Int { @turns.get(level) else 0 }
 
 fn Games.latest_turn(self) -> Int { max(0, @turns.values().max() else 0) }
 
-spec fn has_taken_in(games: Games, save: Save) -> Bool {
-  games.last == save.place and games.kept.get(save.place.level) == save.kept
-}
-
 fn Games.keep(edit self, save: Save) {
-  claim has_taken_in(self, save)
+  claim @last == save.place and @kept.get(save.place.level) == save.kept
   claim every other: Text {
     other == save.place.level or @kept.get(other) == (old @kept).get(other)
   }
@@ -70,7 +66,8 @@ pub fn queue(edit waiting: List<Waiting>, stored: Games, take save: Save) {
 }
 
 // Takes in a tab's waiting saves, oldest first. Where another tab has since saved a different try,
-// that's the later save, so it stays.
+// that's the later save, so it stays. So does the game that it played last, unless that's the very
+// try that's replaced.
 pub fn Games.caught_up(self, waiting: [Waiting]) -> Games {
   claim every level: Text {
     result.kept.get(level) == @kept.get(level) or any late in waiting {
@@ -79,24 +76,24 @@ pub fn Games.caught_up(self, waiting: [Waiting]) -> Games {
   }
 
   claim if waiting.last() is some(late) and late.replaces == @kept.get(late.save.place.level) {
-    has_taken_in(result, late.save)
+    result.kept.get(late.save.place.level) == late.save.kept
+      and (late.follows != @latest_turn() or result.last == late.save.place)
+  }
+
+  // The harm to rule out is a reload, Back or Forward that opens an older game than the latest.
+  claim result.last == @last or any late in waiting {
+    result.last == late.save.place and (late.follows == @latest_turn() or late.replaces == @last)
   }
 
   var games = self
   for late in waiting {
-    if @kept.get(late.save.place.level) == late.replaces { games.keep(late.save) }
+    if @kept.get(late.save.place.level) != late.replaces { continue }
+    last = copy games.last
+    games.keep(late.save)
+    if late.follows != @latest_turn() and late.replaces != @last { games.last = last }
   }
 
   games
-}
-
-// A waiting save is the latest only until another page saves.
-pub fn Games.played_last(self, waiting: [Waiting]) -> Bookmark {
-  if waiting.last() is some(late) and late.follows == @latest_turn() {
-    late.save.place
-  } else {
-    @last
-  }
 }
 
 pub fn Games.opened(self, level: Str, take puzzle: Puzzle) -> Sitting {
@@ -163,6 +160,9 @@ pub proof fn a_try_comes_back_as_it_was(
 
   claim games.last == left.bookmark(level)
   claim games.is_under_way(level) == left.current.is_under_way()
+
+  prove games.kept.get(level) == Save.of(left, level).kept
+  if left.current.help != :shown { sitting.leaving_forgets_nothing(left, level) }
 }
 
 pub proof fn playing_one_bubble_changes_no_other(stored: Games, played: Sitting, level: Str) {
@@ -215,19 +215,6 @@ pub proof fn going_back_ignores_no_other_tab(
       and theirs.current.help == mine.current.help
       and theirs.current.game.taps == mine.current.game.taps
   }
-}
-
-// Back and Forward show this game, so a refused save mustn't hide one that was made after it.
-pub proof fn the_later_save_is_resumed(stored: Games, refused: Save, later: Save) {
-  spec waiting = queued(stored, refused)
-  claim stored.played_last(waiting) == refused.place
-  claim after_saving(stored, later).played_last(waiting) == later.place
-}
-
-fn queued(stored: Games, save: Save) -> List<Waiting> {
-  var waiting = List<Waiting>()
-  queue(edit waiting, stored, save)
-  waiting
 }
 
 fn after_saving(take stored: Games, save: Save) -> Games {

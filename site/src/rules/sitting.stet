@@ -26,12 +26,18 @@ pub fn Sitting.tap(edit self, spot: Spot) -> Fall? {
   move
 }
 
+pub fn Sitting.count_hint(edit self) {
+  claim @current == Try { ..old @current, help: :hinted } and @set_aside is none
+
+  @set_aside = none
+  @current.help = :hinted
+}
+
 pub fn Sitting.take_hint(edit self) -> Hint {
   require @current.game.outcome() == :playing
   claim @current.help == :hinted and @current.game == old @current.game and @set_aside is none
 
-  @set_aside = none
-  @current.help = :hinted
+  @count_hint()
   hint.give(@current.game, edit @current.promised)
 }
 

@@ -10,6 +10,7 @@ import ../rules/hint { Hint }
 import ../rules/levels { Level }
 import ../rules/links { Destination }
 import ../rules/progress { stars_for }
+import ../rules/puzzle { Puzzle }
 import ../rules/sitting { Sitting }
 import ./address
 import ./saved
@@ -79,17 +80,28 @@ pub live still_tiles = if @preview is some(fall) {
   tiles.at_rest(@game.board)
 }
 
+pub var has_started = false
+
 task start {
   linked = address.take_link()
-  if linked is some(:bubble(level)) { open(level) } else { resume() }
+  if linked is some(:bubble(level)) { await open_link(level) } else { resume() }
   @arrival = linked
+  @has_started = true
+}
+
+// Loading the page was long work already, so unlike `open`, this can't save first.
+fn open_link(level: Level) {
+  puzzle = make_puzzle(level)
+  await until not saved.hold_saves.running
+  saved.keep_opening(level)
+  enter(level, puzzle)
 }
 
 // Shows the game that was played last, and saves nothing.
 pub fn resume() {
   place = saved.played_last()
   @level = Level.from_key(place.level) else return
-  @sitting = Sitting.resumed(place, @level.puzzle())
+  @sitting = Sitting.resumed(place, make_puzzle(@level))
   show_new_board()
   face_what_is_left()
 }
@@ -102,8 +114,19 @@ fn save() {
 }
 
 pub fn open(level: Level) {
+  saved.keep_opening(level)
+  enter(level, make_puzzle(level))
+}
+
+fn make_puzzle(level: Level) -> Puzzle {
+  puzzle = level.puzzle()
+  saved.hold_saves()
+  puzzle
+}
+
+fn enter(level: Level, take puzzle: Puzzle) {
   @level = level
-  @sitting = saved.open(level)
+  @sitting = saved.games.opened(level.key(), puzzle)
   begin()
 }
 
@@ -164,7 +187,12 @@ pub fn undo() {
 
 pub fn ask_for_hint() {
   if not @can_move { return }
+
+  // The search is long work, so the hint is saved before it, and its route a moment after.
+  @sitting.count_hint()
+  save()
   found = @sitting.take_hint()
+  saved.hold_saves()
   save()
   offer(found)
 }

@@ -33,7 +33,7 @@ live record = @stored_record.value.joined(@won_here)
 var bests_here = Bests {}
 live bests = @stored_bests.value.joined(@bests_here)
 
-// This has the latest save of each bubble, for as long as the browser refuses them.
+// This has the latest save of each bubble, for as long as they're held or the browser refuses them.
 var waiting: List<Waiting> = []
 live shared_games = @stored_games.value.inheriting(@old_bookmark.value)
 pub live games = @shared_games.caught_up(@waiting)
@@ -62,14 +62,12 @@ pub fn unlisted_from(drawn: Code) -> Code? {
 
 pub fn played_last() -> Bookmark {
   read_again()
-  @shared_games.played_last(@waiting)
+  @games.last
 }
 
-pub fn open(level: Level) -> Sitting {
+pub fn keep_opening(level: Level) {
   read_again()
-  sitting = @games.opened(level.key(), level.puzzle())
   keep(@games.opening(level.key()))
-  sitting
 }
 
 // Makes this the game that was played last, or returns false if another tab has overtaken it.
@@ -105,8 +103,23 @@ pub fn keep_choices(kind: Kind) {
   catch_up()
 }
 
-// Every save ends with this, which writes whatever the browser doesn't have yet.
+// A tab hears of the others' saves only between events. So after long work its copy of the storage
+// is old, however often it's read, and saves have to wait behind the news. That can take the
+// browser more than one turn to hand over.
+pub action hold_saves() {
+  restart if running
+
+  for _ in 0..4 { await sleep(0ms) }
+  write()
+}
+
+// Every save ends with this.
 fn catch_up() {
+  if not hold_saves.running { write() }
+}
+
+// Writes whatever the browser doesn't have yet.
+fn write() {
   read_again()
   if @record != @stored_record.value or @record_writer.has_failed { @record_writer.set(@record) }
   if @bests != @stored_bests.value or @bests_writer.has_failed { @bests_writer.set(@bests) }
