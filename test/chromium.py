@@ -95,6 +95,16 @@ class Tab:
             time.sleep(0.05)
 
 
+def luminance(color):
+    red, green, blue = (part / 3294.6 if part <= 10 else ((part / 255 + 0.055) / 1.055) ** 2.4 for part in color)
+    return 0.2126 * red + 0.7152 * green + 0.0722 * blue
+
+
+def contrast(*colors):
+    """Compares the lightest of these with the darkest, as WCAG does."""
+    return (max(map(luminance, colors)) + 0.05) / (min(map(luminance, colors)) + 0.05)
+
+
 def start_chromium(profile):
     names = [os.environ.get("CHROME"), os.environ.get("CHROME_PATH"),
              "chrome-headless-shell", "chromium", "chromium-browser", "google-chrome"]

@@ -2,7 +2,7 @@
 """Measures the contrast of the word Dismiss, since Stet's own test tabs can't read a style."""
 import time
 
-from chromium import Tab, browsing
+from chromium import Tab, browsing, contrast
 
 # Paints each background from the page's up to the button's, and then the color of its words.
 COLORS = """(() => {
@@ -22,11 +22,6 @@ COLORS = """(() => {
 })()"""
 
 
-def luminance(color):
-    red, green, blue = (part / 3294.6 if part <= 10 else ((part / 255 + 0.055) / 1.055) ** 2.4 for part in color)
-    return 0.2126 * red + 0.7152 * green + 0.0722 * blue
-
-
 with browsing() as (browser, url):
     tab = Tab(browser, url)
     tab.call("Emulation.setDeviceMetricsOverride", width=360, height=740, deviceScaleFactor=1, mobile=False)
@@ -36,6 +31,4 @@ with browsing() as (browser, url):
         time.sleep(0.2)
 
     assert tab.text(".counter") == "4 moves left", "no move was made"
-    darker, lighter = sorted(map(luminance, colors))
-    contrast = (lighter + 0.05) / (darker + 0.05)
-    assert contrast >= 4.5, f"the contrast is {contrast:.1f}, and WCAG asks for 4.5"
+    assert contrast(*colors) >= 4.5, f"the contrast is {contrast(*colors):.1f}, and WCAG asks for 4.5"

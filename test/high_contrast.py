@@ -1,0 +1,76 @@
+#!/usr/bin/env python3
+"""Reads the screen's pixels with forced colors on, which Stet's own test tabs can't turn on."""
+import time
+
+from chromium import Tab, browsing, contrast
+
+# Gives the colors along a line through each match, between two shares of its width.
+ACROSS = """((selector, down, from, to) => [...document.querySelectorAll(selector)].map(element => {
+    const box = element.getBoundingClientRect()
+    const [left, right] = [from, to].map(share => Math.floor(box.x + share * box.width))
+    return Array.from({length: right - left + 1}, (_, x) => pixel(left + x, box.y + down * box.height))
+}))"""
+
+
+def photograph(tab):
+    """Gives the page a function `pixel`, which reads the screen as it is now."""
+    time.sleep(0.5)
+    picture = tab.call("Page.captureScreenshot")["data"]
+    tab.evaluate(f"""(async () => {{
+        const bytes = Uint8Array.from(atob('{picture}'), it => it.charCodeAt())
+        const bitmap = await createImageBitmap(new Blob([bytes]))
+        const pen = new OffscreenCanvas(bitmap.width, bitmap.height).getContext('2d', {{willReadFrequently: true}})
+        pen.drawImage(bitmap, 0, 0)
+        pixel = (x, y) => [...pen.getImageData(x, y, 1, 1).data.slice(0, 3)]
+    }})()""")
+
+
+def across(tab, selector, down, start, end):
+    lines = tab.evaluate(f"{ACROSS}('{selector}', {down}, {start}, {end})")
+    assert lines, f"there's no {selector}"
+    return lines
+
+
+def check_colors_and_marks(tab, selector):
+    tints = tab.evaluate(f"""[...document.querySelectorAll('{selector}')]
+        .map(it => it.style.backgroundColor.match(/[0-9]+/g).map(Number))""")
+    for tint, line in zip(tints, across(tab, selector, 0.5, 0.2, 0.5)):
+        assert tint in line, f"{selector} has {line[0]} for {tint}"
+        assert contrast(tint, line[-1]) >= 2, f"{selector} has no mark on {tint}"
+
+
+def check_maps(tab):
+    tab.press("#cell-4-1")
+    photograph(tab)
+    for selector in [".swatch", ".now .tile", ".after .tile"]:
+        check_colors_and_marks(tab, selector)
+
+    # A preview's outline is white, and has to stand out from the seam that's beside it.
+    for line in across(tab, ".cell:has(.aimed:not(.joins-left))", 0.5, 0.01, 0.15):
+        assert [255, 255, 255] in line and contrast(*line) >= 7, "the previewed patch has no outline"
+    for line in across(tab, ".cell.fell", 0.5, 0.04, 0.2):
+        assert contrast(*line) >= 4.5, "a cell that fell has no frame"
+
+    tab.click("Hint")
+    photograph(tab)
+    for line in across(tab, ".cell.hinted", 0.5, 0.2, 0.4):
+        assert [255, 255, 255] in line and contrast(*line) >= 7, "the hint has no ring"
+
+
+def check_shelf(tab):
+    tab.click("Bubbles")
+    photograph(tab)
+    [line] = across(tab, ".level[aria-current] strong", 0.5, 0, 1)
+    assert contrast(*line) >= 4.5, "the current bubble's number can't be read"
+
+
+with browsing() as (browser, url):
+    for theme in ["dark", "light"]:
+        tab = Tab(browser, f"{url}?bubble=19")
+        tab.call("Emulation.setDeviceMetricsOverride", width=1100, height=800, deviceScaleFactor=1, mobile=False)
+        tab.call("Emulation.setEmulatedMedia", features=[
+            {"name": "forced-colors", "value": "active"}, {"name": "prefers-color-scheme", "value": theme}])
+        time.sleep(0.6)
+        check_maps(tab)
+        check_shelf(tab)
+        tab.close_all()
