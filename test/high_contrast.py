@@ -12,6 +12,26 @@ ACROSS = """((selector, down, from, to) => [...document.querySelectorAll(selecto
 }))"""
 
 
+# Gives each piece of text that's in view, with the colors that are in its box.
+WORDS = """(() => {
+    const texts = document.createTreeWalker(document.querySelector('dialog') ?? document.body, NodeFilter.SHOW_TEXT)
+    const found = []
+    while (texts.nextNode()) {
+        const text = texts.currentNode, range = new Range()
+        range.selectNode(text)
+        const box = range.getClientRects()[0]
+        if (!box || !/[a-z0-9]/i.test(text.data) || text.parentElement.closest('.sr-only, :disabled')) continue
+        if (document.elementFromPoint(box.x + 1, box.bottom - 1)?.contains(text) != true) continue
+        const colors = new Map()
+        for (let x = box.x; x < Math.min(box.right, box.x + 40); x++) {
+            for (let y = box.y + 2; y < box.bottom - 2; y++) colors.set(`${pixel(x, y)}`, pixel(x, y))
+        }
+        found.push([text.data, [...colors.values()]])
+    }
+    return found
+})()"""
+
+
 def photograph(tab):
     """Gives the page a function `pixel`, which reads the screen as it is now."""
     time.sleep(0.5)
@@ -64,6 +84,34 @@ def check_shelf(tab):
     assert contrast(*line) >= 4.5, "the current bubble's number can't be read"
 
 
+def check_screen(tab):
+    """Whatever is showing, its words can be read, and what the page gives a cell's color has it."""
+    photograph(tab)
+    words = tab.evaluate(WORDS)
+    assert len(words) >= 10, "the words weren't found"
+    for text, colors in words:
+        assert contrast(*colors) >= 4.5, f"{text!r} has a contrast of {contrast(*colors):.1f}"
+
+    painted = f"{'dialog' if tab.text('dialog') else 'body'} [style*=background-color]"
+    if tab.text(painted):
+        check_colors_and_marks(tab, painted)
+
+
+def check_every_screen(tab, url):
+    for name in ["19", "2025-01-08", "S3G-1"]:
+        tab.visit(f"{url}?bubble={name}")
+        for button in ["Hint", "Bubbles"]:
+            tab.click(button)
+            check_screen(tab)
+
+    tab.open_bubble(3)
+    tab.play((0, 0), (4, 0), (4, 0))
+    tab.wait_for(".ending")
+    check_screen(tab)
+    tab.click("How to play")
+    check_screen(tab)
+
+
 with browsing() as (browser, url):
     for theme in ["dark", "light"]:
         tab = Tab(browser, f"{url}?bubble=19")
@@ -73,4 +121,5 @@ with browsing() as (browser, url):
         time.sleep(0.6)
         check_maps(tab)
         check_shelf(tab)
+        check_every_screen(tab, url)
         tab.close_all()
