@@ -105,6 +105,7 @@ Nothing checks the film, the spray, or what the notes sound like.
 - A tab that still has the page's earlier version leaves bests and free bubbles' stars and tries alone. Its next save forgets the order that they were played in.
 - No code or link loses a kept try, lowers stars or worsens a best.
 - "After the fall" marks the cells that fell. When H or U rings a patch, Enter clears it. On a phone 360 by 740, every cell of the unrolled map is at least 24 pixels each way, with the bubble in view.
+- In a high-contrast theme, dark or light, the maps and the key keep their own colors and marks, and the maps have a dark ground. The shelf's current bubble and chosen kind take the theme's highlight.
 
 ## One move fewer
 

@@ -385,3 +385,23 @@ small.code { font-family: var(--font-sans); letter-spacing: 0.03em }
   .daily small { display: block; margin-left: 0 }
   .levels { grid-template-columns: repeat(4, 1fr) }
 }
+
+/* A high-contrast theme replaces every color, but the game can't be played without its own. */
+
+@media (forced-colors: active) {
+  .map, .swatch { forced-color-adjust: none }
+
+  /* A preview's outline and the focus are white, so they need the night behind them in any theme. */
+  .maps .map { border-radius: var(--corner); background: #0e0c2c; box-shadow: 0 0 0 3px #0e0c2c }
+  .map .cell { border: 0 }
+  .front { top: calc(100% + 4px); border-bottom-color: CanvasText }
+
+  /* Stet's look leaves the colors of a chosen button to the page. */
+  .shelf .shelves section button[aria-pressed="true"], .shelf .shelves button[aria-current] {
+    color: HighlightText;
+    background: Highlight;
+  }
+
+  .shelf [aria-current] :is(small, .stars, .earned) { color: inherit }
+  .levels .level[aria-current] { outline-color: CanvasText }
+}
