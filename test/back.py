@@ -122,6 +122,6 @@ def check_against_reloads(browser, url):
             assert seen(tab) == seen(reloaded), f"a reload shows {seen(reloaded)[0]!r}, and not {seen(tab)[0]!r}"
 
 
-with browsing() as (browser, url):
+with browsing(minutes=5) as (browser, url):
     for check in [check_moves_and_hint, check_pop, check_refused_save, check_against_reloads]:
         check(browser, url)

@@ -1,5 +1,6 @@
 """Serves the built site and drives it in Chromium, for the scripts beside this."""
 import contextlib
+import fcntl
 import functools
 import http.server
 import itertools
@@ -42,7 +43,7 @@ class Tab:
         self.browser.stdin.write(json.dumps(request).encode() + b"\0")
         self.browser.stdin.flush()
         while True:
-            text = b""
+            text = bytearray()
             while (byte := self.browser.stdout.read(1)) != b"\0":
                 assert byte, "Chromium has stopped"
                 text += byte
@@ -121,10 +122,13 @@ def start_chromium(profile):
 
 
 @contextlib.contextmanager
-def browsing():
-    """Gives a browser and the site's address, for up to two minutes."""
-    signal.signal(signal.SIGALRM, lambda *_: sys.exit("this took over two minutes"))
-    signal.alarm(120)
+def browsing(minutes=2):
+    """Gives a browser and the site's address, for a limited time."""
+    # The scripts are started side by side, but take turns, or they would upset each other's timing.
+    turn = open(__file__)
+    fcntl.flock(turn, fcntl.LOCK_EX)
+    signal.signal(signal.SIGALRM, lambda *_: sys.exit(f"this took over {minutes} minutes"))
+    signal.alarm(60 * minutes)
     handler = functools.partial(Site, directory=os.environ["SITE"])
     server = http.server.ThreadingHTTPServer(("127.0.0.1", 0), handler)
     threading.Thread(target=server.serve_forever, daemon=True).start()

@@ -39,9 +39,10 @@ def photograph(tab):
     tab.evaluate(f"""(async () => {{
         const bytes = Uint8Array.from(atob('{picture}'), it => it.charCodeAt())
         const bitmap = await createImageBitmap(new Blob([bytes]))
-        const pen = new OffscreenCanvas(bitmap.width, bitmap.height).getContext('2d', {{willReadFrequently: true}})
+        const pen = new OffscreenCanvas(bitmap.width, bitmap.height).getContext('2d')
         pen.drawImage(bitmap, 0, 0)
-        pixel = (x, y) => [...pen.getImageData(x, y, 1, 1).data.slice(0, 3)]
+        const {{data, width}} = pen.getImageData(0, 0, bitmap.width, bitmap.height)
+        pixel = (x, y) => [0, 1, 2].map(part => data[4 * (Math.floor(y) * width + Math.floor(x)) + part])
     }})()""")
 
 
@@ -112,7 +113,7 @@ def check_every_screen(tab, url):
     check_screen(tab)
 
 
-with browsing() as (browser, url):
+with browsing(minutes=5) as (browser, url):
     for theme in ["dark", "light"]:
         tab = Tab(browser, f"{url}?bubble=19")
         tab.call("Emulation.setDeviceMetricsOverride", width=1100, height=800, deviceScaleFactor=1, mobile=False)

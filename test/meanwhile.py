@@ -101,7 +101,7 @@ def check(browser, url, way, least_slowness, taps, expected):
     assert False, f"{way.__name__} was over before the move, so this shows nothing"
 
 
-with browsing() as (browser, url):
+with browsing(minutes=5) as (browser, url):
     for way, slowness in WAYS.items():
         check(browser, url, way, slowness, [(1, 1)], (4, 38))
     check(browser, url, follow_link, WAYS[follow_link], POPPING, (5, 40))
