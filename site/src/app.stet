@@ -33,10 +33,10 @@ task resume_on_return {
 }
 
 view Page() {
-  if play.has_started { <Table/> }
+  if play.has_started { <Screen/> }
 }
 
-view Table() {
+view Screen() {
   <div class="page" on.keydown={keys.press(event)}>
     <Toolbar/>
     <main>

@@ -52,7 +52,8 @@ fn Games.keep(edit self, save: Save) {
   }
 }
 
-// A save that the browser doesn't have yet, with its try for that bubble and its latest turn then.
+// A save that the browser doesn't have yet. At the time, it had the try `replaces` for that bubble,
+// and its latest turn was `follows`.
 pub data Waiting { save: Save, replaces: Bookmark?, follows: Int }
 
 // Puts this save last in line, in place of any that's waiting for the same bubble.
@@ -174,13 +175,13 @@ pub proof fn playing_one_bubble_changes_no_other(stored: Games, played: Sitting,
 
 // A code or a link opens a bubble and saves it at once. The harm to rule out is a try lost by that.
 pub proof fn opening_a_bubble_loses_no_try(stored: Games, level: Str, puzzle: Puzzle) {
-  spec after = after_saving(stored, stored.opening(level))
+  spec after = after_saving(stored, [], stored.opening(level))
   claim every key: Text { after.kept.get(key) == stored.kept.get(key) }
   claim after.last.level == level
     and Sitting.resumed(after.last, puzzle) == stored.opened(level, puzzle)
 }
 
-// This tab saved `left`, and then another may have saved `theirs`.
+// This tab saved `left`. Either it's alone, or another tab then saved `theirs`.
 pub proof fn starting_afresh_loses_no_other_tabs_try(
   stored: Games,
   left: Sitting,
@@ -192,7 +193,7 @@ pub proof fn starting_afresh_loses_no_other_tabs_try(
   claim alone.starting_afresh(left, fresh, level) == Save.of(fresh, level)
 
   spec before = after_playing(alone, [], theirs, level)
-  spec after = after_saving(before, before.starting_afresh(left, fresh, level))
+  spec after = after_saving(before, [], before.starting_afresh(left, fresh, level))
   claim if before.kept.get(level) != alone.kept.get(level) {
     after.last == fresh.current.bookmark(level)
       and every key: Text { after.kept.get(key) == before.kept.get(key) }
@@ -217,18 +218,17 @@ pub proof fn going_back_ignores_no_other_tab(
   }
 }
 
-fn after_saving(take stored: Games, save: Save) -> Games {
-  stored.keep(save)
-  stored
-}
-
-// This is what a tab writes, and what it goes by if that's refused.
 fn after_playing(
   stored: Games,
   take waiting: List<Waiting>,
   sitting: Sitting,
   level: Str,
 ) -> Games {
-  queue(edit waiting, stored, Save.of(sitting, level))
+  after_saving(stored, waiting, Save.of(sitting, level))
+}
+
+// This is what a tab writes, and what it goes by if that's refused.
+fn after_saving(stored: Games, take waiting: List<Waiting>, take save: Save) -> Games {
+  queue(edit waiting, stored, save)
   stored.caught_up(waiting)
 }

@@ -80,6 +80,7 @@ pub live still_tiles = if @preview is some(fall) {
   tiles.at_rest(@game.board)
 }
 
+// Until then the game is a stand-in, which mustn't be seen or played.
 pub var has_started = false
 
 task start {
@@ -97,7 +98,7 @@ fn open_link(level: Level) {
   enter(level, puzzle)
 }
 
-// Shows the game that was played last, and saves nothing.
+// Unlike opening a bubble, this doesn't count as playing it.
 pub fn resume() {
   place = saved.played_last()
   @level = Level.from_key(place.level) else return
