@@ -12,7 +12,7 @@ It's written in Stet, whose pages are experimental. This one has only been tried
 
     stet run --watch     # serves it at http://127.0.0.1:8080
     stet prove           # proves the claims
-    stet test --scripts  # runs the tests, many of them in Chromium, and four with Python
+    stet test --scripts  # runs the tests, many of them in Chromium, and seven with Python
     stet release         # writes the site to site/dist
 
 ## The rules, and what's proved
@@ -43,7 +43,9 @@ These are proved for every board and every game, except where one says otherwise
 - **A saved game comes back as it was,** with its counter, all that can be undone, the help that it had, the last hint's route and any offer to undo a restart.
 - **A bubble opens afresh, with its usual board, par and moves,** if its last try had ended, was showing the solution, or was a challenge that was left before it began.
 - **Saving one bubble's try changes no other's,** and opening a bubble loses no kept try. A bubble is marked just while its unfinished try has a move or a hint.
-- **A save that the browser refused can't later replace a different try** that another tab has kept meanwhile. That refused saves all go in with the next one that works is only tested.
+- **A save that was refused or held back can't later replace a different try** that another tab has kept meanwhile. Nor does it become the game that was played last once another tab has saved, unless that game is the very try that it replaces. That such saves all go in with the next one that works is only tested.
+- **Starting afresh leaves a try that another tab has kept since,** and doesn't bring back one that it has ended. With no other tab, it's saved as usual.
+- **A try with a move or a hint is seen to be overtaken** once another tab's save has ended it, or has other taps or other help. It never is by its own save. That the shelf then opens the kept try, and notices one that came and went, is only tested.
 
 ### Free play, links and the list
 
@@ -63,7 +65,10 @@ Finding a patch, a fall, a tap, an undo and playing a saved game again are prove
 - **That the bubbles stay the same.** Saved stars and games name only their bubble, so site/src/rules/golden/offered.txt pins all 24 and some daily and free ones. Hashes pin every day from January 2027 to January 2028, and a hundred codes of each kind. Three of the older bubbles and 54 free ones are checked in the browser too.
 - **That the move which is made is the one on the screen.** Generated mixes of mouse, finger and keyboard compare each move with the preview from before it. Stet's test tabs have no pen, so test/pen.py taps the built site with one.
 - **What the page does with the rules:** where a click lands, however the bubble is turned, the colors and the marks' shapes on the canvas, the animation, the maps, the wording, gestures, keys, saving, links and the layout. Stet's test tabs always copy, so test/uncopied.py tries a browser that won't. They can't read a style, so test/dismiss.py measures the contrast of a notice's Dismiss button. After every event of a page test, three claims check that a hint on the screen has been counted against the stars, that its ringed patch begins a way to win, and that its route has been remembered.
-- **That the handlers save each change, on top of what's stored now.** The tests have several tabs, a full storage, and what the page's earlier version saved. A browser has no lock on its storage, so two tabs that saved within a few milliseconds could still lose one save. Only a click, a tap, a key or opening a link saves, so one player can hardly do that.
+- **That the handlers save each change, on top of what's stored now.** The tests have several tabs, a full storage, and what the page's earlier version saved. The compiler checks that only a move, a hint or an undo calls the save that replaces any kept try. A browser has no lock on its storage, so two tabs that saved within a few milliseconds could still lose one save. A save comes only of a click, a tap, a key or opening a link, or goes in late at a Back or Forward, so one player can hardly do that.
+- **That long work wipes out no other tab's save.** A tab hears of the others' saves only between events. So the page saves before it blows a bubble or looks for a hint, and holds any later save until a few events have passed, which is enough in Chromium. test/meanwhile.py makes a move during a link, a code, a numbered bubble and a hint.
+- **That Back and Forward show what a reload would.** Stet's test tabs load the page afresh, so test/back.py returns to pages that Chromium has kept alive.
+- **That the page can be played in a high-contrast theme.** test/high_contrast.py reads the pixels of the maps, the key and the words, with Chromium's dark and light forced colors.
 - **That a muted page starts no note,** through a move, a win, a pop and a solution, and that an unmuted one does. A fake speaker listens.
 
 Nothing checks the film, the spray, or what the notes sound like.
@@ -86,12 +91,12 @@ Nothing checks the film, the spray, or what the notes sound like.
 - Each bubble keeps its unfinished try. Opening it, from the shelf or by Next bubble, brings back its moves, what can be undone, its help and the last hint's route, which the next hint keeps to. The ring isn't drawn again until Hint is pressed. A try that had ended, or was showing the solution, starts afresh.
 - The shelf marks each bubble whose unfinished try has a move or a hint. A screen reader calls it "in progress".
 - A reload opens the game that was played last, even if it had ended. Opening a bubble counts as playing it.
-- Back and Forward show that game too, with any dialog closed.
+- Back and Forward show that game too, with any dialog closed. No Back, Forward, link or fresh board loses a try that was made elsewhere, and Back, Forward and the shelf never take back a saved pop or wash out a saved hint.
 - However long a bubble takes to open, or a hint to find, what another tab saves meanwhile lasts.
-- Where two tabs play the same bubble, each goes on with its own game, and the later save is kept.
+- Where two tabs play the same bubble, each goes on with its own game, and the later move, hint or undo is kept.
 - Choosing the bubble that's on the screen goes straight back to its unfinished game. If another tab has since ended or changed that bubble's kept try, it opens as it would from another bubble. Either way it counts as playing it. A tab that slept goes by what's kept now, so it misses a try that was both begun and ended meanwhile.
 - Play again, One move fewer, Restart, Try again and Watch a solution leave a try that another tab has kept since. It stays kept until this tab makes a move, takes a hint or undoes. A reload opens the fresh board meanwhile. If another tab had changed or ended the try that was restarted, the offer to undo that lasts only while it's on the screen.
-- After an unfinished try is restarted, Undo brings it back whole. The offer lasts, through a reload or a visit to another bubble, until the new try's first move or hint. Meanwhile R does nothing, and the shelf doesn't mark that bubble. A try that had ended, or was showing the solution, is never brought back.
+- After an unfinished try is restarted, Undo brings it back whole. With one tab, the offer lasts through a reload or a visit to another bubble, until the new try's first move or hint. Meanwhile R does nothing, and the shelf doesn't mark that bubble. A try that had ended, or was showing the solution, is never brought back.
 
 ## Free play, links and bests
 
@@ -102,7 +107,7 @@ Nothing checks the film, the spray, or what the notes sound like.
 - A link ends in `?bubble=` and a code, a number or a date, and opening it is like choosing that bubble on the shelf. A link to a later day or to no bubble, such as `007`, says so and opens the game that was played last. The page then takes the link out of its address, so a reload is like any other.
 - The list has the free bubbles with stars or a kept try, even one that's set aside, latest played first. Then it has such daily bubbles from before today, newest first. It shows ten more at each press of More, and drops nothing for its age.
 - A bubble's best is the fewest moves of its unaided wins. Stars from before there were bests have none. Bests last through other tabs and a full storage, as stars do.
-- A tab that still has the page's earlier version leaves bests and free bubbles' stars and tries alone. Its next save forgets the order that they were played in.
+- The version before free play leaves bests and free bubbles' stars and tries alone. In a tab that's already open, its move isn't saved, and it says so. Loaded afresh, as after a rollback, it forgets the order that they were played in.
 - No code or link loses a kept try, lowers stars or worsens a best.
 - "After the fall" marks the cells that fell. When H or U rings a patch, Enter clears it. On a phone 360 by 740, every cell of the unrolled map is at least 24 pixels each way, with the bubble in view.
 - In a high-contrast theme, dark or light, the maps and the key keep their own colors and marks, and the maps have a dark ground. The shelf's current bubble and chosen kind take the theme's highlight.
@@ -112,7 +117,7 @@ Nothing checks the film, the spray, or what the notes sound like.
 - After a win, with or without hints, the result offers One move fewer if the win took more moves than par. At par or under it doesn't, since the brief offers a bubble only when the page holds a sequence that clears it in time, and par is the length of the one that it holds. A watched solution never has the button.
 - It starts the same board as a fresh, unaided try, with one move fewer than the win took, and the heading adds "Challenge". Par doesn't change. Undo, hints, pops, stars and bests work as usual, with the shorter counter, and winning a challenge can lead to the next.
 - Restart, Try again, Watch a solution and a reload keep the shorter counter, even once the challenge has ended. Play again gives the usual moves, and so does choosing the bubble on the shelf after a win or a pop, or while its solution is shown.
-- An unfinished challenge with a move or a hint is that bubble's kept try, and comes back as a challenge. So does one whose restart can still be undone. One that hasn't begun lasts through a reload, and through choosing its own bubble on the shelf, but not through opening another bubble or a link.
+- An unfinished challenge with a move or a hint is that bubble's kept try, and comes back as a challenge. So does one whose restart can still be undone. One that hasn't begun lasts through a reload, and through choosing its own bubble on the shelf if no other tab has a try there or has had one since, but not through opening another bubble or a link.
 - Copy link gives the ordinary bubble's link.
 - A challenge never lowers stars or worsens a best. It changes no bubble: opened afresh, each has its usual board, par and moves.
 - A tab that still has the page's earlier version knows no challenges. It opens a saved one as an ordinary try, with the same taps and help. While a challenge is saved, that tab can't save its tries, and says so. If the site is rolled back to that version, its next save makes them all ordinary.
