@@ -96,7 +96,7 @@ Nothing checks the film, the spray, or what the notes sound like.
 - Where two tabs play the same bubble, each goes on with its own game, and the later move, hint or undo is kept.
 - Choosing the bubble that's on the screen goes straight back to its unfinished game. If another tab has since ended or changed that bubble's kept try, it opens as it would from another bubble. Either way it counts as playing it. A tab that slept goes by what's kept now, so it misses a try that was both begun and ended meanwhile.
 - Play again, One move fewer, Restart, Try again and Watch a solution leave a try that another tab has kept since. It stays kept until this tab makes a move, takes a hint or undoes. A reload opens the fresh board meanwhile. If another tab had changed or ended the try that was restarted, the offer to undo that lasts only while it's on the screen.
-- After an unfinished try is restarted, Undo brings it back whole. With one tab, the offer lasts through a reload or a visit to another bubble, until the new try's first move or hint. Meanwhile R does nothing, and the shelf doesn't mark that bubble. A try that had ended, or was showing the solution, is never brought back.
+- After an unfinished try is restarted, Undo brings it back whole. Unless another tab plays on, the offer lasts through a reload or a visit to another bubble, until the new try's first move or hint. Meanwhile R does nothing, and the shelf doesn't mark that bubble. A try that had ended, or was showing the solution, is never brought back.
 
 ## Free play, links and bests
 
