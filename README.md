@@ -122,6 +122,12 @@ Nothing checks the film, the spray, or what the notes sound like.
 - A challenge never lowers stars or worsens a best. It changes no bubble: opened afresh, each has its usual board, par and moves.
 - A tab that still has the page's earlier version knows no challenges. It opens a saved one as an ordinary try, with the same taps and help. While a challenge is saved, that tab can't save its tries, and says so. If the site is rolled back to that version, its next save makes them all ordinary.
 
+## Known limits
+
+- Once the notice that changes couldn't be saved is dismissed, it stays dismissed, though later moves go unsaved too.
+- Mute lets the notes of a move that has been made finish, which takes about a second after a win.
+- A phone on its side has small cells. At 740 by 360 pixels, those of bubble 24's map are 14 by 17.
+
 ## What the owner has decided
 
 - A restart begins an unaided try, even after a hint or a watched solution. Learning a route is fair play.
