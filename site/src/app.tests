@@ -1,7 +1,7 @@
 import test_tabs { css, open_blank_tab, wait }
 import ./helpers {
-  canvas, clear_lesson, click_cell, counter, map_rows, open_game, open_page, paint_at, place_of,
-  point_at_cell, touch_cell,
+  advice, canvas, clear_lesson, click_cell, counter, map_rows, open_bubble, open_game, open_page,
+  paint_at, place_of, point_at_cell, touch_cell,
 }
 
 with test_tabs
@@ -29,6 +29,17 @@ test "emptying a bubble leads on to the next" {
   expect tab.is_visible("You emptied it in 4 moves.")
   tab.click("Next bubble")
   expect tab.is_visible("Bubble 2") and counter(tab) == "4 moves left"
+}
+
+test "the advice tells of a new color on the first bubble that has it" {
+  set_time_limit(120s)
+  tab = open_page()
+  open_bubble(tab, 7)
+  expect advice(tab) == "The cycle has four colors now."
+  open_bubble(tab, 8)
+  expect advice(tab) == "Look for a fall that makes patches join."
+  open_bubble(tab, 19)
+  expect advice(tab) == "The cycle has five colors now."
 }
 
 test "a bubble pops when its moves run out, and can be tried again" {

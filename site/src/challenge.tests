@@ -1,8 +1,8 @@
 // One move fewer, as the player meets it.
 import test_tabs { BrowserTab, css, open_blank_tab, open_tab, wait }
 import ./helpers {
-  click_and_wait, heading, make_moves, map_rows, marked_bubbles, moves_and_cells, open_bubble,
-  open_code, open_game, open_page, waste_moves,
+  click_and_wait, follow_link, heading, make_moves, map_rows, marked_bubbles, moves_and_cells,
+  open_bubble, open_code, open_game, open_page, waste_moves,
 }
 
 with test_tabs
@@ -110,6 +110,28 @@ test "a challenge with no move is kept only if it has had a hint" {
   expect marked_bubbles(tab).has("1") == has_hint
   open_bubble(tab, 1)
   expect moves_and_cells(tab) == (moves, 40) and heading(tab) == title
+}
+
+test "a link leaves a challenge that hasn't begun for the ordinary bubble" {
+  set_time_limit(120s)
+  tab = open_page()
+  make_moves(tab, in_five)
+  click_and_wait(tab, "One move fewer")
+  follow_link(tab, "1")
+  expect heading(tab) == "Bubble 1" and moves_and_cells(tab) == (5, 40) and tab.is_visible("Best 5")
+}
+
+test "a link opens a restarted challenge as a challenge, whose restart can still be undone" {
+  set_time_limit(120s)
+  tab = open_page()
+  make_moves(tab, in_five)
+  click_and_wait(tab, "One move fewer")
+  make_moves(tab, [(1, 1)])
+  click_and_wait(tab, "Restart")
+  follow_link(tab, "1")
+  expect heading(tab) == "Bubble 1 Challenge" and moves_and_cells(tab) == (4, 40)
+  tab.click("Undo")
+  expect moves_and_cells(tab) == (3, 38)
 }
 
 test "a hint asks for an undo that the ordinary bubble doesn't need" {

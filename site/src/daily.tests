@@ -1,6 +1,6 @@
 import clock { FakeClock }
 import test_tabs { BrowserTab, css, wait }
-import ./helpers { click_and_wait, counter, heading, make_moves, open_game, open_page }
+import ./helpers { click_and_wait, counter, heading, listed, make_moves, open_game, open_page }
 
 with test_tabs
 
@@ -51,6 +51,25 @@ test "a daily bubble is headed as the shelf offered it, in any language and on a
   }
 
   expect headings.size == 3
+}
+
+// A test starts on March 1.
+test "a daily bubble that's finished the next day counts for its own day" {
+  set_time_limit(120s)
+  tab = open_page()
+  tab.click("Bubbles")
+  click_and_wait(tab, css(".daily"))
+  make_moves(tab, [(7, 2), (4, 0), (7, 3), (4, 0), (9, 2), (4, 0), (0, 0), (1, 2), (5, 0)])
+  tab.hide()
+  wait(24h)
+  tab.show()
+  make_moves(tab, [(0, 0)])
+  expect tab.is_visible("Clear!") and tab.is_visible("Best 10")
+  expect heading(tab) == "Daily bubble Mar 1, 2027"
+
+  tab.click("Bubbles")
+  expect tab.name_of(css(".daily")) == "Daily bubble Mar 2, 2027 0 of 3 stars"
+  expect listed(tab) == ["Daily bubble Mar 1, 2027 3 of 3 stars"]
 }
 
 test "the daily bubble's button has room for its mark on a phone" {

@@ -46,6 +46,15 @@ test "choices are kept without a Blow, through a typed code and a full storage" 
   expect choices(tab) == ["Large", "5 colors", "Fiendish"]
 }
 
+test "another tab has the choices and the muting without a reload" {
+  set_time_limit(120s)
+  (tab, other) = (open_page(), open_page())
+  for button in ["Mute", "Bubbles", "Small", "Fiendish"] { tab.click(button) }
+  expect other.is_visible("Unmute")
+  other.click("Bubbles")
+  expect choices(other) == ["Small", "4 colors", "Fiendish"]
+}
+
 test "Next bubble blows another of the kind that was won, whose stars aren't part of the 72" {
   set_time_limit(120s)
   tab = open_page()

@@ -140,3 +140,20 @@ test "muting that couldn't be saved goes in with the next move" {
   tab.reload()
   expect tab.is_visible("Unmute")
 }
+
+test "a notice that's dismissed stays dismissed, and the refused moves still go in later" {
+  set_time_limit(120s)
+  tab = open_page()
+  make_moves(tab, [(1, 2)])
+  tab.set_storage_full(true)
+  make_moves(tab, [(4, 2)])
+  expect tab.has_text(css("body"), "couldn't be saved")
+  tab.click("Dismiss")
+  make_moves(tab, [(7, 2)])
+  expect not tab.has_text(css("body"), "couldn't be saved")
+
+  tab.set_storage_full(false)
+  tab.click("Mute")
+  tab.reload()
+  expect moves_and_cells(tab) == (2, 28)
+}

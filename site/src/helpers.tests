@@ -55,6 +55,8 @@ pub fn paint_at(tab: BrowserTab, across: F64, up: F64) -> Str {
 
 pub fn heading(tab: BrowserTab) -> Text { tab.texts(css(".heading h2")).join("") }
 
+pub fn advice(tab: BrowserTab) -> Text { tab.texts(css(".advice")).join("") }
+
 pub fn par(tab: BrowserTab) -> Int {
   tab.texts(css(".par")).join("").words().list()[1].to_int() else panic("there's no par")
 }
@@ -115,6 +117,11 @@ pub fn click_and_wait(tab: BrowserTab, button: Str) {
 pub fn open_bubble(tab: BrowserTab, number: Int) {
   tab.click("Bubbles")
   click_and_wait(tab, css(".level:nth-child({number})"))
+}
+
+pub fn follow_link(tab: BrowserTab, name: Str) {
+  tab.visit("/?bubble={name}")
+  wait(1s)
 }
 
 pub fn open_code(tab: BrowserTab, typed: Str) {

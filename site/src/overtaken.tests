@@ -62,6 +62,21 @@ test "restarting an unfinished try leaves another tab's, until the restart is un
   expect moves_and_cells(tab) == if undoes { (4, 38) } else { (3, 36) }
 }
 
+test "a reload ends the offer to undo an overtaken restart, and the shelf has the other tab's try" {
+  set_time_limit(120s)
+  tab = open_page()
+  make_moves(tab, [(1, 1)])
+  other = open_page()
+  make_moves(other, [(4, 1)])
+  other.close()
+  click_and_wait(tab, "Restart")
+  expect moves_and_cells(tab) == (5, 40) and tab.is_enabled("Undo")
+  tab.reload()
+  expect moves_and_cells(tab) == (5, 40) and tab.is_disabled("Undo")
+  open_bubble(tab, 1)
+  expect moves_and_cells(tab) == (3, 36)
+}
+
 test "restarting a try that another tab has popped doesn't save it to be undone" {
   set_time_limit(120s)
   tab = open_game("1", popping[..4])
