@@ -138,7 +138,7 @@ Nothing checks the film, the spray, or what the notes sound like.
 
 | In site/src | What it has |
 |-|-|
-| rules/ | The board, patches, falls, the game, hints, stars and what's saved of a try, with their claims. `progress` works out the challenge that a win leads to, `sitting` undoes a restart, and `games` keeps each bubble's try. `blower` makes puzzles by playing backward from an empty bubble, and `solver` looks for shorter ways. `free` picks the puzzle for each of the `codes`, by asking `habits` whether it's hard enough. `bests`, `links` and `listing` have the rest of free play's rules. |
+| rules/ | The board, patches, falls, the game, hints, stars and what's saved of a try, with their claims. `tries` works out the challenge that a win leads to, `sitting` undoes a restart, and `games` keeps each bubble's try. `blower` makes puzzles by playing backward from an empty bubble, and `solver` looks for shorter ways. `free` picks the puzzle for each of the `codes`, by asking `habits` whether it's hard enough. `bests`, `links` and `listing` have the rest of free play's rules. |
 | picture/ | The projection onto the bubble, the timeline of a fall, and the painting. |
 | state/ | The game that's being played, the bubble's turning, storage, the address and sound. |
 | views/ | The canvas and its pointer, the maps, the panel and the dialogs. |

@@ -1,8 +1,8 @@
 // The fewest moves in which each bubble has been won unaided.
 import json { Json }
-import ./progress { Try }
+import ./tries { Try }
 
-// These are under their levels' keys.
+// These are under their bubbles' keys. This is stored as "bests", and its twin is `Record`.
 pub data Bests { moves: Map<Text, Int> = Map() }
 Bests is Json
 
@@ -24,14 +24,14 @@ pub fn Bests.add(edit self, key: Str, played: Try) {
   claim every other: Text { other == key or @moves.get(other) == (old @moves).get(other) }
 
   // The harm to rule out is a best that's lost, or gets worse.
-  claim every level, before in old @moves { @moves.get(level) is some(after) and after <= before }
+  claim every won, before in old @moves { @moves.get(won) is some(after) and after <= before }
 
   if played.game.outcome() == :cleared and played.help == :unaided {
     @lower(key, played.game.taps.size)
   }
 }
 
-// Returns the better result for each level.
+// Returns the better result for each bubble.
 pub fn Bests.joined(self, other: Bests) -> Bests {
   claim every key: Text {
     result.moves.get(key) == fewer(@moves.get(key), other.moves.get(key))

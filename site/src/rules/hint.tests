@@ -1,10 +1,5 @@
 import ./levels { Level }
-
-fn lesson_after(taps: [(Int, Int)]) -> Game {
-  var game = Game(Level.numbered(1).puzzle())
-  game.follow(taps.map(((column, row)) => Spot { column, row }))
-  game
-}
+import ./samples { lesson_after }
 
 test "a new game's hint is its solution" {
   game = lesson_after([])

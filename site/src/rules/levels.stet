@@ -59,7 +59,7 @@ pub fn Level.title(self) -> Text {
   }
 }
 
-// The name that a level is saved under.
+// The name that a bubble is saved under, and that its link gives.
 pub fn Level.key(self) -> Text {
   match self {
     :numbered(number) => "{number}"

@@ -3,7 +3,7 @@ import time { Date }
 import ./codes { Code, Serial, last_serial }
 import ./games { Games }
 import ./levels { Level }
-import ./progress { Record }
+import ./record { Record }
 
 spec fn has_progress(level: Level, games: Games, record: Record) -> Bool {
   (record.stars.get(level.key()) else 0) > 0 or games.kept.has(level.key())

@@ -1,5 +1,5 @@
+import ./bookmark { Bookmark }
 import ./codes { Kind }
-import ./progress { Bookmark }
 
 test "a draw passes over stars and kept tries, and goes round from the last number to the first" {
   var games = Games {}, record = Record {}

@@ -1,25 +1,26 @@
 // A player's time with one bubble: the try on the board, and the one that a restart set aside.
 import ./board { Spot }
+import ./bookmark { Bookmark }
 import ./game { Fall, Game }
 import ./hint { Hint }
-import ./progress { Bookmark, Try }
 import ./puzzle { Puzzle }
+import ./tries { Try }
 
 pub type Sitting { pub readonly current: Try, pub readonly set_aside: Try? }
   // A try that has ended, or was showing the solution, can never be brought back.
   claim if @set_aside is some(left) { left.game.outcome() == :playing and left.help != :shown }
   // Bringing one back never costs a move or a hint of the new try, and never changes the bubble.
-  claim if @set_aside is some(left) { @current == left.anew() and left != @current }
+  claim if @set_aside is some(left) { @current == left.restarted() and left != @current }
 
 pub fn Sitting.new(take puzzle: Puzzle) -> Sitting {
-  Sitting { current: Try.fresh(puzzle), set_aside: none }
+  Sitting { current: Try.with_usual_moves(puzzle), set_aside: none }
 }
 
 pub fn Sitting.tap(edit self, spot: Spot) -> Fall? {
   claim result == (old @current).game.preview(spot)
   claim if result is none { self == old self } else { @set_aside is none }
   claim @current.help == old @current.help and @current.promised == old @current.promised
-  claim @current.anew() == (old @current).anew()
+  claim @current.restarted() == (old @current).restarted()
 
   move = try @current.game.tap(spot)
   @set_aside = none
@@ -49,10 +50,10 @@ pub fn Sitting.begin_solution(edit self) {
 }
 
 pub fn Sitting.restart(edit self) {
-  claim @current == (old @current).anew()
+  claim @current == (old @current).restarted()
 
   if @current.is_fresh() { return }
-  left = replace(edit @current, @current.anew())
+  left = replace(edit @current, @current.restarted())
   @set_aside = if left.is_under_way() { left } else { none }
 }
 
@@ -69,7 +70,7 @@ pub fn Sitting.can_undo(self) -> Bool { @set_aside is not none or @current.game.
 // Takes back the restart, if that's still on offer, and otherwise the last tap.
 pub fn Sitting.undo(edit self) {
   claim if old @set_aside is some(left) { @current == left and @set_aside is none }
-  claim @current.anew() == (old @current).anew()
+  claim @current.restarted() == (old @current).restarted()
 
   // A pop is final, and no undo washes out a hint.
   claim if (old @current).game.outcome() != :playing { self == old self }
@@ -78,20 +79,20 @@ pub fn Sitting.undo(edit self) {
   if @set_aside.take() is some(left) { @current = left } else { @current.game.undo() }
 }
 
-pub fn Sitting.bookmark(self, level: Str) -> Bookmark {
-  left = @set_aside else return @current.bookmark(level)
-  Bookmark { ..left.bookmark(level), is_set_aside: true }
+pub fn Sitting.bookmark(self, key: Str) -> Bookmark {
+  left = @set_aside else return Bookmark.of(@current, key)
+  Bookmark { ..Bookmark.of(left, key), is_set_aside: true }
 }
 
-pub fn Sitting.resumed(place: Bookmark, take puzzle: Puzzle) -> Sitting {
-  var sitting = Sitting { current: place.resumed(puzzle), set_aside: none }
-  if place.is_set_aside { sitting.restart() }
+pub fn Sitting.resumed(bookmark: Bookmark, take puzzle: Puzzle) -> Sitting {
+  var sitting = Sitting { current: bookmark.resumed(puzzle), set_aside: none }
+  if bookmark.is_set_aside { sitting.restart() }
   sitting
 }
 
-pub proof fn leaving_forgets_nothing(left: Sitting, level: Str) {
+pub proof fn leaving_forgets_nothing(left: Sitting, key: Str) {
   require left.current.help != :shown
-  claim Sitting.resumed(left.bookmark(level), left.current.game.puzzle) == left
+  claim Sitting.resumed(left.bookmark(key), left.current.game.puzzle) == left
 }
 
 pub proof fn a_restart_can_be_undone(before: Sitting) {

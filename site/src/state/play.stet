@@ -9,8 +9,8 @@ import ../rules/game { Fall }
 import ../rules/hint { Hint }
 import ../rules/levels { Level }
 import ../rules/links { Destination }
-import ../rules/progress { stars_for }
 import ../rules/puzzle { Puzzle }
+import ../rules/record { stars_for }
 import ../rules/sitting { Sitting }
 import ./address
 import ./saved
@@ -100,9 +100,9 @@ fn open_link(level: Level) {
 
 // Unlike opening a bubble, this doesn't count as playing it.
 pub fn resume() {
-  place = saved.played_last()
-  @level = Level.from_key(place.level) else return
-  @sitting = Sitting.resumed(place, make_puzzle(@level))
+  bookmark = saved.played_last()
+  @level = Level.from_key(bookmark.level) else return
+  @sitting = Sitting.resumed(bookmark, make_puzzle(@level))
   show_new_board()
   face_what_is_left()
 }

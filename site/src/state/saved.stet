@@ -3,12 +3,14 @@
 import storage
 import time { Date }
 import ../rules/bests { Bests }
+import ../rules/bookmark { Bookmark }
 import ../rules/codes { Code, Kind }
 import ../rules/games { Games, Save, Waiting, queue }
 import ../rules/levels { Level }
 import ../rules/listing { first_unlisted, my_list }
-import ../rules/progress { Bookmark, Record, Stars, Try, stars_for }
+import ../rules/record { Record, Stars, stars_for }
 import ../rules/sitting { Sitting }
+import ../rules/tries { Try }
 
 // A slot whose save was refused stops following the other tabs. So each of these is read through
 // one slot, which always has what's stored, and written through another.

@@ -4,7 +4,7 @@ import locale
 import time { Date }
 import widgets/dialog { Dialog }
 import ../rules/levels { Level, last_number }
-import ../rules/progress { Stars }
+import ../rules/record { Stars }
 import ../state/play
 import ../state/saved
 import ./free_play { FreePlay }
