@@ -1,5 +1,5 @@
 import browser
-import ./rules/games { Games }
+import ./rules/first_version
 import ./rules/levels { Level }
 import ./state/play
 import ./state/saved
@@ -20,7 +20,11 @@ with Speaker = WebAudio {}
 claim never uses saved.keep_game except [play.tap, play.ask_for_hint, play.undo]
 
 // Making a puzzle is long work, so it's done where the saves that follow are held.
-claim never uses Level.puzzle except [play.make_puzzle, play.sitting, Games.inheriting]
+claim never uses Level.puzzle except [
+  play.make_puzzle,
+  play.sitting,
+  first_version.with_lone_bookmark,
+]
 
 // Back and Forward can bring the page back just as it was left, however much has been played since.
 task resume_on_return {

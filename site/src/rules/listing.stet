@@ -19,7 +19,7 @@ spec fn belongs(level: Level, games: Games, record: Record, today: Date) -> Bool
 
 spec fn may_precede(one: Level, other: Level, games: Games) -> Bool {
   match (one, other) {
-    (:free(_), :free(_)) => games.turn_of(one.key()) >= games.turn_of(other.key())
+    (:free(_), :free(_)) => games.play_order(one.key()) >= games.play_order(other.key())
     (:free(_), :daily(_)) => true
     (:daily(first), :daily(second)) => first >= second
     else => false
@@ -57,7 +57,7 @@ fn levels_named(keys: [Text]) -> List<Level> {
 fn rank(level: Level, games: Games) -> (Int, Int, Int, Int) {
   match level {
     :daily(date) => (0, date.year, date.month, date.day)
-    else => (1, games.turn_of(level.key()), 0, 0)
+    else => (1, games.play_order(level.key()), 0, 0)
   }
 }
 

@@ -5,10 +5,12 @@ import time { Date }
 import ../rules/bests { Bests }
 import ../rules/bookmark { Bookmark }
 import ../rules/codes { Code, Kind }
-import ../rules/games { Games, Save, Waiting, queue }
+import ../rules/first_version { with_lone_bookmark }
+import ../rules/games { Games, Save }
 import ../rules/levels { Level }
 import ../rules/listing { first_unlisted, my_list }
 import ../rules/record { Record, Stars, stars_for }
+import ../rules/saving { Waiting, queue, with_waiting }
 import ../rules/sitting { Sitting }
 import ../rules/tries { Try }
 
@@ -37,8 +39,8 @@ live bests = @stored_bests.value.joined(@bests_here)
 
 // This has the latest save of each bubble, for as long as they're held or the browser refuses them.
 var waiting: List<Waiting> = []
-live shared_games = @stored_games.value.inheriting(@old_bookmark.value)
-pub live games = @shared_games.caught_up(@waiting)
+live shared_games = with_lone_bookmark(@stored_games.value, @old_bookmark.value)
+pub live games = with_waiting(@shared_games, @waiting)
 
 pub live is_sound_on = @sound.value
 pub live chosen_kind = @choices.value
@@ -87,7 +89,7 @@ pub fn keep_game(level: Level, sitting: Sitting) {
 
 pub fn keep_fresh_start(level: Level, left: Sitting, fresh: Sitting) {
   read_again()
-  keep(@games.starting_afresh(left, fresh, level.key()))
+  keep(@games.replacing_own_try(left, fresh, level.key()))
 }
 
 fn keep(take save: Save) {
