@@ -17,12 +17,12 @@ import ./views/toolbar { Toolbar }
 with Speaker = WebAudio {}
 
 // Only a move, a hint or an undo may save this tab's try in the place of another tab's.
-claim never uses saved.keep_game except [play.tap, play.ask_for_hint, play.undo]
+claim never uses saved.keep_over_any_try except [play.tap, play.ask_for_hint, play.undo]
 
 // Making a puzzle is long work, so it's done where the saves that follow are held.
 claim never uses Level.puzzle except [
   play.make_puzzle,
-  play.sitting,
+  play.stand_in,
   first_version.with_lone_bookmark,
 ]
 

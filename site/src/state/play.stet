@@ -13,15 +13,19 @@ import ../rules/puzzle { Puzzle }
 import ../rules/record { stars_for }
 import ../rules/sitting { Sitting }
 import ./address
+import ./other_tabs
 import ./saved
 import ./sound
 import ./turning
 
 pub var level = Level.numbered(1)
-var sitting = Sitting(@level.puzzle())
+pub var sitting = stand_in()
 live current = @sitting.current
 pub live game = @current.game
 pub live help = @current.help
+
+// This holds the place of a game until the page has opened one.
+fn stand_in() -> Sitting { Sitting(Level.numbered(1).puzzle()) }
 
 var aim: Spot? = none
 pub var clue: Hint? = none
@@ -53,15 +57,6 @@ pub live can_move = @outcome == :playing and not @is_showing_solution
 pub live can_undo = @can_move and @sitting.can_undo()
 pub live can_restart = not @current.is_fresh()
 pub live offers_challenge = @sitting.one_move_fewer() is not none
-
-// Another tab's try can come and go, and leave nothing in storage to show for it.
-var was_overtaken = false
-
-task notice_other_tabs {
-  run while not @was_overtaken and saved.games.has_overtaken(@sitting, @level.key())
-
-  @was_overtaken = true
-}
 
 // With nothing else to preview, the page previews the hint.
 pub live preview = if @is_showing_solution {
@@ -110,8 +105,8 @@ pub fn resume() {
 // A solution plays by itself, so saving its moves could wipe out a try that's made in another tab.
 fn save() {
   if @help == :shown { return }
-  saved.keep_game(@level, @sitting)
-  @was_overtaken = false
+  saved.keep_over_any_try(@level, @sitting)
+  other_tabs.forget()
 }
 
 pub fn open(level: Level) {
@@ -133,8 +128,10 @@ fn enter(level: Level, take puzzle: Puzzle) {
 
 // Choosing the bubble that's being played goes back to it, unless another tab has played on.
 pub fn go_to(level: Level) {
-  is_going_on = level == @level and @can_move and not @was_overtaken
-  if not (is_going_on and saved.go_back_to(level, @sitting)) { open(level) }
+  if level != @level or not @can_move or other_tabs.have_overtaken() { return open(level) }
+
+  // The try stays as it is, but becomes the game that was played last.
+  saved.keep_over_own_try(level, @sitting, @sitting)
 }
 
 // A code is repeated only when all of its kind are in the player's list.
@@ -156,7 +153,7 @@ pub fn play_again() { start_afresh(Sitting(@game.puzzle)) }
 pub fn take_challenge() { start_afresh(@sitting.one_move_fewer() else return) }
 
 fn start_afresh(take fresh: Sitting) {
-  saved.keep_fresh_start(@level, @sitting, fresh)
+  saved.keep_over_own_try(@level, @sitting, fresh)
   @sitting = fresh
   begin()
 }
@@ -167,7 +164,7 @@ fn begin() {
 }
 
 fn show_new_board() {
-  @was_overtaken = false
+  other_tabs.forget()
   show_solution.stop()
   turning.face_front(@columns)
   show(:blown)

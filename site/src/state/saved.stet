@@ -1,11 +1,11 @@
 // The browser's storage. The stars, the bests and the kept tries are shared by all tabs, but each
-// tab plays its own game, and the one that moved last is the one that's resumed.
+// tab plays its own game. A reload resumes the one that was played last, and opening a bubble
+// counts as playing it.
 import storage
 import time { Date }
 import ../rules/bests { Bests }
 import ../rules/bookmark { Bookmark }
 import ../rules/codes { Code, Kind }
-import ../rules/first_version { with_lone_bookmark }
 import ../rules/games { Games, Save }
 import ../rules/levels { Level }
 import ../rules/listing { first_unlisted, my_list }
@@ -13,6 +13,7 @@ import ../rules/record { Record, Stars, stars_for }
 import ../rules/saving { Waiting, queue, with_waiting }
 import ../rules/sitting { Sitting }
 import ../rules/tries { Try }
+import ./lone_bookmark
 
 // A slot whose save was refused stops following the other tabs. So each of these is read through
 // one slot, which always has what's stored, and written through another.
@@ -21,12 +22,9 @@ live record_writer = storage.slot("record", Record {})
 live stored_games = storage.slot("games", Games {})
 live games_writer = storage.slot("games", Games {})
 
-// These aren't in the record, since a tab with an earlier version would write that without them.
+// These aren't in the record, since a tab with a version before free play would drop them from it.
 live stored_bests = storage.slot("bests", Bests {})
 live bests_writer = storage.slot("bests", Bests {})
-
-// Only the page's earlier version writes this.
-live old_bookmark = storage.slot("bookmark", Bookmark {})
 
 live sound = storage.slot("sound", true)
 live choices = storage.slot("choices", Kind {})
@@ -39,7 +37,7 @@ live bests = @stored_bests.value.joined(@bests_here)
 
 // This has the latest save of each bubble, for as long as they're held or the browser refuses them.
 var waiting: List<Waiting> = []
-live shared_games = with_lone_bookmark(@stored_games.value, @old_bookmark.value)
+live shared_games = lone_bookmark.taken_into(@stored_games.value)
 pub live games = with_waiting(@shared_games, @waiting)
 
 pub live is_sound_on = @sound.value
@@ -52,7 +50,7 @@ pub fn best_at(level: Level) -> Int? { @bests.moves.get(level.key()) }
 pub fn award(level: Level, won: Try) {
   @won_here.add(level.key(), stars_for(won.game, won.help))
   @bests_here.add(level.key(), won)
-  catch_up()
+  write_unless_held()
 }
 
 pub fn is_under_way(level: Level) -> Bool { @games.is_under_way(level.key()) }
@@ -69,61 +67,55 @@ pub fn played_last() -> Bookmark {
   @games.last
 }
 
-pub fn keep_opening(level: Level) {
-  read_again()
-  keep(@games.opening(level.key()))
+pub fn keep_opening(level: Level) { keep(games => games.opening(level.key())) }
+
+pub fn keep_over_any_try(level: Level, sitting: Sitting) {
+  keep(_ => Save.of(sitting, level.key()))
 }
 
-// Makes this the game that was played last, or returns false if another tab has overtaken it.
-pub fn go_back_to(level: Level, sitting: Sitting) -> Bool {
-  read_again()
-  if @games.has_overtaken(sitting, level.key()) { return false }
-  keep(Save.of(sitting, level.key()))
-  true
+// This leaves a try that another tab has kept, changed or ended since this one saved `own`.
+pub fn keep_over_own_try(level: Level, own: Sitting, next: Sitting) {
+  keep(games => games.replacing_own_try(own, next, level.key()))
 }
 
-pub fn keep_game(level: Level, sitting: Sitting) {
+// Works a save out from the games as they are now, and puts it in line to be written.
+fn keep(save_for: fn(Games) -> Save) {
   read_again()
-  keep(Save.of(sitting, level.key()))
-}
-
-pub fn keep_fresh_start(level: Level, left: Sitting, fresh: Sitting) {
-  read_again()
-  keep(@games.replacing_own_try(left, fresh, level.key()))
-}
-
-fn keep(take save: Save) {
+  save = save_for(@games)
   queue(edit @waiting, @shared_games, save)
-  catch_up()
+  write_unless_held()
 }
 
 pub fn keep_sound(is_on: Bool) {
   @sound.set(is_on)
-  catch_up()
+  write_unless_held()
 }
 
 pub fn keep_choices(kind: Kind) {
   @choices.set(kind)
-  catch_up()
+  write_unless_held()
 }
 
 // A tab hears of the others' saves only between events. So after long work its copy of the storage
-// is old, however often it's read, and saves have to wait behind the news. That can take the
-// browser more than one turn to hand over.
+// is old, however often it's read, and saves have to wait behind the news. Each sleep lets the
+// events that are already waiting go first. Chromium was measured to need two of those to hand the
+// news over, and this allows twice as many.
+const sleeps_for_news = 4
+
 pub action hold_saves() {
   restart if running
 
-  for _ in 0..4 { await sleep(0ms) }
-  write()
+  for _ in 0..sleeps_for_news { await sleep(0ms) }
+  write_now()
 }
 
 // Every save ends with this.
-fn catch_up() {
-  if not hold_saves.running { write() }
+fn write_unless_held() {
+  if not hold_saves.running { write_now() }
 }
 
 // Writes whatever the browser doesn't have yet.
-fn write() {
+fn write_now() {
   read_again()
   if @record != @stored_record.value or @record_writer.has_failed { @record_writer.set(@record) }
   if @bests != @stored_bests.value or @bests_writer.has_failed { @bests_writer.set(@bests) }
@@ -139,9 +131,9 @@ fn write() {
 }
 
 // A tab that was frozen has missed what the others saved meanwhile.
-fn read_again() {
+pub fn read_again() {
   @stored_record.read_again()
   @stored_bests.read_again()
   @stored_games.read_again()
-  @old_bookmark.read_again()
+  lone_bookmark.read_again()
 }
