@@ -1,8 +1,10 @@
 import browser
 import ./rules/first_version
 import ./rules/levels { Level }
+import ./state/aiming
 import ./state/play
 import ./state/saved
+import ./state/solution
 import ./state/sound { Speaker, WebAudio }
 import ./views/bubble { Bubble }
 import ./views/cycle { Cycle }
@@ -18,6 +20,9 @@ with Speaker = WebAudio {}
 
 // Only a move, a hint or an undo may save this tab's try in the place of another tab's.
 claim never uses saved.keep_over_any_try except [play.tap, play.ask_for_hint, play.undo]
+
+// Apart from the page's own solution, a move is made only where its preview is checked.
+claim never uses play.tap except [aiming.choose, solution.play_through]
 
 // Making a puzzle is long work, so it's done where the saves that follow are held.
 claim never uses Level.puzzle except [

@@ -1,8 +1,6 @@
-// The game that's being played, and what the player is pointing at.
+// The game that's being played.
 import ../picture/draining
-import ../picture/globe { Globe }
 import ../picture/scene { Happening }
-import ../picture/tiles
 import ../rules/board { Spot }
 import ../rules/codes { Code, Kind, last_serial }
 import ../rules/game { Fall }
@@ -13,8 +11,10 @@ import ../rules/puzzle { Puzzle }
 import ../rules/record { stars_for }
 import ../rules/sitting { Sitting }
 import ./address
+import ./aiming
 import ./other_tabs
 import ./saved
+import ./solution
 import ./sound
 import ./turning
 
@@ -27,7 +27,6 @@ pub live help = @current.help
 // This holds the place of a game until the page has opened one.
 fn stand_in() -> Sitting { Sitting(Level.numbered(1).puzzle()) }
 
-var aim: Spot? = none
 pub var clue: Hint? = none
 
 // Where the link that opened the page led, until the player goes on.
@@ -52,28 +51,10 @@ pub live rows = @game.puzzle.board.height()
 pub live outcome = @game.outcome()
 pub live stars = stars_for(@game, @help)
 pub live hinted = if @clue is some(clue) and clue.undos == 0 { clue.route.first() } else { none }
-pub live is_showing_solution = show_solution.running
-pub live can_move = @outcome == :playing and not @is_showing_solution
+pub live can_move = @outcome == :playing and not solution.is_showing
 pub live can_undo = @can_move and @sitting.can_undo()
 pub live can_restart = not @current.is_fresh()
 pub live offers_challenge = @sitting.one_move_fewer() is not none
-
-// With nothing else to preview, the page previews the hint.
-pub live preview = if @is_showing_solution {
-  fall_at(@hinted)
-} else {
-  fall_at(@aim) else fall_at(@hinted)
-}
-
-fn fall_at(spot: Spot?) -> Fall? { @game.preview(try spot) }
-
-pub live shown_globe = Globe { columns: @columns, rows: @rows, facing: turning.facing }
-
-pub live still_tiles = if @preview is some(fall) {
-  tiles.previewing(fall)
-} else {
-  tiles.at_rest(@game.board)
-}
 
 // Until then the game is a stand-in, which mustn't be seen or played.
 pub var has_started = false
@@ -99,7 +80,7 @@ pub fn resume() {
   @level = Level.from_key(bookmark.level) else return
   @sitting = Sitting.resumed(bookmark, make_puzzle(@level))
   show_new_board()
-  face_what_is_left()
+  turning.face_what_is_left()
 }
 
 // A solution plays by itself, so saving its moves could wipe out a try that's made in another tab.
@@ -160,13 +141,13 @@ fn start_afresh(take fresh: Sitting) {
 
 fn begin() {
   show_new_board()
-  wait_out_double_click()
+  aiming.wait_out_double_click()
 }
 
 fn show_new_board() {
   other_tabs.forget()
-  show_solution.stop()
-  turning.face_front(@columns)
+  solution.stop()
+  turning.face_front()
   show(:blown)
 }
 
@@ -177,9 +158,9 @@ pub fn undo() {
   @sitting.undo()
   show(:undone)
   save()
-  if undoes_restart { face_what_is_left() }
+  if undoes_restart { turning.face_what_is_left() }
   if given is some(followed) and followed.undos > 0 {
-    offer(Hint { ..followed, undos: followed.undos - 1 })
+    show_hint(Hint { ..followed, undos: followed.undos - 1 })
   }
 }
 
@@ -192,35 +173,22 @@ pub fn ask_for_hint() {
   found = @sitting.take_hint()
   saved.hold_saves()
   save()
-  offer(found)
+  show_hint(found)
 }
 
-fn offer(take clue: Hint) {
+pub fn show_hint(take clue: Hint) {
   @clue = clue
-  @aim = none
-  if @hinted is some(spot) { bring_into_view(spot) }
+  aiming.aim_at(none)
+  if @hinted is some(spot) { turning.bring_into_view(spot) }
 }
 
-pub fn watch_solution() {
+pub fn restart_for_solution() {
   restart()
   @sitting.begin_solution()
-  show_solution()
-}
-
-action show_solution() {
-  restart if running
-
-  solution = copy @game.puzzle.solution
-  for done, spot in solution {
-    offer(Hint { undos: 0, route: copy solution[done..] })
-    await sleep(1.2s)
-    tap(spot)
-    await until not @is_draining
-  }
 }
 
 fn show(happening: Happening) {
-  @aim = none
+  aiming.aim_at(none)
   @clue = none
   @arrival = none
   @latest = happening
@@ -232,48 +200,13 @@ action wait_for_drain(move: Fall) {
   restart if running
 
   await sleep(Duration.from_ms((draining.duration(move) * 1000.0).to_int_clamped(0, 10_000)))
-  face_what_is_left()
+  turning.face_what_is_left()
 
   // The result's buttons appear where the player has been clicking, so they wait a little longer.
   if @outcome != :playing { await sleep(400ms) }
 }
 
-// When a button that lay over the board goes away, a second click on it would land on the board.
-pub action wait_out_double_click() {
-  restart if running
-
-  await sleep(500ms)
-}
-
-pub fn aim_at(spot: Spot?) { @aim = spot }
-
-pub fn look_at(spot: Spot) {
-  if not @can_move { return }
-  @aim = spot
-  bring_into_view(spot)
-}
-
-// Turns the bubble, but only if the spot is more than a sixth of the way round from the front.
-pub fn bring_into_view(spot: Spot) {
-  turn = @shown_globe.turn_toward(spot.column)
-  if turn.abs() > F64(@columns) / 6.0 { turning.glide_by(turn) }
-}
-
-// Cells can't be tapped through the bubble, so it turns once its front has been emptied.
-fn face_what_is_left() {
-  nearest = @game.board.spots().min_by(spot => @shown_globe.turn_toward(spot.column).abs())
-  bring_into_view(@hinted else nearest else return)
-}
-
-// A patch is only cleared once its fall has been previewed, and choosing any other previews that.
-// So a press mustn't aim before it calls this. Nothing is cleared while cells are falling, or a
-// double click would cost two moves.
-pub fn choose(spot: Spot) {
-  if @is_draining or wait_out_double_click.running or not @can_move { return }
-  if @preview is some(fall) and fall.patch.has(spot) { tap(spot) } else { @aim = spot }
-}
-
-fn tap(spot: Spot) {
+pub fn tap(spot: Spot) {
   move = @sitting.tap(spot) else return
   show(:tapped(move))
   save()

@@ -4,6 +4,7 @@ import extra/gestures
 import ../picture/globe { reach }
 import ../picture/scene { Scene }
 import ../rules/board { Spot }
+import ../state/aiming
 import ../state/play
 import ../state/turning
 
@@ -17,7 +18,7 @@ pub view Bubble() {
   <canvas
     role="img"
     aria-label="The bubble"
-    class.aiming={play.preview is not none}
+    class.aiming={aiming.preview is not none}
     on.mount={await animate(element)}
     on.pointerdown={press(event)}
     on.pointermove={move(event)}
@@ -39,13 +40,13 @@ fn move(event: PointerEvent) {
     @flick.add(motion, event.time_stamp)
     turning.turn_by(columns_dragged(motion.dx, event))
   } else if @pointers.count() == 0 {
-    play.aim_at(spot_under(event))
+    aiming.aim_at(spot_under(event))
   }
 }
 
 fn lift(event: PointerEvent) {
   if @pointers.lift(event) {
-    if spot_under(event) is some(spot) { play.choose(spot) } else { play.aim_at(none) }
+    if spot_under(event) is some(spot) { aiming.choose(spot) } else { aiming.aim_at(none) }
   } else if @flick.speed(event.time_stamp) is some((across, _)) {
     turning.glide_by(columns_dragged(across * flick_time, event))
   }
@@ -53,19 +54,19 @@ fn lift(event: PointerEvent) {
 
 // A finger leaves each time that it's lifted, and so may a pen, so their previews have to stay.
 pub fn leave(event: PointerEvent) {
-  claim if event.touch or event.pen { play.aim_at never called } else { play.aim_at(none) called }
+  claim if event.touch or event.pen { aiming.aim_at never called } else { aiming.aim_at(none) called }
 
-  if not event.touch and not event.pen { play.aim_at(none) }
+  if not event.touch and not event.pen { aiming.aim_at(none) }
 }
 
 // The scale keeps the cell at the front of the bubble under the pointer.
 fn columns_dragged(pixels: F64, event: PointerEvent) -> F64 {
-  -pixels / event.width * 2.0 * reach / play.shown_globe.column_width(F64(play.rows) / 2.0)
+  -pixels / event.width * 2.0 * reach / turning.shown_globe.column_width(F64(play.rows) / 2.0)
 }
 
 fn spot_under(event: PointerEvent) -> Spot? {
   scale = 2.0 * reach / event.width
-  play.shown_globe.spot_under(event.x * scale - reach, event.y * scale - reach)
+  turning.shown_globe.spot_under(event.x * scale - reach, event.y * scale - reach)
 }
 
 fn animate(canvas: HTMLCanvasElement) {
@@ -81,8 +82,8 @@ fn animate(canvas: HTMLCanvasElement) {
 
 fn scene_at(frame_time: F64) -> Scene {
   Scene {
-    globe: play.shown_globe,
-    tiles: play.still_tiles,
+    globe: turning.shown_globe,
+    tiles: aiming.still_tiles,
     hinted: play.hinted,
     outcome: play.outcome,
     moves_left: play.game.moves_left(),

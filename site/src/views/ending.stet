@@ -1,5 +1,6 @@
 // What's shown in the bubble's place when a game is over.
 import ../state/play
+import ../state/solution
 import ./shelf { StarRow }
 import ./wording { moves }
 
@@ -48,7 +49,7 @@ view Popped() {
     <h2>"Pop!"</h2>
     <p>"The moves ran out with {play.game.board.cell_count().with_noun("cell", "cells")} to go."</p>
     <button class="primary" autofocus on.click={play.restart()}>"Try again"</button>
-    <button class="ghost" on.click={play.watch_solution()}>"Watch a solution"</button>
+    <button class="ghost" on.click={solution.watch()}>"Watch a solution"</button>
   </section>
 }
 

@@ -2,6 +2,7 @@
 import ../picture/tiles { Tile }
 import ../rules/board { Spot }
 import ../rules/fall { landing_spots }
+import ../state/aiming
 import ../state/play
 import ../state/turning
 import ./bubble
@@ -21,7 +22,7 @@ pub fn move_cursor(right: Int, up: Int) {
     row: (@cursor_on_map.row + up).clamp(0, play.rows - 1),
   }
 
-  play.look_at(spot)
+  aiming.look_at(spot)
   put_cursor_at(spot)
 }
 
@@ -70,7 +71,7 @@ view Unrolled() {
 fn is_hovering(event: PointerEvent) -> Bool { not event.touch and event.pressure == 0.0 }
 
 view CellButton(spot: Spot) {
-  live tile = play.still_tiles.first_where(other => other.spot == spot)
+  live tile = aiming.still_tiles.first_where(other => other.spot == spot)
 
   <button
     id="cell-{spot.column}-{spot.row}"
@@ -78,11 +79,11 @@ view CellButton(spot: Spot) {
     class.hinted={play.hinted == spot}
     tabindex={if spot == @cursor_on_map { 0 } else { -1 }}
     aria-label="Column {spot.column + 1}, row {spot.row + 1}: {@tile?.tint.name else "empty"}"
-    on.pointermove={if is_hovering(event) { play.look_at(spot) }}
+    on.pointermove={if is_hovering(event) { aiming.look_at(spot) }}
     on.click={
       @cursor = spot
-      play.choose(spot)
-      play.bring_into_view(spot)
+      aiming.choose(spot)
+      turning.bring_into_view(spot)
     }
   >
     if @tile is some(found) { <FlatTile tile={found}/> }
@@ -90,10 +91,10 @@ view CellButton(spot: Spot) {
 }
 
 view AfterTheFall() {
-  live after = if play.preview is some(fall) { tiles.at_rest(fall.after) } else { [] }
-  live fallen = if play.preview is some(fall) { landing_spots(fall.before, fall.patch) } else { [] }
+  live after = if aiming.preview is some(fall) { tiles.at_rest(fall.after) } else { [] }
+  live fallen = if aiming.preview is some(fall) { landing_spots(fall.before, fall.patch) } else { [] }
 
-  <figure class="after" class.blank={play.preview is none}>
+  <figure class="after" class.blank={aiming.preview is none}>
     <figcaption>"After the fall " <small>"Framed cells fell"</small></figcaption>
     <div class="map" aria-hidden="true" style.grid-template-columns="repeat({play.columns}, 1fr)">
       for i, spot in @reading_order key i {

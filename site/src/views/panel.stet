@@ -2,8 +2,10 @@
 import icons { Icon }
 import locale
 import ../rules/levels { advice_for }
+import ../state/aiming
 import ../state/play
 import ../state/saved
+import ../state/solution
 import ./sharing { CopyLink }
 import ./shelf { Title }
 import ./wording { forecast, hint_text }
@@ -37,7 +39,7 @@ pub view Advice() {
   live is_astray = play.arrival is some(:not_out_yet(_) | :nowhere)
 
   <p class="advice" class.hint={play.clue is not none or @is_astray} role="status">
-    if play.is_showing_solution {
+    if solution.is_showing {
       "Here's one way to empty it. Press Restart when you want to try for yourself."
     } else if play.clue is some(clue) {
       {hint_text(clue)}
@@ -53,7 +55,7 @@ pub view Advice() {
 
 pub view Forecast() {
   <p class="forecast" role="status">
-    if play.preview is some(fall) {
+    if aiming.preview is some(fall) {
       {forecast(fall, play.game.moves_left())}
       if play.can_move { <span class="for-fingers">" Tap it to go ahead."</span> }
     } else if play.can_move {

@@ -4,6 +4,7 @@ import icons { Icon }
 import widgets/dialog { Dialog }
 import widgets/toasts
 import ../state/address
+import ../state/aiming
 import ../state/play
 
 var uncopied: Text? = none
@@ -21,7 +22,7 @@ action copy_link() {
 
 pub fn close() {
   @uncopied = none
-  play.wait_out_double_click()
+  aiming.wait_out_double_click()
 }
 
 pub view CopyLink() {

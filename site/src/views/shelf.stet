@@ -5,6 +5,7 @@ import time { Date }
 import widgets/dialog { Dialog }
 import ../rules/levels { Level, last_number }
 import ../rules/record { Stars }
+import ../state/aiming
 import ../state/play
 import ../state/saved
 import ./free_play { FreePlay }
@@ -17,7 +18,7 @@ pub fn open() { @opened_on = locale.local_date(Clock.now()) }
 
 pub fn close() {
   @opened_on = none
-  play.wait_out_double_click()
+  aiming.wait_out_double_click()
 }
 
 pub fn choose(level: Level) {

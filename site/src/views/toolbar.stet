@@ -3,7 +3,7 @@ import icons { Icon }
 import widgets/dialog { Dialog }
 import widgets/shortcuts
 import widgets/tooltips
-import ../state/play
+import ../state/aiming
 import ../state/sound
 import ./cycle { Cycle }
 import ./keys
@@ -13,7 +13,7 @@ var shows_help = false
 
 pub fn close_help() {
   @shows_help = false
-  play.wait_out_double_click()
+  aiming.wait_out_double_click()
 }
 
 pub view Toolbar() {
