@@ -1,7 +1,10 @@
 import browser
 import ./rules/first_version
 import ./rules/levels { Level }
+import ./rules/sitting { Sitting }
 import ./state/aiming
+import ./state/long_work
+import ./state/opening
 import ./state/play
 import ./state/saved
 import ./state/solution
@@ -24,12 +27,15 @@ claim never uses saved.keep_over_any_try except [play.tap, play.ask_for_hint, pl
 // Apart from the page's own solution, a move is made only where its preview is checked.
 claim never uses play.tap except [aiming.choose, solution.play_through]
 
-// Making a puzzle is long work, so it's done where the saves that follow are held.
+// Blowing a bubble and searching for a hint are long work, so they're done where the saves that
+// follow are held.
 claim never uses Level.puzzle except [
-  play.make_puzzle,
+  long_work.blow_and_hold_saves,
   play.stand_in,
   first_version.with_lone_bookmark,
 ]
+
+claim never uses Sitting.find_hint except [long_work.save_then_search_for_hint]
 
 // Back and Forward can bring the page back just as it was left, however much has been played since.
 task resume_on_return {
@@ -37,12 +43,12 @@ task resume_on_return {
     shelf.close()
     sharing.close()
     toolbar.close_help()
-    play.resume()
+    opening.resume_last_played()
   })
 }
 
 view Page() {
-  if play.has_started { <Screen/> }
+  if opening.has_opened_first { <Screen/> }
 }
 
 view Screen() {

@@ -34,11 +34,11 @@ pub fn Sitting.count_hint(edit self) {
   @current.help = :hinted
 }
 
-pub fn Sitting.take_hint(edit self) -> Hint {
-  require @current.game.outcome() == :playing
+// The hint has to have been counted first, so none is found for free.
+pub fn Sitting.find_hint(edit self) -> Hint {
+  require @current.game.outcome() == :playing and @current.help == :hinted
   claim @current.help == :hinted and @current.game == old @current.game and @set_aside is none
 
-  @count_hint()
   hint.give(@current.game, edit @current.promised)
 }
 

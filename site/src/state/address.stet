@@ -6,6 +6,11 @@ import ../rules/codes { tidied }
 import ../rules/levels { Level }
 import ../rules/links { Destination, destination }
 
+// Where the link that opened the page led, until the player goes on.
+pub var arrival: Destination? = none
+
+pub fn note_arrival(arrival: Destination?) { @arrival = arrival }
+
 pub fn link_to(level: Level) -> Text {
   "{window.origin}{window.location.pathname}?bubble={level.key()}"
 }

@@ -96,12 +96,11 @@ pub fn keep_choices(kind: Kind) {
   write_unless_held()
 }
 
-// A tab hears of the others' saves only between events. So after long work its copy of the storage
-// is old, however often it's read, and saves have to wait behind the news. Each sleep lets the
-// events that are already waiting go first. Chromium was measured to need two of those to hand the
-// news over, and this allows twice as many.
+// Each sleep lets the events that are already waiting go first. Chromium was measured to need two
+// of them to hand over all the news of other tabs' saves, and this allows twice as many.
 const sleeps_for_news = 4
 
+// Nothing is written until that news has come. long_work.stet says when this is needed, and why.
 pub action hold_saves() {
   restart if running
 

@@ -1,4 +1,5 @@
 // What's shown in the bubble's place when a game is over.
+import ../state/opening
 import ../state/play
 import ../state/solution
 import ./shelf { StarRow }
@@ -20,9 +21,9 @@ view Cleared() {
     <p>"You emptied it in {moves(play.game.taps.size)}."</p>
     <p>{verdict()}</p>
     if play.level.next() is some(next) {
-      <button class="primary" autofocus on.click={play.open(next)}>"Next bubble"</button>
+      <button class="primary" autofocus on.click={opening.open(next)}>"Next bubble"</button>
     } else if play.level is :free(code) {
-      <button class="primary" autofocus on.click={play.blow(code.kind)}>"Next bubble"</button>
+      <button class="primary" autofocus on.click={opening.open_new_code(code.kind)}>"Next bubble"</button>
     } else {
       <button class="primary" autofocus on.click={shelf.open()}>"Choose another"</button>
     }

@@ -1,5 +1,6 @@
 // The part of the shelf that opens free bubbles.
 import ../rules/codes { BubbleSize, Code, Difficulty, Kind, tidied }
+import ../state/opening
 import ../state/play
 import ../state/saved
 import ./shelf
@@ -8,7 +9,7 @@ pub view FreePlay() {
   live kind = saved.chosen_kind
 
   fn blow() {
-    play.blow(@kind)
+    opening.open_new_code(@kind)
     shelf.close()
   }
 

@@ -2,6 +2,7 @@
 import icons { Icon }
 import locale
 import ../rules/levels { advice_for }
+import ../state/address
 import ../state/aiming
 import ../state/play
 import ../state/saved
@@ -36,16 +37,16 @@ pub view Heading() {
 }
 
 pub view Advice() {
-  live is_astray = play.arrival is some(:not_out_yet(_) | :nowhere)
+  live is_astray = address.arrival is some(:not_out_yet(_) | :nowhere)
 
   <p class="advice" class.hint={play.clue is not none or @is_astray} role="status">
     if solution.is_showing {
       "Here's one way to empty it. Press Restart when you want to try for yourself."
     } else if play.clue is some(clue) {
       {hint_text(clue)}
-    } else if play.arrival is some(:not_out_yet(date)) {
+    } else if address.arrival is some(:not_out_yet(date)) {
       "The bubble for {locale.date(date)} isn't out yet, so here's another."
-    } else if play.arrival is some(:nowhere) {
+    } else if address.arrival is some(:nowhere) {
       "There's no such bubble as that link names, so here's another."
     } else {
       {advice_for(play.level)}

@@ -6,6 +6,7 @@ import widgets/dialog { Dialog }
 import ../rules/levels { Level, last_number }
 import ../rules/record { Stars }
 import ../state/aiming
+import ../state/opening
 import ../state/play
 import ../state/saved
 import ./free_play { FreePlay }
@@ -22,7 +23,7 @@ pub fn close() {
 }
 
 pub fn choose(level: Level) {
-  play.go_to(level)
+  opening.go_to(level)
   close()
 }
 
