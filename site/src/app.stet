@@ -1,8 +1,10 @@
 import browser
+import widgets/toasts
 import ./rules/first_version
 import ./rules/levels { Level }
 import ./rules/sitting { Sitting }
 import ./state/aiming
+import ./state/dialogs
 import ./state/long_work
 import ./state/opening
 import ./state/play
@@ -12,10 +14,11 @@ import ./state/sound { Speaker, WebAudio }
 import ./views/bubble { Bubble }
 import ./views/cycle { Cycle }
 import ./views/ending { Ending }
+import ./views/help { Help }
 import ./views/keys
 import ./views/maps { Maps }
 import ./views/panel { Advice, Controls, Forecast, Heading }
-import ./views/sharing { CopyResult }
+import ./views/sharing { UncopiedLink }
 import ./views/shelf { Shelf }
 import ./views/toolbar { Toolbar }
 
@@ -40,9 +43,7 @@ claim never uses Sitting.find_hint except [long_work.save_then_search_for_hint]
 // Back and Forward can bring the page back just as it was left, however much has been played since.
 task resume_on_return {
   window.on_pageshow(event => if event.persisted {
-    shelf.close()
-    sharing.close()
-    toolbar.close_help()
+    dialogs.close_all()
     opening.resume_last_played()
   })
 }
@@ -66,7 +67,13 @@ view Screen() {
       <Forecast/>
       <Controls/>
     </main>
-    <Shelf/>
-    <CopyResult/>
+    <toasts.ToastList/>
+    for i, dialog in dialogs.shown key i {
+      match dialog {
+        :shelf(today) => <Shelf today={today}/>
+        :help => <Help/>
+        :uncopied(link) => <UncopiedLink link={link}/>
+      }
+    }
   </div>
 }

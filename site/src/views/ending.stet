@@ -2,7 +2,8 @@
 import ../state/opening
 import ../state/play
 import ../state/solution
-import ./shelf { StarRow }
+import ./labels { StarRow }
+import ./shelf
 import ./wording { moves }
 
 pub view Ending() {

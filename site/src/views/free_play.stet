@@ -1,5 +1,6 @@
 // The part of the shelf that opens free bubbles.
 import ../rules/codes { BubbleSize, Code, Difficulty, Kind, tidied }
+import ../state/dialogs
 import ../state/opening
 import ../state/play
 import ../state/saved
@@ -10,7 +11,7 @@ pub view FreePlay() {
 
   fn blow() {
     opening.open_new_code(@kind)
-    shelf.close()
+    dialogs.close()
   }
 
   <section class="free-play" aria-label="Free play">

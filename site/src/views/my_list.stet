@@ -2,7 +2,8 @@
 import time { Date }
 import ../state/play
 import ../state/saved
-import ./shelf { StarRow, Title, UnderWayMark }
+import ./labels { StarRow, Title, UnderWayMark }
+import ./shelf
 
 const shown_at_a_time = 10
 

@@ -7,8 +7,8 @@ import ../state/aiming
 import ../state/play
 import ../state/saved
 import ../state/solution
+import ./labels { Title }
 import ./sharing { CopyLink }
-import ./shelf { Title }
 import ./wording { forecast, hint_text }
 
 pub view Heading() {

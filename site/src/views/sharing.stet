@@ -1,13 +1,11 @@
 // The button that copies a link to the bubble that's being played.
 import browser
 import icons { Icon }
-import widgets/dialog { Dialog }
 import widgets/toasts
 import ../state/address
-import ../state/aiming
+import ../state/dialogs
 import ../state/play
-
-var uncopied: Text? = none
+import ./dialog_frame { DialogFrame }
 
 action copy_link() {
   skip if running
@@ -16,38 +14,17 @@ action copy_link() {
   if await Clipboard.write(link) {
     toasts.show("Link copied.", kind: :success, duration: 2s)
   } else {
-    @uncopied = link
+    dialogs.open(:uncopied(link))
   }
-}
-
-pub fn close() {
-  @uncopied = none
-  aiming.wait_out_double_click()
 }
 
 pub view CopyLink() {
   <button on.click={copy_link()}><Icon name={icons.link}/>"Copy link"</button>
 }
 
-// This says what came of the button.
-pub view CopyResult() {
-  <toasts.ToastList/>
-  if @uncopied is some(link) {
-    <Dialog aria-label="Link to this bubble" on.close={close()}>
-      <header>
-        <h2>"Link to this bubble"</h2>
-        <button class="ghost icon" aria-label="Close" on.click={close()}>
-          <Icon name={icons.x}/>
-        </button>
-      </header>
-      <p>"This browser wouldn't copy it, so here it is to copy by hand."</p>
-      <textarea
-        aria-label="Link"
-        readonly
-        autofocus
-        value={link}
-        on.mount={element.select()}
-      ></textarea>
-    </Dialog>
-  }
+pub view UncopiedLink(link: Str) {
+  <DialogFrame title="Link to this bubble">
+    <p>"This browser wouldn't copy it, so here it is to copy by hand."</p>
+    <textarea aria-label="Link" readonly autofocus value={link} on.mount={element.select()}></textarea>
+  </DialogFrame>
 }
