@@ -4,6 +4,10 @@
 
 :root {
   --radius: 12px;
+  /* The page lies on night, a dialog on dusk and a toast on twilight. index.html has night too. */
+  --night: #0e0c2c;
+  --dusk: #1b1848;
+  --twilight: #2b2670;
   --ink: #f3f0ff;
   --soft-ink: #b7b3e0;
   --glass: rgb(255 255 255 / 0.06);
@@ -11,7 +15,7 @@
   --gold: #ffcb5c;
   --rose: #ff8db8;
   --font-heading: "Iowan Old Style", "Palatino Linotype", Palatino, Georgia, serif;
-  background: #0e0c2c;
+  background: var(--night);
 }
 
 /* The page */
@@ -25,7 +29,7 @@
     radial-gradient(60rem 44rem at 32% 46%, rgb(84 62 190 / 0.42), transparent 70%),
     radial-gradient(50rem 34rem at 100% 100%, rgb(20 130 170 / 0.26), transparent 70%),
     radial-gradient(40rem 26rem at 90% -5%, rgb(200 70 160 / 0.18), transparent 70%),
-    #0e0c2c;
+    var(--night);
 }
 
 .page > header {
@@ -106,8 +110,8 @@ canvas.aiming { cursor: pointer }
 
 /* Side by side, these reach the rim of a small bubble, which mustn't show through their words. */
 .replays { display: flex; gap: 0.4rem; white-space: nowrap }
-.replays button:not(:only-child) { margin-top: 0.4rem; padding-inline: 0.6rem; font-size: 0.875rem; border: 1px solid var(--glass-edge); border-radius: 2rem; background: #1b1848 }
-.replays button:not(:only-child):hover { background: #2b2670 }
+.replays button:not(:only-child) { margin-top: 0.4rem; padding-inline: 0.6rem; font-size: 0.875rem; border: 1px solid var(--glass-edge); border-radius: 2rem; background: var(--dusk) }
+.replays button:not(:only-child):hover { background: var(--twilight) }
 
 @keyframes appear { from { opacity: 0; scale: 0.92 } }
 
@@ -153,7 +157,7 @@ canvas.aiming { cursor: pointer }
 #notices button { color: inherit }
 
 .toasts { --toasts-inset: 3.5rem 1rem auto auto }
-.toast { color: var(--ink); background: #2b2670 }
+.toast { color: var(--ink); background: var(--twilight) }
 dialog textarea { width: 100%; min-height: 0; color: var(--ink); background: var(--glass); resize: none }
 
 /* The cycle of colors */
@@ -217,14 +221,14 @@ dialog textarea { width: 100%; min-height: 0; color: var(--ink); background: var
   translate: -50% -50%;
   border: 2px solid white;
   border-radius: 50%;
-  box-shadow: 0 0 0 1.5px #0e0c2c;
+  box-shadow: 0 0 0 1.5px var(--night);
 }
 
 .cell.fell::after {
   content: "";
   position: absolute;
   inset: 2px;
-  border: 2px solid #0e0c2c;
+  border: 2px solid var(--night);
   border-radius: calc(var(--corner) - 2px);
 }
 
@@ -240,7 +244,7 @@ dialog textarea { width: 100%; min-height: 0; color: var(--ink); background: var
 
 /* Dialogs, and the shelf of bubbles */
 
-dialog { width: 32rem; color: var(--ink); background: #1b1848; border: 1px solid var(--glass-edge) }
+dialog { width: 32rem; color: var(--ink); background: var(--dusk); border: 1px solid var(--glass-edge) }
 dialog::backdrop { background: rgb(8 6 28 / 0.7) }
 dialog header { display: flex; justify-content: space-between; align-items: start }
 dialog h2 { font-size: 1.6rem; font-weight: 500 }
@@ -280,7 +284,7 @@ dialog small, dialog hgroup p { color: var(--soft-ink) }
 .levels .level[aria-current] { outline: 2px solid var(--ink) }
 .levels .level:hover, .levels .level:focus-visible { scale: 1.1 }
 
-.under-way { display: grid; place-items: center; flex: none; width: 1.3rem; height: 1.3rem; border-radius: 50%; color: #1b1848; background: var(--rose) }
+.under-way { display: grid; place-items: center; flex: none; width: 1.3rem; height: 1.3rem; border-radius: 50%; color: var(--dusk); background: var(--rose) }
 .under-way svg { width: 0.8rem; height: 0.8rem; fill: currentColor }
 .level .under-way { position: absolute; top: -0.15rem; right: -0.15rem }
 
@@ -290,7 +294,7 @@ small.code { font-family: var(--font-sans); letter-spacing: 0.03em }
 
 .free-play .segmented { display: flex; width: 100%; background: var(--glass) }
 .free-play .segmented button { flex: 1; min-height: 2.25rem; background: none }
-.free-play .segmented button[aria-pressed="true"] { color: #1b1848; background: var(--ink) }
+.free-play .segmented button[aria-pressed="true"] { color: var(--dusk); background: var(--ink) }
 .terms { margin: 0; min-height: 3lh; font-size: 0.875rem; color: var(--soft-ink) }
 .free-play .primary { min-height: 2.75rem }
 
@@ -392,7 +396,7 @@ small.code { font-family: var(--font-sans); letter-spacing: 0.03em }
   .map, .swatch { forced-color-adjust: none }
 
   /* A preview's outline and the focus are white, so they need the night behind them in any theme. */
-  .maps .map { border-radius: var(--corner); background: #0e0c2c; box-shadow: 0 0 0 3px #0e0c2c }
+  .maps .map { border-radius: var(--corner); background: var(--night); box-shadow: 0 0 0 3px var(--night) }
   .map .cell { border: 0 }
   .front { top: calc(100% + 4px); border-bottom-color: CanvasText }
 

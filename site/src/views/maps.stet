@@ -94,7 +94,7 @@ view AfterTheFall() {
   live after = if aiming.preview is some(fall) { tiles.at_rest(fall.after) } else { [] }
   live fallen = if aiming.preview is some(fall) { landing_spots(fall.before, fall.patch) } else { [] }
 
-  <figure class="after" class.blank={aiming.preview is none}>
+  <figure class="after">
     <figcaption>"After the fall " <small>"Framed cells fell"</small></figcaption>
     <div class="map" aria-hidden="true" style.grid-template-columns="repeat({play.columns}, 1fr)">
       for i, spot in @reading_order key i {
