@@ -34,7 +34,9 @@ pub fn resume_last_played() {
   turning.face_what_is_left()
 }
 
-pub fn open(level: Level) { show_kept_try(level, long_work.save_opening_then_blow(level)) }
+pub fn open(level: Level) {
+  show_kept_try(level, long_work.save_opening_then_blow(level))
+}
 
 // A bubble that has no kept try is shown fresh.
 fn show_kept_try(level: Level, take puzzle: Puzzle) {

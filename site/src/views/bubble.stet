@@ -54,7 +54,11 @@ fn lift(event: PointerEvent) {
 
 // A finger leaves each time that it's lifted, and so may a pen, so their previews have to stay.
 pub fn leave(event: PointerEvent) {
-  claim if event.touch or event.pen { aiming.aim_at never called } else { aiming.aim_at(none) called }
+  claim if event.touch or event.pen {
+    aiming.aim_at never called
+  } else {
+    aiming.aim_at(none) called
+  }
 
   if not event.touch and not event.pen { aiming.aim_at(none) }
 }

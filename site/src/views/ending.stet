@@ -24,7 +24,9 @@ view Cleared() {
     if play.level.next() is some(next) {
       <button class="primary" autofocus on.click={opening.open(next)}>"Next bubble"</button>
     } else if play.level is :free(code) {
-      <button class="primary" autofocus on.click={opening.open_new_code(code.kind)}>"Next bubble"</button>
+      <button class="primary" autofocus on.click={opening.open_new_code(code.kind)}>
+        "Next bubble"
+      </button>
     } else {
       <button class="primary" autofocus on.click={shelf.open()}>"Choose another"</button>
     }

@@ -92,7 +92,11 @@ view CellButton(spot: Spot) {
 
 view AfterTheFall() {
   live after = if aiming.preview is some(fall) { tiles.at_rest(fall.after) } else { [] }
-  live fallen = if aiming.preview is some(fall) { landing_spots(fall.before, fall.patch) } else { [] }
+  live fallen = if aiming.preview is some(fall) {
+    landing_spots(fall.before, fall.patch)
+  } else {
+    []
+  }
 
   <figure class="after">
     <figcaption>"After the fall " <small>"Framed cells fell"</small></figcaption>

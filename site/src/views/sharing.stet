@@ -25,6 +25,12 @@ pub view CopyLink() {
 pub view UncopiedLink(link: Str) {
   <DialogFrame title="Link to this bubble">
     <p>"This browser wouldn't copy it, so here it is to copy by hand."</p>
-    <textarea aria-label="Link" readonly autofocus value={link} on.mount={element.select()}></textarea>
+    <textarea
+      aria-label="Link"
+      readonly
+      autofocus
+      value={link}
+      on.mount={element.select()}
+    ></textarea>
   </DialogFrame>
 }

@@ -13,7 +13,9 @@ import ./labels { StarRow, Title, UnderWayMark }
 import ./my_list { MyList }
 
 // The day is read each time the shelf opens, since the page may have been left up overnight.
-pub fn open() { dialogs.open(:shelf(locale.local_date(Clock.now()) else return)) }
+pub fn open() {
+  dialogs.open(:shelf(locale.local_date(Clock.now()) else return))
+}
 
 pub fn choose(level: Level) {
   opening.go_to(level)
