@@ -3,6 +3,7 @@ import ./helpers {
   advice, canvas, clear_lesson, click_cell, counter, map_rows, open_bubble, open_game, open_page,
   paint_at, place_of, point_at_cell, touch_cell,
 }
+import ./rules/samples { win_at_par }
 
 with test_tabs
 
@@ -139,7 +140,7 @@ test "a double click makes one move, though another patch falls under the pointe
 
 test "a double click on Next bubble makes no move in that bubble, though the mouse shifts" {
   set_time_limit(120s)
-  tab = open_game("1", [(1, 1), (4, 1), (7, 1), (0, 0)])
+  tab = open_game("1", win_at_par)
   (button, bubble) = (tab.bounding_box("Next bubble"), tab.bounding_box(canvas))
   tab.click("Next bubble")
   wait(150ms)
@@ -225,9 +226,7 @@ test "no window that's 320 pixels wide or more has to be scrolled sideways" {
 test "a bubble whose front has been emptied turns to show what's left" {
   set_time_limit(120s)
   tab = open_page()
-  tab.click("Bubbles")
-  tab.click("Bubble 3, 0 stars")
-  wait(1s)
+  open_bubble(tab, 3)
   for (column, row) in [(4, 2), (4, 0)] { click_cell(tab, column, row) }
   wait(1s)
   expect paint_at(tab, 5.25, 2.5) == "gold" and paint_at(tab, 5.25, 1.5) == "sky"

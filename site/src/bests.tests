@@ -1,10 +1,11 @@
 import test_tabs { BrowserTab, css, wait }
-import ./helpers { click_and_wait, make_moves, open_bubble, open_game, open_page, waste_moves }
+import ./helpers {
+  click_and_wait, make_moves, open_bubble, open_game, open_page, warns_of_unsaved_changes,
+  waste_moves,
+}
+import ./rules/samples { win_at_par, win_over_par, win_under_par_on_21 }
 
 with test_tabs
-
-const in_four = [(1, 1), (4, 1), (7, 1), (0, 0)]
-const in_five = [(1, 2), (1, 1), (4, 1), (7, 1), (0, 0)]
 
 fn best(tab: BrowserTab) -> Text { tab.texts(css(".par .best")).join("") }
 
@@ -12,18 +13,18 @@ test "a best is the fewest moves of the unaided wins, and lasts through a reload
   set_time_limit(120s)
   tab = open_page()
   tab.click("Hint")
-  make_moves(tab, in_four)
+  make_moves(tab, win_at_par)
   expect tab.is_visible("Clear!") and best(tab) == ""
 
   click_and_wait(tab, "Play again")
-  make_moves(tab, in_five)
+  make_moves(tab, win_over_par)
   expect best(tab) == "Best 5"
   click_and_wait(tab, "Play again")
   expect tab.texts(css(".par")) == ["Par 4 · Best 5 · 40 cells left"]
-  make_moves(tab, in_four)
+  make_moves(tab, win_at_par)
   expect best(tab) == "Best 4"
   click_and_wait(tab, "Play again")
-  make_moves(tab, in_five)
+  make_moves(tab, win_over_par)
   tab.reload()
   expect best(tab) == "Best 4"
 
@@ -33,7 +34,7 @@ test "a best is the fewest moves of the unaided wins, and lasts through a reload
 
 test "a win under par is remembered, and a pop or a watched solution isn't" {
   set_time_limit(120s)
-  tab = open_game("21", [(2, 2), (5, 0), (8, 0), (0, 0), (8, 2), (0, 0), (0, 0), (1, 0), (6, 0)])
+  tab = open_game("21", win_under_par_on_21[..9])
   make_moves(tab, [(7, 0)])
   expect tab.texts(css(".par")) == ["Par 11 · Best 10 · 0 cells left"]
 
@@ -46,18 +47,18 @@ test "a win under par is remembered, and a pop or a watched solution isn't" {
 
 test "stars from before there were bests have none, until the bubble is won again" {
   set_time_limit(120s)
-  tab = open_game("1", in_four)
+  tab = open_game("1", win_at_par)
   tab.store(:local, "record", `{"stars":{"1":3}}`)
   tab.reload()
   expect tab.is_visible("Clear!") and best(tab) == ""
   click_and_wait(tab, "Play again")
-  make_moves(tab, in_five)
+  make_moves(tab, win_over_par)
   expect best(tab) == "Best 5"
 }
 
 test "a best that was refused goes in with the next save, unless another tab has done better" {
   set_time_limit(120s)
-  (here, elsewhere) = each((in_four[..], in_five[..]), (in_five[..], in_four[..]))
+  (here, elsewhere) = each((win_at_par, win_over_par), (win_over_par, win_at_par))
   (tab, other) = (open_page(), open_page())
   tab.set_storage_full(true)
   make_moves(tab, here)
@@ -67,14 +68,14 @@ test "a best that was refused goes in with the next save, unless another tab has
   expect best(tab) == "Best 4"
 
   tab.click("Mute")
-  expect best(other) == "Best 4" and not tab.has_text(css("body"), "couldn't be saved")
+  expect best(other) == "Best 4" and not warns_of_unsaved_changes(tab)
   tab.reload()
   expect best(tab) == "Best 4"
 }
 
 test "a tab that slept through another's bests doesn't wipe them out" {
   set_time_limit(120s)
-  tab = open_game("1", in_five[..4])
+  tab = open_game("1", win_over_par[..4])
   tab.store(:local, "bests", `{"moves":{"1":4,"3":3}}`, is_heard: false)
   make_moves(tab, [(0, 0)])
   tab.reload()

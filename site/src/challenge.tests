@@ -1,19 +1,17 @@
 // One move fewer, as the player meets it.
 import test_tabs { BrowserTab, css, open_blank_tab, open_tab, wait }
 import ./helpers {
-  click_and_wait, follow_link, heading, make_moves, map_rows, marked_bubbles, moves_and_cells,
-  open_bubble, open_code, open_game, open_page, waste_moves,
+  click_and_wait, follow_link, heading, leave_and_come_back, make_moves, map_rows, marked_bubbles,
+  moves_and_cells, open_bubble, open_code, open_game, open_page, waste_moves,
 }
+import ./rules/samples { win_at_par, win_over_par, win_under_par_on_21 }
 
 with test_tabs
 
-const in_four = [(1, 1), (4, 1), (7, 1), (0, 0)]
-const in_five = [(1, 2), (1, 1), (4, 1), (7, 1), (0, 0)]
-
 // This wins bubble 1 with its last move, and takes the challenge of doing it in four.
 fn open_first_challenge() -> BrowserTab {
-  tab = open_game("1", in_five[..4])
-  make_moves(tab, in_five[4..])
+  tab = open_game("1", win_over_par[..4])
+  make_moves(tab, win_over_par[4..])
   click_and_wait(tab, "One move fewer")
   tab
 }
@@ -26,7 +24,7 @@ test "a challenge is the same board with one move fewer, and lasts through a rel
   set_time_limit(120s)
   tab = open_page()
   start = map_rows(tab, "now")
-  make_moves(tab, in_five)
+  make_moves(tab, win_over_par)
   expect result_buttons(tab) == ["Next bubble", "Play again", "One move fewer"]
   click_and_wait(tab, "One move fewer")
   for _ in 0..2 {
@@ -89,10 +87,7 @@ test "an unfinished challenge is its bubble's kept try, and its restart can be u
   open_bubble(tab, 1)
   expect heading(tab) == "Bubble 1 Challenge" and moves_and_cells(tab) == (3, 38)
   click_and_wait(tab, "Restart")
-  if each(false, true) {
-    for number in [2, 1] { open_bubble(tab, number) }
-  }
-
+  if each(false, true) { leave_and_come_back(tab) }
   expect heading(tab) == "Bubble 1 Challenge" and moves_and_cells(tab) == (4, 40)
   tab.click("Undo")
   expect moves_and_cells(tab) == (3, 38)
@@ -115,7 +110,7 @@ test "a challenge with no move is kept only if it has had a hint" {
 test "a link leaves a challenge that hasn't begun for the ordinary bubble" {
   set_time_limit(120s)
   tab = open_page()
-  make_moves(tab, in_five)
+  make_moves(tab, win_over_par)
   click_and_wait(tab, "One move fewer")
   follow_link(tab, "1")
   expect heading(tab) == "Bubble 1" and moves_and_cells(tab) == (5, 40) and tab.is_visible("Best 5")
@@ -124,7 +119,7 @@ test "a link leaves a challenge that hasn't begun for the ordinary bubble" {
 test "a link opens a restarted challenge as a challenge, whose restart can still be undone" {
   set_time_limit(120s)
   tab = open_page()
-  make_moves(tab, in_five)
+  make_moves(tab, win_over_par)
   click_and_wait(tab, "One move fewer")
   make_moves(tab, [(1, 1)])
   click_and_wait(tab, "Restart")
@@ -168,8 +163,12 @@ test "a hinted win of a free bubble leads to an unaided challenge, whose link is
 
 test "a win at par or under it offers no challenge, though it had moves to spare" {
   set_time_limit(120s)
-  under_par = [(2, 2), (5, 0), (8, 0), (0, 0), (8, 2), (0, 0), (0, 0), (1, 0), (6, 0), (7, 0)]
-  tab = if each(true, false) { open_game("1", in_four) } else { open_game("21", under_par) }
+  tab = if each(true, false) {
+    open_game("1", win_at_par)
+  } else {
+    open_game("21", win_under_par_on_21)
+  }
+
   expect result_buttons(tab) == ["Next bubble", "Play again"]
 }
 
@@ -178,7 +177,7 @@ test "a challenge won at par is the last, and earns what an ordinary win would" 
   (has_hint, total, best) = each((false, 3, "Best 4"), (true, 2, "Best 5"))
   tab = open_first_challenge()
   if has_hint { tab.click("Hint") }
-  make_moves(tab, in_four)
+  make_moves(tab, win_at_par)
   expect result_buttons(tab) == ["Next bubble", "Play again"] and tab.is_visible(best)
   tab.click("Bubbles")
   expect tab.is_visible("{total} of 72 stars")
@@ -206,7 +205,7 @@ test "the result's three buttons are whole on a phone, and nothing overlaps them
   tab.resize(360, 740)
   tab.visit("/")
   wait(1s)
-  make_moves(tab, in_five)
+  make_moves(tab, win_over_par)
   for (width, height) in [(360, 740), (320, 568), (844, 390)] {
     tab.resize(width, height)
     wait(1s)
@@ -261,7 +260,7 @@ test "where one tab has a challenge and another the ordinary bubble, the later s
 
 test "a challenge that couldn't be saved goes in with the next save that works" {
   set_time_limit(120s)
-  tab = open_game("1", in_five)
+  tab = open_game("1", win_over_par)
   tab.set_storage_full(true)
   click_and_wait(tab, "One move fewer")
   make_moves(tab, [(1, 1)])

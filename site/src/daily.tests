@@ -1,15 +1,16 @@
 import clock { FakeClock }
-import test_tabs { BrowserTab, css, wait }
-import ./helpers { click_and_wait, counter, heading, listed, make_moves, open_game, open_page }
+import test_tabs { BrowserTab, css }
+import ./helpers {
+  counter, heading, listed, look_away, make_moves, open_daily, open_game, open_page,
+}
+import ./rules/samples { win_on_1_march }
 
 with test_tabs
 
 const noon_on_7_january = 1_799_323_200_000
 
-fn come_back_after(tab: BrowserTab, days: Int) {
-  tab.hide()
-  wait(24h * days)
-  tab.show()
+fn reload_after(tab: BrowserTab, days: Int) {
+  look_away(tab, 24h * days)
   tab.reload()
 }
 
@@ -17,12 +18,11 @@ test "yesterday's bubble doesn't pass for today's"
     with Clock = FakeClock { ms: noon_on_7_january } {
   set_time_limit(120s)
   tab = open_page()
-  tab.click("Bubbles")
-  click_and_wait(tab, css(".daily"))
+  open_daily(tab)
   make_moves(tab, [(0, 0)])
   tab.click("Bubbles")
   expect tab.name_of(css(".daily")) == "Daily bubble Jan 7, 2027 in progress 0 of 3 stars"
-  come_back_after(tab, 1)
+  reload_after(tab, 1)
   expect tab.is_enabled("Undo")
   expect heading(tab) == "Daily bubble Jan 7, 2027"
 
@@ -45,7 +45,7 @@ test "a daily bubble is headed as the shelf offered it, in any language and on a
     offered = tab.texts(css(".daily > span:has(small)")).join("")
     tab.click(css(".daily"))
     expect heading(tab) == offered
-    come_back_after(tab, days)
+    reload_after(tab, days)
     expect heading(tab) == offered
     headings.add(offered)
   }
@@ -57,12 +57,9 @@ test "a daily bubble is headed as the shelf offered it, in any language and on a
 test "a daily bubble that's finished the next day counts for its own day" {
   set_time_limit(120s)
   tab = open_page()
-  tab.click("Bubbles")
-  click_and_wait(tab, css(".daily"))
-  make_moves(tab, [(7, 2), (4, 0), (7, 3), (4, 0), (9, 2), (4, 0), (0, 0), (1, 2), (5, 0)])
-  tab.hide()
-  wait(24h)
-  tab.show()
+  open_daily(tab)
+  make_moves(tab, win_on_1_march[..9])
+  look_away(tab, 24h)
   make_moves(tab, [(0, 0)])
   expect tab.is_visible("Clear!") and tab.is_visible("Best 10")
   expect heading(tab) == "Daily bubble Mar 1, 2027"

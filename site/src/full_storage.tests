@@ -1,9 +1,10 @@
 // What becomes of a save that the browser refused.
 import test_tabs { css }
 import ./helpers {
-  cell, click_and_wait, counter, make_moves, marked_bubbles, moves_and_cells, open_bubble,
-  open_game, open_page, waste_moves,
+  cell, click_and_wait, counter, follow_link, make_moves, marked_bubbles, moves_and_cells,
+  open_bubble, open_game, open_page, warns_of_unsaved_changes, waste_moves,
 }
+import ./rules/samples { win_at_par }
 
 with test_tabs
 
@@ -11,7 +12,7 @@ test "stars that were won while storage was full go in with the next move" {
   set_time_limit(120s)
   tab = open_page()
   tab.set_storage_full(true)
-  make_moves(tab, [(1, 1), (4, 1), (7, 1), (0, 0)])
+  make_moves(tab, win_at_par)
   tab.set_storage_full(false)
   click_and_wait(tab, "Next bubble")
   make_moves(tab, [(1, 1)])
@@ -27,7 +28,7 @@ test "whichever save works next has the stars that were refused, and keeps anoth
   next_save =
     each(cell(4, 1), "Undo", "Hint", "Restart", "Mute", css(".level:last-child"), css(".daily"))
   (won_elsewhere, total) = each((none, 1), (some(3), 4), (some(1), 3))
-  tab = open_game("1", [(1, 1), (4, 1), (7, 1)])
+  tab = open_game("1", win_at_par[..3])
   other = open_page()
   tab.set_storage_full(true)
   tab.click("Hint")
@@ -60,11 +61,11 @@ test "tries that were refused can be opened meanwhile, and go in with the next s
   open_bubble(tab, 2)
   make_moves(tab, [(1, 1)])
   open_bubble(tab, 1)
-  expect moves_and_cells(tab) == (3, 36) and tab.has_text(css("body"), "couldn't be saved")
+  expect moves_and_cells(tab) == (3, 36) and warns_of_unsaved_changes(tab)
 
   tab.set_storage_full(false)
   tab.click(each("Hint", "Mute"))
-  expect not tab.has_text(css("body"), "couldn't be saved")
+  expect not warns_of_unsaved_changes(tab)
   tab.reload()
   expect tab.is_visible("Bubble 1") and moves_and_cells(tab) == (3, 36)
   open_bubble(tab, 2)
@@ -124,7 +125,7 @@ test "a refused pop that goes in late is final, though another tab has opened th
   tab.set_storage_full(true)
   make_moves(tab, [(4, 1)])
   tab.set_storage_full(false)
-  open_page().visit("/?bubble=1")
+  follow_link(open_page(), "1")
   tab.click("Mute")
   tab.reload()
   expect tab.is_visible("Pop!")
@@ -147,10 +148,10 @@ test "a notice that's dismissed stays dismissed, and the refused moves still go 
   make_moves(tab, [(1, 2)])
   tab.set_storage_full(true)
   make_moves(tab, [(4, 2)])
-  expect tab.has_text(css("body"), "couldn't be saved")
+  expect warns_of_unsaved_changes(tab)
   tab.click("Dismiss")
   make_moves(tab, [(7, 2)])
-  expect not tab.has_text(css("body"), "couldn't be saved")
+  expect not warns_of_unsaved_changes(tab)
 
   tab.set_storage_full(false)
   tab.click("Mute")

@@ -1,6 +1,7 @@
 // Steps that the page tests share.
 import test_tabs { BrowserTab, css, open_blank_tab, wait }
 import ./picture/globe { Globe, reach }
+import ./rules/samples { pop }
 
 pub const canvas = css("canvas")
 
@@ -88,13 +89,6 @@ pub fn map_rows(tab: BrowserTab, map: Str) -> List<Text> {
   letters.chunks(10).map(row => row.join(""))
 }
 
-// Five of these moves pop the first lesson.
-pub fn waste_moves(tab: BrowserTab, count: Size) {
-  for (column, row) in [(1, 2), (4, 2), (7, 2), (1, 1), (4, 1)][..count] {
-    click_on_map(tab, column, row)
-  }
-}
-
 // Opens a game part of the way through, which is quicker than playing it.
 pub fn open_game(level: Str, taps: [(Int, Int)]) -> BrowserTab {
   tab = open_page()
@@ -108,6 +102,9 @@ pub fn make_moves(tab: BrowserTab, taps: [(Int, Int)]) {
   for (column, row) in taps { click_on_map(tab, column, row) }
 }
 
+// Five of these moves pop the first lesson.
+pub fn waste_moves(tab: BrowserTab, count: Size) { make_moves(tab, pop[..count]) }
+
 // The board ignores clicks for a moment after this button has uncovered it.
 pub fn click_and_wait(tab: BrowserTab, button: Str) {
   tab.click(button)
@@ -119,6 +116,16 @@ pub fn open_bubble(tab: BrowserTab, number: Int) {
   click_and_wait(tab, css(".level:nth-child({number})"))
 }
 
+// Opens bubble 1 from another bubble, so that it has whatever try is kept.
+pub fn leave_and_come_back(tab: BrowserTab) {
+  for number in [2, 1] { open_bubble(tab, number) }
+}
+
+pub fn open_daily(tab: BrowserTab) {
+  tab.click("Bubbles")
+  click_and_wait(tab, css(".daily"))
+}
+
 pub fn follow_link(tab: BrowserTab, name: Str) {
   tab.visit("/?bubble={name}")
   wait(1s)
@@ -128,6 +135,17 @@ pub fn open_code(tab: BrowserTab, typed: Str) {
   tab.click("Bubbles")
   tab.type("Code", typed)
   click_and_wait(tab, "Open")
+}
+
+// A hidden tab draws no frames, so even a long time passes quickly.
+pub fn look_away(tab: BrowserTab, time: Duration) {
+  tab.hide()
+  wait(time)
+  tab.show()
+}
+
+pub fn warns_of_unsaved_changes(tab: BrowserTab) -> Bool {
+  tab.has_text(css("body"), "couldn't be saved")
 }
 
 // Lists the numbered bubbles that the shelf marks, and sees that a screen reader is told the same.

@@ -1,8 +1,9 @@
 import test_tabs { BrowserTab, css, wait }
 import ./helpers {
-  canvas, cell, clear_lesson, click_on_map, counter, open_game, open_page, moves_and_cells,
-  place_of, waste_moves,
+  canvas, cell, clear_lesson, click_and_wait, click_on_map, counter, moves_and_cells, open_game,
+  open_page, place_of, waste_moves,
 }
+import ./rules/samples { pop }
 
 with test_tabs
 
@@ -112,7 +113,7 @@ test "H and then Enter clears the ringed patch, wherever the pointer and the foc
 
 test "Enter clears the patch that's ringed once a hint's moves have been undone" {
   set_time_limit(120s)
-  tab = open_game("1", [(1, 2), (4, 2), (7, 2)])
+  tab = open_game("1", pop[..3])
   for key in ["h", "enter"] { tab.press(key) }
   expect counter(tab) == "2 moves left"
   for key in ["u", "u", "enter"] { tab.press(key) }
@@ -123,7 +124,7 @@ test "Enter clears the patch that's ringed once a hint's moves have been undone"
 
 test "no click, hint or undo gets into the solution that's being played" {
   set_time_limit(120s)
-  tab = open_game("1", [(1, 2), (4, 2), (7, 2), (1, 1), (4, 1)])
+  tab = open_game("1", pop)
   tab.click("Watch a solution")
   wait(2s)
   for key in ["u", "h"] { tab.press(key) }
@@ -139,8 +140,7 @@ test "Restart begins an unaided try, though the hinted one has had no move" {
   expect tab.is_disabled("Restart")
   tab.click("Hint")
   expect tab.is_enabled("Restart")
-  tab.click("Restart")
-  wait(1s)
+  click_and_wait(tab, "Restart")
   clear_lesson(tab)
   expect tab.name_of(css(".ending .stars")) == "3 of 3 stars"
 }

@@ -2,6 +2,7 @@ import test_tabs { css, wait }
 import ./helpers {
   make_moves, marked_bubbles, moves_and_cells, open_bubble, open_game, open_page, waste_moves,
 }
+import ./rules/samples { pop, win_at_par }
 
 with test_tabs
 
@@ -78,7 +79,7 @@ test "a tab that slept through another's save neither wipes it out nor opens a s
 
 test "a solution that goes on playing in one tab doesn't wipe out another's try" {
   set_time_limit(120s)
-  watcher = open_game("1", [(1, 2), (4, 2), (7, 2), (1, 1), (4, 1)])
+  watcher = open_game("1", pop)
   watcher.click("Watch a solution")
   player = open_page()
   make_moves(player, [(1, 1)])
@@ -123,7 +124,7 @@ test "a try that was won, popped or showing the solution starts afresh" {
   set_time_limit(120s)
   (wins, watches) = each((true, false), (false, false), (false, true))
   tab = open_page()
-  if wins { make_moves(tab, [(1, 1), (4, 1), (7, 1), (0, 0)]) } else { waste_moves(tab, 5) }
+  if wins { make_moves(tab, win_at_par) } else { waste_moves(tab, 5) }
   if watches {
     tab.click("Watch a solution")
     wait(2s)

@@ -1,6 +1,7 @@
 import test_tabs { BrowserTab, css, wait }
 import ./helpers {
-  cell, clear_lesson, click_on_map, counter, map_rows, open_game, open_page, paint_at,
+  cell, clear_lesson, click_and_wait, click_on_map, counter, map_rows, open_bubble, open_game,
+  open_page, paint_at,
 }
 import ./picture/tints { Tint }
 
@@ -39,8 +40,7 @@ test "a patch at one end of the map takes in its cells at the other" {
   tab = open_page()
   for _ in 0..2 {
     clear_lesson(tab)
-    tab.click("Next bubble")
-    wait(1s)
+    click_and_wait(tab, "Next bubble")
   }
 
   tab.hover(cell(9, 0))
@@ -102,7 +102,6 @@ test "the keyboard's place is brought onto a smaller bubble" {
   tab = open_game("24", [])
   for key in ["left", "left", "left", "left", "left", "up", "up", "up"] { tab.press(key) }
   expect tab.is_focused(cell(11, 4))
-  tab.click("Bubbles")
-  tab.click("Bubble 4, 0 stars")
+  open_bubble(tab, 4)
   expect tab.attribute(cell(7, 2), "tabindex") == "0"
 }

@@ -1,5 +1,6 @@
 import test_tabs { wait }
 import ./helpers { click_and_wait, make_moves, open_game, open_page, waste_moves }
+import ./rules/samples { win_at_par }
 import ./state/sound { Speaker }
 
 type Ear {}
@@ -25,7 +26,7 @@ test "a muted page starts no note until it's unmuted" {
 
 test "a muted page is silent through a win, a pop and a solution" {
   set_time_limit(120s)
-  tab = open_game("1", [(1, 1), (4, 1), (7, 1)])
+  tab = open_game("1", win_at_par[..3])
   tab.click("Mute")
   make_moves(tab, [(0, 0)])
   click_and_wait(tab, "Play again")

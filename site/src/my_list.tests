@@ -1,6 +1,7 @@
-import test_tabs { css, role, wait }
+import test_tabs { css, role }
 import ./helpers {
-  click_and_wait, heading, listed, make_moves, moves_and_cells, my_list, open_code, open_page, par,
+  click_and_wait, heading, listed, look_away, make_moves, moves_and_cells, my_list, open_code,
+  open_page, par,
 }
 
 with test_tabs
@@ -53,9 +54,7 @@ test "earlier days follow the free bubbles, newest first, and today joins them t
     "Daily bubble Dec 31, 2017 3 of 3 stars",
   ]
 
-  tab.hide()
-  wait(24h)
-  tab.show()
+  look_away(tab, 24h)
   tab.click("Bubbles")
   expect listed(tab)[1] == "Daily bubble Mar 1, 2027 1 of 3 stars"
     and tab.is_visible("3 of 72 stars")

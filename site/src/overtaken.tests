@@ -1,52 +1,46 @@
 // What a tab does once another has played on at its bubble.
 import test_tabs { BrowserTab, css, wait }
 import ./helpers {
-  click_and_wait, heading, make_moves, moves_and_cells, open_bubble, open_game, open_page,
+  click_and_wait, follow_link, heading, leave_and_come_back, make_moves, moves_and_cells,
+  open_bubble, open_game, open_page,
 }
+import ./rules/samples { Taps, pop, win_over_par }
 
 with test_tabs
 
-const winning: List<(Int, Int)> = [(1, 2), (1, 1), (4, 1), (7, 1), (0, 0)]
-const popping: List<(Int, Int)> = [(1, 2), (4, 2), (7, 2), (1, 1), (4, 1)]
-
 fn play_elsewhere(taps: [(Int, Int)]) {
   other = open_page()
-  other.visit("/?bubble=1")
-  wait(1s)
+  follow_link(other, "1")
   make_moves(other, taps)
   other.close()
 }
 
-fn come_back(tab: BrowserTab) {
-  for number in [2, 1] { open_bubble(tab, number) }
-}
-
 test "starting afresh leaves the try that another tab has kept since" {
   set_time_limit(120s)
-  ways: List<(List<(Int, Int)>, Text, Int)> = [
-    (winning, "Play again", 5),
-    (winning, "Restart", 5),
-    (winning, "One move fewer", 4),
-    (popping, "Try again", 5),
-    (popping, "Watch a solution", 5),
+  ways: List<(Taps, Text, Int)> = [
+    (win_over_par, "Play again", 5),
+    (win_over_par, "Restart", 5),
+    (win_over_par, "One move fewer", 4),
+    (pop, "Try again", 5),
+    (pop, "Watch a solution", 5),
   ]
   (taps, button, moves) = ways[each(0..ways.size)]
   tab = open_game("1", taps)
   play_elsewhere([(1, 1), (4, 1)])
   tab.click(button)
   expect moves_and_cells(tab) == (moves, 40) and tab.is_disabled("Undo")
-  come_back(tab)
+  leave_and_come_back(tab)
   expect moves_and_cells(tab) == (3, 36)
 }
 
 test "a move after starting afresh is the later save, and so is a hint" {
   set_time_limit(120s)
-  tab = open_game("1", winning)
+  tab = open_game("1", win_over_par)
   play_elsewhere([(1, 1), (4, 1)])
   click_and_wait(tab, "Play again")
   moves = each(true, false)
   if moves { make_moves(tab, [(1, 2)]) } else { tab.click("Hint") }
-  come_back(tab)
+  leave_and_come_back(tab)
   expect moves_and_cells(tab) == if moves { (4, 36) } else { (5, 40) }
 }
 
@@ -58,7 +52,7 @@ test "restarting an unfinished try leaves another tab's, until the restart is un
   expect moves_and_cells(tab) == (5, 40) and tab.is_enabled("Undo")
   undoes = each(false, true)
   if undoes { tab.click("Undo") }
-  come_back(tab)
+  leave_and_come_back(tab)
   expect moves_and_cells(tab) == if undoes { (4, 38) } else { (3, 36) }
 }
 
@@ -79,17 +73,17 @@ test "a reload ends the offer to undo an overtaken restart, and the shelf has th
 
 test "restarting a try that another tab has popped doesn't save it to be undone" {
   set_time_limit(120s)
-  tab = open_game("1", popping[..4])
-  play_elsewhere(popping[4..])
+  tab = open_game("1", pop[..4])
+  play_elsewhere(pop[4..])
   click_and_wait(tab, "Restart")
-  if each(true, false) { tab.reload() } else { come_back(tab) }
+  if each(true, false) { tab.reload() } else { leave_and_come_back(tab) }
   expect moves_and_cells(tab) == (5, 40) and tab.is_disabled("Undo")
 }
 
 test "another tab's try lasts through a whole solution, and through a challenge's reload" {
   set_time_limit(120s)
   watches = each(true, false)
-  tab = open_game("1", if watches { popping } else { winning })
+  tab = open_game("1", if watches { pop } else { win_over_par })
   play_elsewhere([(1, 1), (4, 1)])
   if watches {
     tab.click("Watch a solution")
@@ -101,7 +95,7 @@ test "another tab's try lasts through a whole solution, and through a challenge'
     expect heading(tab) == "Bubble 1 Challenge" and moves_and_cells(tab) == (4, 40)
   }
 
-  come_back(tab)
+  leave_and_come_back(tab)
   expect moves_and_cells(tab) == (3, 36)
 }
 
@@ -114,15 +108,15 @@ test "starting afresh leaves a try that was kept while this tab slept, or while 
   tab.set_storage_full(each(false, true))
   click_and_wait(tab, "Restart")
   tab.set_storage_full(false)
-  come_back(tab)
+  leave_and_come_back(tab)
   expect moves_and_cells(tab) == (4, 38)
 }
 
 test "choosing the bubble on the screen doesn't take back another tab's pop" {
   set_time_limit(120s)
   tab = open_page()
-  make_moves(tab, popping[..4])
-  play_elsewhere(popping[4..])
+  make_moves(tab, pop[..4])
+  play_elsewhere(pop[4..])
   expect moves_and_cells(tab).0 == 1
   open_bubble(tab, 1)
   expect moves_and_cells(tab) == (5, 40) and tab.is_disabled("Undo")
@@ -133,8 +127,7 @@ test "choosing the bubble on the screen goes back to its game and hint, and coun
   tab = open_page()
   make_moves(tab, [(1, 1)])
   tab.click("Hint")
-  open_page().visit("/?bubble=2")
-  wait(1s)
+  follow_link(open_page(), "2")
   open_bubble(tab, 1)
   expect tab.count(css(".cell.hinted")) == 1
   tab.reload()
@@ -161,7 +154,7 @@ fn do(tab: BrowserTab, deed: Deed) {
     :hint => tab.press("h")
     :undo => tab.press("u")
     :restart => tab.press("r")
-    :finish => for spot in winning[1..] {
+    :finish => for spot in win_over_par[1..] {
       if not tab.is_visible(css(".ending")) { make_moves(tab, [spot]) }
     }
   }
@@ -176,11 +169,11 @@ fn game_on(tab: BrowserTab) -> (Text, (Int, Int), Bool, Bool) {
 test "whatever two tabs did, the shelf gives both the same game, and a reload then opens it" {
   set_time_limit(120s)
   (mine, theirs) = (each(Deed.hint, Deed.undo, Deed.restart), Deed.all[each(0..Deed.all.size)])
-  tab = open_game("1", winning[..1])
+  tab = open_game("1", win_over_par[..1])
   do(tab, mine)
   other = open_page()
   do(other, theirs)
-  come_back(other)
+  leave_and_come_back(other)
   from_another_bubble = game_on(other)
   open_bubble(other, 2)
 
@@ -193,10 +186,10 @@ test "whatever two tabs did, the shelf gives both the same game, and a reload th
 test "a challenge that hasn't begun lasts through the shelf unless another tab played that bubble" {
   set_time_limit(120s)
   (before, after, moves) = each((0, 0, 4), (0, 5, 5), (4, 5, 5))
-  tab = open_game("1", winning)
-  play_elsewhere(popping[..before])
+  tab = open_game("1", win_over_par)
+  play_elsewhere(pop[..before])
   click_and_wait(tab, "One move fewer")
-  play_elsewhere(popping[before..after])
+  play_elsewhere(pop[before..after])
   open_bubble(tab, 1)
   tab.reload()
   expect moves_and_cells(tab) == (moves, 40)

@@ -1,7 +1,7 @@
 import test_tabs { BrowserTab, css, wait }
 import ./helpers {
-  canvas, clear_lesson, click_cell, counter, open_page, paint_at, place_of, point_at_cell,
-  touch_cell,
+  canvas, clear_lesson, click_and_wait, click_cell, counter, open_bubble, open_page, paint_at,
+  place_of, point_at_cell, touch_cell,
 }
 
 with test_tabs
@@ -28,8 +28,7 @@ test "a fall of two rows is previewed as two steps" {
   set_time_limit(120s)
   tab = open_page()
   clear_lesson(tab)
-  tab.click("Next bubble")
-  wait(1s)
+  click_and_wait(tab, "Next bubble")
   touch_cell(tab, 4, 1)
   expect paint_at(tab, 5.0, 3.5) == "rose" and paint_at(tab, 4.75, 3.5) == "gold"
 }
@@ -50,8 +49,7 @@ test "the bead for a fall of two rows has another number than the bead for one" 
   set_time_limit(120s)
   tab = open_page()
   tab.set_reduced_motion(true)
-  tab.click("Bubbles")
-  tab.click("Bubble 2, 0 stars")
+  open_bubble(tab, 2)
   tab.resize(1200, 900)
   point_at_cell(tab, 4, 0)
   one = ink_on_bead(tab)

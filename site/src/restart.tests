@@ -1,5 +1,6 @@
 import test_tabs { css, wait }
 import ./helpers { click_and_wait, make_moves, moves_and_cells, open_game, open_page, waste_moves }
+import ./rules/samples { win_at_par }
 
 with test_tabs
 
@@ -47,7 +48,7 @@ test "a try that comes back can have its own moves undone" {
 
 test "neither a win nor a solution that was being shown comes back" {
   set_time_limit(120s)
-  tab = open_game("1", [(1, 1), (4, 1), (7, 1), (0, 0)])
+  tab = open_game("1", win_at_par)
   click_and_wait(tab, "Play again")
   expect tab.is_disabled("Undo")
   waste_moves(tab, 5)

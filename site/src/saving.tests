@@ -1,7 +1,9 @@
-import test_tabs { css, open_tab, role, wait }
+import test_tabs { css, wait }
 import ./helpers {
-  cell, clear_lesson, click_on_map, counter, map_rows, open_game, open_page, waste_moves,
+  cell, clear_lesson, click_and_wait, click_on_map, counter, look_away, make_moves, map_rows,
+  open_bubble, open_daily, open_game, open_page, warns_of_unsaved_changes, waste_moves,
 }
+import ./rules/samples { pop, win_at_par, win_on_1_march, win_over_par, win_under_par_on_21 }
 
 with test_tabs
 
@@ -10,9 +12,8 @@ test "three stars are kept through a worse try and a reload" {
   tab = open_page()
   clear_lesson(tab)
   expect tab.name_of(css(".ending .stars")) == "3 of 3 stars"
-  tab.click("Play again")
-  wait(1s)
-  for (column, row) in [(1, 2), (1, 1), (4, 1), (7, 1), (0, 0)] { click_on_map(tab, column, row) }
+  click_and_wait(tab, "Play again")
+  make_moves(tab, win_over_par)
   expect tab.name_of(css(".ending .stars")) == "2 of 3 stars"
   expect tab.count(css(".ending .earned")) == 2
   expect tab.is_visible("Do it in 4 for the third star.")
@@ -65,8 +66,7 @@ test "any bubble can be chosen, and choosing the current one keeps its moves" {
 
 test "the daily bubble is the same after a reload" {
   tab = open_page()
-  tab.click("Bubbles")
-  tab.click(css(".daily"))
+  open_daily(tab)
   first = map_rows(tab, "now")
   tab.reload()
   expect tab.is_visible("Daily bubble") and first.size == 5 and map_rows(tab, "now") == first
@@ -110,16 +110,15 @@ test "a bubble can still be won when the browser's storage is full" {
   tab.set_storage_full(true)
   clear_lesson(tab)
   expect tab.name_of(css(".ending .stars")) == "3 of 3 stars"
-  expect tab.has_text(css("body"), "couldn't be saved")
+  expect warns_of_unsaved_changes(tab)
 }
 
 test "two tabs play their own games, and pool their stars" {
   set_time_limit(120s)
   tab = open_page()
   other = open_page()
-  other.click("Bubbles")
-  other.click("Bubble 2, 0 stars")
-  for (column, row) in [(1, 1), (4, 1), (7, 1), (0, 0)] {
+  open_bubble(other, 2)
+  for (column, row) in win_at_par {
     click_on_map(tab, column, row)
     click_on_map(other, column, row)
   }
@@ -132,9 +131,7 @@ test "a hint on one bubble costs no stars on the next" {
   set_time_limit(120s)
   tab = open_page()
   tab.click("Hint")
-  tab.click("Bubbles")
-  tab.click("Bubble 2, 0 stars")
-  wait(1s)
+  open_bubble(tab, 2)
   clear_lesson(tab)
   expect tab.name_of(css(".ending .stars")) == "3 of 3 stars"
 }
@@ -143,8 +140,7 @@ test "the game that was played last is the one that's resumed" {
   set_time_limit(120s)
   tab = open_page()
   other = open_page()
-  other.click("Bubbles")
-  other.click("Bubble 2, 0 stars")
+  open_bubble(other, 2)
   expect tab.is_visible("Bubble 1")
   click_on_map(tab, 1, 1)
   other.reload()
@@ -153,7 +149,7 @@ test "the game that was played last is the one that's resumed" {
 
 test "the last move is warned of, and its pop is final, through an undo and a reload" {
   set_time_limit(120s)
-  tab = open_game("1", [(1, 2), (4, 2), (7, 2), (1, 1)])
+  tab = open_game("1", pop[..4])
   tab.hover(cell(4, 1))
   expect tab.has_text(css(".forecast"), "Then the bubble pops!")
   click_on_map(tab, 4, 1)
@@ -172,16 +168,15 @@ test "an undo doesn't wipe out a hint, but a restart does" {
   (way_back, stars) = each(("Undo", 1), ("Restart", 3))
   tab = open_game("1", [(1, 1)])
   tab.click("Hint")
-  tab.click(way_back)
-  wait(1s)
-  for (column, row) in [(1, 1), (4, 1), (7, 1), (0, 0)] { click_on_map(tab, column, row) }
+  click_and_wait(tab, way_back)
+  make_moves(tab, win_at_par)
   tab.click("Bubbles")
   expect tab.is_visible("{stars} of 72 stars")
 }
 
 test "beating par earns three stars, and says so" {
   set_time_limit(120s)
-  tab = open_game("21", [(2, 2), (5, 0), (8, 0), (0, 0), (8, 2), (0, 0), (0, 0), (1, 0), (6, 0)])
+  tab = open_game("21", win_under_par_on_21[..9])
   click_on_map(tab, 7, 0)
   expect tab.is_visible("You emptied it in 10 moves.") and tab.is_visible("That beats par!")
   tab.click("Bubbles")
@@ -190,16 +185,13 @@ test "beating par earns three stars, and says so" {
 
 test "a daily bubble's stars belong to its day" {
   set_time_limit(120s)
-  taps = [(7, 2), (4, 0), (7, 3), (4, 0), (9, 2), (4, 0), (0, 0), (1, 2), (5, 0)]
-  tab = open_game("2027-03-01", taps)
+  tab = open_game("2027-03-01", win_on_1_march[..9])
   click_on_map(tab, 0, 0)
   tab.click("Choose another")
   expect tab.name_of(css(".daily .stars")) == "3 of 3 stars" and tab.is_visible("0 of 72 stars")
 
   tab.click("Close")
-  tab.hide()
-  wait(24h)
-  tab.show()
+  look_away(tab, 24h)
   tab.click("Bubbles")
   expect tab.name_of(css(".daily .stars")) == "0 of 3 stars"
 }

@@ -1,7 +1,9 @@
 // The rules' tests run as native code. These see that the page's JavaScript makes the same bubbles
 // as rules/golden/offered.txt.
-import test_tabs { css, wait }
-import ./helpers { counter, map_rows, moves_and_cells, open_code, open_page, par }
+import test_tabs { css }
+import ./helpers {
+  counter, look_away, map_rows, moves_and_cells, open_bubble, open_code, open_daily, open_page, par,
+}
 import ./picture/tints
 import ./rules/codes { BubbleSize, Code }
 import ./rules/free { every_kind, puzzle_for }
@@ -10,8 +12,7 @@ with test_tabs
 
 test "a numbered bubble is the same in the browser" {
   tab = open_page()
-  tab.click("Bubbles")
-  tab.click("Bubble 21, 0 stars")
+  open_bubble(tab, 21)
   expect map_rows(tab, "now")
     == ["mrrrmmsgmm", "mvrvsssgrs", "vgmmmsgrvs", "vgggmmrvrg", "mvgvvrrsgs"]
   expect tab.texts(css(".par")) == ["Par 11 · 50 cells left"] and counter(tab) == "14 moves left"
@@ -38,17 +39,13 @@ test "the daily bubble changes at the player's own midnight" {
 
   // A test starts at 09:00 UTC on March 1, when it's 23:00 on February 28 here.
   tab = open_page(time_zone: "Pacific/Honolulu")
-  tab.click("Bubbles")
-  tab.click(css(".daily"))
+  open_daily(tab)
   february = map_rows(tab, "now")
   expect february == ["gsgrrsgrsr", "ssmrsssgrg", "ggmgrrrmmg", "sssmrgggss", "mmmmggggrg"]
 
-  tab.hide()
-  wait(1h)
-  tab.show()
+  look_away(tab, 1h)
   expect map_rows(tab, "now") == february
-  tab.click("Bubbles")
-  tab.click(css(".daily"))
+  open_daily(tab)
   expect map_rows(tab, "now")
     == ["ssrsgsmssg", "rsmsgrrrmm", "mgmgsrgmsr", "rgrgssmrss", "rrrrggmmms"]
 }

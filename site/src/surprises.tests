@@ -1,6 +1,7 @@
 // No claim reaches the handlers, so these watch the screen for a move that wasn't meant.
 import test_tabs { BrowserTab, css, wait }
 import ./helpers { canvas, cell, counter, map_rows, open_game, open_page, place_of, point_at_cell }
+import ./rules/samples { Taps, pop, win_at_par, win_over_par }
 
 with test_tabs
 
@@ -74,14 +75,11 @@ test "a press that costs a move leaves the board that was previewed before it" (
 // under each depends on the window, so this tries both the bubble and the map.
 test "whatever uncovers the board, a click just after it makes no move, and a later one does" {
   set_time_limit(120s)
-  won: List<(Int, Int)> = [(1, 1), (4, 1), (7, 1), (0, 0)]
-  won_over_par: List<(Int, Int)> = [(1, 2), (1, 1), (4, 1), (7, 1), (0, 0)]
-  popped: List<(Int, Int)> = [(1, 2), (4, 2), (7, 2), (1, 1), (4, 1)]
-  ways: List<(List<(Int, Int)>, List<Text>)> = [
-    (won, ["Next bubble"]),
-    (won, ["Play again"]),
-    (won_over_par, ["One move fewer"]),
-    (popped, ["Try again"]),
+  ways: List<(Taps, List<Text>)> = [
+    (win_at_par, ["Next bubble"]),
+    (win_at_par, ["Play again"]),
+    (win_over_par, ["One move fewer"]),
+    (pop, ["Try again"]),
     ([], ["Bubbles", "Bubble 2, 0 stars"]),
     ([], ["Bubbles", "Bubble 1, 0 stars"]),
     ([], ["Bubbles", css(".daily")]),

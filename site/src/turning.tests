@@ -1,7 +1,7 @@
 // The helpers name places on the canvas as if the bubble hadn't been turned, so 5.0 is always its
 // middle here, whichever column is drawn there.
 import test_tabs { BrowserTab, css, wait }
-import ./helpers { canvas, cell, counter, map_rows, open_page, paint_at, place_of }
+import ./helpers { canvas, cell, counter, map_rows, open_bubble, open_page, paint_at, place_of }
 
 with test_tabs
 
@@ -55,8 +55,7 @@ test "a finger drags the bubble, and then previews and clears what has come unde
 test "a bubble of another size is previewed where it's drawn, in a larger window" {
   set_time_limit(120s)
   tab = open_page()
-  tab.click("Bubbles")
-  tab.click("Bubble 24, 0 stars")
+  open_bubble(tab, 24)
   tab.resize(900, 600)
   turn_to(tab, 10)
 

@@ -1,5 +1,5 @@
 import ./levels { Level }
-import ./samples { lesson_after }
+import ./samples { lesson_after, pop }
 
 test "a new game's hint is its solution" {
   game = lesson_after([])
@@ -13,9 +13,9 @@ test "a hint goes on from a move that the solution doesn't make" {
 
 test "a hint takes back only as many moves as it must" {
   // The first lesson has one move to spare, and each gold patch wastes one.
-  expect find(lesson_after([(1, 2)]), []).undos == 0
-  expect find(lesson_after([(1, 2), (4, 2)]), []).undos == 1
-  expect find(lesson_after([(1, 2), (4, 2), (7, 2)]), []).undos == 2
+  expect find(lesson_after(pop[..1]), []).undos == 0
+  expect find(lesson_after(pop[..2]), []).undos == 1
+  expect find(lesson_after(pop[..3]), []).undos == 2
 }
 
 test "after any blunders, following hints wins without a second retreat" {
