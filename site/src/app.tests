@@ -4,6 +4,7 @@ import ./helpers {
   paint_at, place_of, point_at_cell, touch_cell,
 }
 import ./rules/samples { win_at_par }
+import ./stored { store_bests }
 
 with test_tabs
 
@@ -190,7 +191,7 @@ test "the largest free bubble fits on a phone that has a touch screen, with its 
   tab.add_touch_screen()
   tab.set_frame_rate(3)
   tab.resize(width, height)
-  tab.store(:local, "bests", `{"moves":{"L5F-999999":10}}`)
+  store_bests(tab, [("L5F-999999", 10)])
   tab.visit("/?bubble=L5F-999999")
   expect tab.is_visible("Best 10") and not tab.overflows_horizontally(css("html"))
   expect not tab.overflows_horizontally(css(".controls button"))

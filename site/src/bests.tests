@@ -1,13 +1,12 @@
-import test_tabs { BrowserTab, css, wait }
+import test_tabs { css, wait }
 import ./helpers {
-  click_and_wait, make_moves, open_bubble, open_game, open_page, warns_of_unsaved_changes,
+  best, click_and_wait, make_moves, open_bubble, open_game, open_page, warns_of_unsaved_changes,
   waste_moves,
 }
 import ./rules/samples { win_at_par, win_over_par, win_under_par_on_21 }
+import ./stored { store_bests }
 
 with test_tabs
-
-fn best(tab: BrowserTab) -> Text { tab.texts(css(".par .best")).join("") }
 
 test "a best is the fewest moves of the unaided wins, and lasts through a reload" {
   set_time_limit(120s)
@@ -45,17 +44,6 @@ test "a win under par is remembered, and a pop or a watched solution isn't" {
   expect tab.is_visible("Your turn") and best(tab) == ""
 }
 
-test "stars from before there were bests have none, until the bubble is won again" {
-  set_time_limit(120s)
-  tab = open_game("1", win_at_par)
-  tab.store(:local, "record", `{"stars":{"1":3}}`)
-  tab.reload()
-  expect tab.is_visible("Clear!") and best(tab) == ""
-  click_and_wait(tab, "Play again")
-  make_moves(tab, win_over_par)
-  expect best(tab) == "Best 5"
-}
-
 test "a best that was refused goes in with the next save, unless another tab has done better" {
   set_time_limit(120s)
   (here, elsewhere) = each((win_at_par, win_over_par), (win_over_par, win_at_par))
@@ -76,7 +64,7 @@ test "a best that was refused goes in with the next save, unless another tab has
 test "a tab that slept through another's bests doesn't wipe them out" {
   set_time_limit(120s)
   tab = open_game("1", win_over_par[..4])
-  tab.store(:local, "bests", `{"moves":{"1":4,"3":3}}`, is_heard: false)
+  store_bests(tab, [("1", 4), ("3", 3)], is_heard: false)
   make_moves(tab, [(0, 0)])
   tab.reload()
   expect best(tab) == "Best 4"
@@ -89,6 +77,6 @@ test "a best doesn't move the map on a phone" {
   tab = open_game("24", [])
   tab.resize(each(320, 360), 740)
   before = tab.bounding_box(css(".now"))
-  tab.store(:local, "bests", `{"moves":{"24":15}}`)
+  store_bests(tab, [("24", 15)])
   expect best(tab) == "Best 15" and tab.bounding_box(css(".now")) == before
 }

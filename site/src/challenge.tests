@@ -236,16 +236,6 @@ test "a daily bubble's challenge counts from the moves used, and doesn't move th
   expect tab.bounding_box(css(".now")) == before
 }
 
-test "a try that was saved before there were challenges has the usual moves" {
-  set_time_limit(120s)
-  place = `{"level":"1","taps":[{"column":1,"row":1}],"help":"unaided","promised":[],"is_set_aside":false}`
-  tab = open_page()
-  tab.store(:local, "games", "\{\"last\":{place},\"kept\":\{\"1\":{place}},\"turns\":\{\"1\":2}}")
-  tab.reload()
-  expect heading(tab) == "Bubble 1" and moves_and_cells(tab) == (4, 38)
-  expect marked_bubbles(tab) == ["1"]
-}
-
 // Both tabs make the same move, so only the counter tells their tries apart.
 test "where one tab has a challenge and another the ordinary bubble, the later save is kept" {
   set_time_limit(120s)

@@ -3,6 +3,7 @@ import ./helpers {
   click_and_wait, heading, listed, make_moves, moves_and_cells, open_bubble, open_code, open_page,
   par,
 }
+import ./stored { StoredTry, store_kept_try, store_stars }
 
 with test_tabs
 
@@ -80,9 +81,9 @@ test "Blow passes over the codes that are in the list, though the tab slept thro
   tab = open_page()
   tab.click("Bubbles")
   if are_listed {
-    place = `{"level":"M4T-892430","help":"hinted","is_set_aside":true}`
-    tab.store(:local, "games", `{"kept":{"M4T-892430":` + place + "}}", is_heard: false)
-    tab.store(:local, "record", `{"stars":{"M4T-892429":1}}`, is_heard: false)
+    kept = StoredTry { level: "M4T-892430", help: "hinted", is_set_aside: true }
+    store_kept_try(tab, kept, is_heard: false)
+    store_stars(tab, [("M4T-892429", 1)], is_heard: false)
   }
 
   tab.click("Blow")

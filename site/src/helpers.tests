@@ -1,13 +1,20 @@
 // Steps that the page tests share.
 import test_tabs { BrowserTab, css, open_blank_tab, wait }
 import ./picture/globe { Globe, reach }
-import ./rules/samples { pop }
+import ./rules/samples { game_after, pop }
+import ./stored {
+  StoredGames, StoredTry, by_key, spots, store_games, store_lone_bookmark, under_its_key,
+}
 
 pub const canvas = css("canvas")
 
 // Frames are few and small, since each takes a while without a GPU.
-pub fn open_page(time_zone: Str = "UTC", language: Str = "en-US") -> BrowserTab {
-  tab = open_blank_tab()
+pub fn open_page(
+  time_zone: Str = "UTC",
+  language: Str = "en-US",
+  browser: Str = "tab",
+) -> BrowserTab {
+  tab = open_blank_tab(browser: browser)
   tab.set_time_zone(time_zone)
   tab.set_language(language)
   tab.set_frame_rate(3)
@@ -62,6 +69,8 @@ pub fn par(tab: BrowserTab) -> Int {
   tab.texts(css(".par")).join("").words().list()[1].to_int() else panic("there's no par")
 }
 
+pub fn best(tab: BrowserTab) -> Text { tab.texts(css(".par .best")).join("") }
+
 pub fn counter(tab: BrowserTab) -> Text { tab.texts(css(".counter")).join("") }
 
 // Returns how many of each are left.
@@ -89,11 +98,29 @@ pub fn map_rows(tab: BrowserTab, map: Str) -> List<Text> {
   letters.chunks(10).map(row => row.join(""))
 }
 
-// Opens a game part of the way through, which is quicker than playing it.
-pub fn open_game(level: Str, taps: [(Int, Int)]) -> BrowserTab {
+// Opens a game part of the way through, or at its end, which is quicker than playing it. It's
+// stored as the page would have saved it, but a win's stars and best aren't.
+pub fn open_game(key: Str, taps: [(Int, Int)]) -> BrowserTab {
+  last = StoredTry {
+    level: key,
+    taps: spots(taps),
+    help: "unaided",
+    promised: some([]),
+    is_set_aside: false,
+  }
+
+  is_kept = not taps.is_empty() and game_after(key, taps).outcome() == :playing
+  kept = if is_kept { under_its_key(last) } else { Map<Text, StoredTry>() }
   tab = open_page()
-  spots = taps.map(((column, row)) => "\{\"column\":{column},\"row\":{row}}").join(",")
-  tab.store(:local, "bookmark", "\{\"level\":\"{level}\",\"help\":\"unaided\",\"taps\":[{spots}]}")
+  store_games(tab, StoredGames { last, kept, turns: by_key([(key, 1)]) })
+  tab.reload()
+  tab
+}
+
+// The same, as the page's first version would have saved it.
+pub fn open_first_version_game(key: Str, taps: [(Int, Int)], browser: Str = "tab") -> BrowserTab {
+  tab = open_page(browser: browser)
+  store_lone_bookmark(tab, StoredTry { level: key, taps: spots(taps), help: "unaided" })
   tab.reload()
   tab
 }

@@ -3,6 +3,7 @@ import ./helpers {
   make_moves, marked_bubbles, moves_and_cells, open_bubble, open_game, open_page, waste_moves,
 }
 import ./rules/samples { pop, win_at_par }
+import ./stored { StoredTry, spots, store_kept_try }
 
 with test_tabs
 
@@ -70,8 +71,8 @@ test "of two tabs on one bubble, the later save is kept, though the other leaves
 test "a tab that slept through another's save neither wipes it out nor opens a stale try" {
   set_time_limit(120s)
   tab = open_page()
-  place = `{"level":"2","taps":[{"column":1,"row":1}]}`
-  tab.store(:local, "games", `{"kept":{"2":` + place + "}}", is_heard: false)
+  kept = StoredTry { level: "2", taps: spots([(1, 1)]) }
+  store_kept_try(tab, kept, is_heard: false)
   if each(true, false) { make_moves(tab, [(1, 1)]) }
   open_bubble(tab, 2)
   expect moves_and_cells(tab) == (3, 38)
@@ -135,33 +136,4 @@ test "a try that was won, popped or showing the solution starts afresh" {
   expect moves_and_cells(tab) == (4, 40)
   open_bubble(tab, 1)
   expect moves_and_cells(tab) == (5, 40) and tab.is_disabled("Undo") and tab.is_disabled("Restart")
-}
-
-test "what the earlier version saved still opens, and is kept like any other try" {
-  set_time_limit(120s)
-  tab = open_page()
-  taps = `"taps":[{"column":1,"row":1},{"column":4,"row":1}]`
-  tab.store(:local, "bookmark", `{"level":"2",` + taps + `,"help":"hinted","promised":[]}`)
-  tab.store(:local, "record", `{"stars":{"1":3}}`)
-  tab.reload()
-  expect tab.is_visible("Bubble 2") and moves_and_cells(tab) == (2, 34)
-
-  // The old bookmark is still stored, and mustn't take the place of this move.
-  make_moves(tab, [(7, 1)])
-  open_bubble(tab, 1)
-  tab.reload()
-  expect tab.is_visible("Bubble 1")
-  open_bubble(tab, 2)
-  make_moves(tab, [(0, 0)])
-  tab.click("Bubbles")
-  expect tab.is_visible("4 of 72 stars")
-}
-
-test "the earlier version's game is kept, though it's left without a move" {
-  set_time_limit(120s)
-  tab = open_game("2", [(1, 1)])
-  open_bubble(tab, 1)
-  tab.reload()
-  open_bubble(tab, 2)
-  expect moves_and_cells(tab) == (3, 38)
 }

@@ -2,7 +2,7 @@ import clock { FakeClock }
 import test_tabs { css }
 import ./helpers {
   advice, click_and_wait, follow_link, heading, listed, make_moves, moves_and_cells, open_bubble,
-  open_game, open_page, par,
+  open_first_version_game, open_page, par,
 }
 
 with test_tabs
@@ -66,9 +66,9 @@ test "the earliest day and the latest are like any others" {
   expect advice(tab).starts_with("The bubble for Dec 31, 9999 isn't out yet")
 }
 
-test "a link loses no kept try, whether that's its own, set aside or the earlier version's" {
+test "a link loses no kept try, whether that's its own, set aside or the first version's" {
   set_time_limit(120s)
-  tab = open_game("2", [(1, 1)])
+  tab = open_first_version_game("2", [(1, 1)])
   follow_link(tab, "m4t-2718")
   expect heading(tab) == "Tricky M4T-2718"
   make_moves(tab, [(0, 0)])

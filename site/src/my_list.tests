@@ -3,6 +3,7 @@ import ./helpers {
   click_and_wait, heading, listed, look_away, make_moves, moves_and_cells, my_list, open_code,
   open_page, par,
 }
+import ./stored { StoredGames, StoredTry, by_key, spots, store_games, store_kept_try, store_stars }
 
 with test_tabs
 
@@ -42,11 +43,14 @@ test "the latest played comes first, whichever tab played it, and opens when it'
 test "earlier days follow the free bubbles, newest first, and today joins them tomorrow" {
   set_time_limit(120s)
   tab = open_page()
-  stars = `"2027-01-08":2,"2027-03-01":1,"7":3,"2017-12-31":3,"L5F-9":2,"2027-03-05":3,"S3G-4":0`
-  odd_keys = `"l5f-9":3,"M4T-007":3,"25":3`
-  tab.store(:local, "record", "\{\"stars\":\{{stars},{odd_keys},\"2027-02-08\":1}}")
-  place = `{"level":"2027-02-08","taps":[{"column":0,"row":0}]}`
-  tab.store(:local, "games", `{"kept":{"2027-02-08":` + place + "}}")
+
+  // The keys "l5f-9", "M4T-007" and "25" name no bubble.
+  store_stars(tab, [
+    ("2027-01-08", 2), ("2027-03-01", 1), ("7", 3), ("2017-12-31", 3), ("L5F-9", 2),
+    ("2027-03-05", 3), ("S3G-4", 0), ("l5f-9", 3), ("M4T-007", 3), ("25", 3), ("2027-02-08", 1),
+  ])
+  kept = StoredTry { level: "2027-02-08", taps: spots([(0, 0)]) }
+  store_kept_try(tab, kept)
   expect my_list(tab) == [
     "Fiendish L5F-9 2 of 3 stars",
     "Daily bubble Feb 8, 2027 in progress 1 of 3 stars",
@@ -66,10 +70,9 @@ test "the list shows ten, and ten more at each press of More" {
   set_time_limit(120s)
   count = each(10, 11, 20, 25, 5000)
   tab = open_page()
-  numbered = List.filled_by(count, i => "\"M4T-{i + 1}\":{i + 1}").join(",")
-  starred = List.filled_by(count, i => "\"M4T-{i + 1}\":1").join(",")
-  tab.store(:local, "games", "\{\"turns\":\{{numbered}}}")
-  tab.store(:local, "record", "\{\"stars\":\{{starred}}}")
+  play_order = List.filled_by(count, i => ("M4T-{i + 1}", i + 1))
+  store_games(tab, StoredGames { turns: by_key(play_order) })
+  store_stars(tab, List.filled_by(count, i => ("M4T-{i + 1}", 1)))
   tab.click("Bubbles")
   for limit in [10, 20, 30] {
     expect tab.texts(css(".my-list .code"))

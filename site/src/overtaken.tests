@@ -5,6 +5,7 @@ import ./helpers {
   open_bubble, open_game, open_page,
 }
 import ./rules/samples { Taps, pop, win_over_par }
+import ./stored { StoredTry, spots, store_kept_try }
 
 with test_tabs
 
@@ -103,8 +104,8 @@ test "starting afresh leaves a try that was kept while this tab slept, or while 
   set_time_limit(120s)
   tab = open_page()
   make_moves(tab, [(1, 2)])
-  place = `{"level":"1","taps":[{"column":1,"row":1}]}`
-  tab.store(:local, "games", `{"kept":{"1":` + place + "}}", is_heard: false)
+  kept = StoredTry { level: "1", taps: spots([(1, 1)]) }
+  store_kept_try(tab, kept, is_heard: false)
   tab.set_storage_full(each(false, true))
   click_and_wait(tab, "Restart")
   tab.set_storage_full(false)
@@ -138,8 +139,8 @@ test "choosing the bubble on the screen finds a hint that was taken while this t
   set_time_limit(120s)
   tab = open_page()
   make_moves(tab, [(1, 1)])
-  place = `{"level":"1","taps":[{"column":1,"row":1}],"help":"hinted"}`
-  tab.store(:local, "games", `{"kept":{"1":` + place + "}}", is_heard: false)
+  kept = StoredTry { level: "1", taps: spots([(1, 1)]), help: "hinted" }
+  store_kept_try(tab, kept, is_heard: false)
   open_bubble(tab, 1)
   make_moves(tab, [(4, 1), (7, 1), (0, 0)])
   expect tab.name_of(css(".ending .stars")) == "1 of 3 stars"

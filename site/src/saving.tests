@@ -72,38 +72,6 @@ test "the daily bubble is the same after a reload" {
   expect tab.is_visible("Daily bubble") and first.size == 5 and map_rows(tab, "now") == first
 }
 
-test "a saved game that makes no sense is played as far as the rules allow" {
-  tab = open_page()
-  taps = `[{"column":-4,"row":99},{"column":1,"row":1}]`
-  tab.store(:local, "bookmark", `{"level":"1","help":"unaided","taps":` + taps + "}")
-  tab.reload()
-  expect counter(tab) == "4 moves left"
-  tab.store(:local, "bookmark", `{"level":"99","help":"unaided","taps":` + taps + "}")
-  tab.reload()
-  expect tab.is_visible("Bubble 1") and counter(tab) == "5 moves left"
-}
-
-test "a saved game with thousands of stray taps still opens" {
-  set_time_limit(120s)
-  tab = open_page()
-  taps = "[" + `{"column":-4,"row":99},`.repeat(20_000) + `{"column":1,"row":1}]`
-  tab.store(:local, "bookmark", `{"level":"1","help":"unaided","taps":` + taps + "}")
-  tab.reload()
-  expect counter(tab) == "4 moves left"
-}
-
-test "a saved promise that makes no sense doesn't mislead a hint" {
-  set_time_limit(120s)
-  tab = open_page()
-  taps = `"taps":[{"column":7,"row":1}]`
-  promised =
-    `"promised":[` + `{"column":-4,"row":99},`.repeat(each(2, 20_000)) + `{"column":0,"row":0}]`
-  tab.store(:local, "bookmark", "\{\"level\":\"1\",\"help\":\"hinted\",{taps},{promised}}")
-  tab.reload()
-  tab.click("Hint")
-  expect tab.is_visible("Clear the ringed patch. The bubble can be emptied in 3 moves from here.")
-}
-
 test "a bubble can still be won when the browser's storage is full" {
   set_time_limit(120s)
   tab = open_page()

@@ -28,9 +28,11 @@ pub const win_on_1_march: Taps = [
   (7, 2), (4, 0), (7, 3), (4, 0), (9, 2), (4, 0), (0, 0), (1, 2), (5, 0), (0, 0),
 ]
 
-// Returns bubble 1's game after these taps.
-pub fn lesson_after(taps: [(Int, Int)]) -> Game {
-  var game = Game(Level.numbered(1).puzzle())
+pub fn game_after(key: Str, taps: [(Int, Int)]) -> Game {
+  level = Level.named(key) else panic("there's no such bubble")
+  var game = Game(level.puzzle())
   game.follow(taps.map(((column, row)) => Spot { column, row }))
   game
 }
+
+pub fn lesson_after(taps: [(Int, Int)]) -> Game { game_after("1", taps) }
