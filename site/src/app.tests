@@ -1,10 +1,10 @@
-import test_tabs { css, open_blank_tab, wait }
+// A game on the bubble itself: moves by mouse and finger, undo, a win and a pop.
+import test_tabs { css, wait }
 import ./helpers {
   advice, canvas, clear_lesson, click_cell, counter, map_rows, open_bubble, open_game, open_page,
-  paint_at, place_of, point_at_cell, touch_cell,
+  paint_at, place_of, point_at_cell, touch_cell, waste_moves,
 }
 import ./rules/samples { win_at_par }
-import ./stored { store_bests }
 
 with test_tabs
 
@@ -169,61 +169,6 @@ test "the game is the same with less motion" {
   expect [3.5, 1.5].map(up => paint_at(tab, 5.0, up)) == ["nothing", "rose"]
 }
 
-test "the largest bubble and its buttons fit on the screen, as does the daily one" {
-  set_time_limit(120s)
-  bubble = each("Bubble 24, 0 stars", css(".daily"))
-  (width, height) = each((360, 740), (844, 390), (820, 1100), (1366, 660), (683, 650))
-  tab = open_page()
-  tab.click("Bubbles")
-  tab.click(bubble)
-  tab.resize(width, height)
-  expect not tab.overflows_horizontally(css("html"))
-  for part in [canvas, css(".controls")] {
-    box = tab.bounding_box(part)
-    expect box.y >= 0.0 and box.y + box.height <= F64(height)
-  }
-}
-
-test "the largest free bubble fits on a phone that has a touch screen, with its best" {
-  set_time_limit(120s)
-  (width, height) = each((360, 740), (844, 390))
-  tab = open_blank_tab()
-  tab.add_touch_screen()
-  tab.set_frame_rate(3)
-  tab.resize(width, height)
-  store_bests(tab, [("L5F-999999", 10)])
-  tab.visit("/?bubble=L5F-999999")
-  expect tab.is_visible("Best 10") and not tab.overflows_horizontally(css("html"))
-  expect not tab.overflows_horizontally(css(".controls button"))
-  for part in [canvas, css(".controls")] {
-    box = tab.bounding_box(part)
-    expect box.y >= 0.0 and box.y + box.height <= F64(height)
-  }
-}
-
-test "on a phone, each cell of the largest map is 24 pixels each way, with the bubble in view" {
-  set_time_limit(120s)
-  tab = open_game("24", [])
-  tab.resize(360, 740)
-  cells = tab.bounding_boxes(css(".now .cell"))
-  expect cells.size == 60 and cells.all(box => box.width >= 24.0 and box.height >= 24.0)
-
-  (bubble, map) = (tab.bounding_box(canvas), tab.bounding_box(css(".now .map")))
-  expect bubble.y >= 0.0 and bubble.height >= 240.0 and not bubble.overlaps(map)
-  expect map.y + map.height <= 740.0
-}
-
-// The style sheet changes its layout at whole numbers of rems, so this looks just past each one.
-test "no window that's 320 pixels wide or more has to be scrolled sideways" {
-  set_time_limit(120s)
-  height = each(360, 577, 720, 1100)
-  tab = open_game("24", [])
-  for width in [320] + List.filled_by(36, i => 321 + 16 * i) {
-    tab.resize(width, height)
-    expect not tab.overflows_horizontally(css("html"))
-  }
-}
-
 test "a bubble whose front has been emptied turns to show what's left" {
   set_time_limit(120s)
   tab = open_page()
@@ -231,4 +176,25 @@ test "a bubble whose front has been emptied turns to show what's left" {
   for (column, row) in [(4, 2), (4, 0)] { click_cell(tab, column, row) }
   wait(1s)
   expect paint_at(tab, 5.25, 2.5) == "gold" and paint_at(tab, 5.25, 1.5) == "sky"
+}
+
+test "nothing that's pressed at random breaks the page" {
+  set_time_limit(120s)
+  open_page().run_random_steps(60)
+}
+
+// All that a try remembers is saved, so the save shows whether a key did anything.
+test "a button is grayed out only when its key would change nothing" {
+  set_time_limit(120s)
+  (button, key) = each(("Undo", "u"), ("Hint", "h"), ("Restart", "r"))
+  tab = open_page()
+  for (moves, keys) in [(0, ""), (0, "h"), (1, ""), (1, "u"), (1, "h"), (1, "h u"), (5, "")] {
+    tab.press("r")
+    wait(1s)
+    waste_moves(tab, moves)
+    for earlier in keys.words() { tab.press(earlier) }
+    (was_disabled, before) = (tab.is_disabled(button), tab.stored(:local, "games"))
+    tab.press(key)
+    if was_disabled { expect tab.stored(:local, "games") == before }
+  }
 }

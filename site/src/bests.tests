@@ -1,3 +1,4 @@
+// Each bubble's best, which is the fewest moves of its unaided wins.
 import test_tabs { css, wait }
 import ./helpers {
   best, click_and_wait, make_moves, open_bubble, open_game, open_page, warns_of_unsaved_changes,

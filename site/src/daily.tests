@@ -1,7 +1,9 @@
+// The daily bubble, and what a change of day does to it.
 import clock { FakeClock }
 import test_tabs { BrowserTab, css }
 import ./helpers {
-  counter, heading, listed, look_away, make_moves, open_daily, open_game, open_page,
+  click_on_map, counter, heading, listed, look_away, make_moves, map_rows, open_daily, open_game,
+  open_page,
 }
 import ./rules/samples { win_on_1_march }
 
@@ -88,4 +90,25 @@ test "a long date doesn't move the map when the counter loses a digit" {
   before = tab.bounding_box(css(".now"))
   make_moves(tab, [(5, 0)])
   expect counter(tab) == "9 moves left" and tab.bounding_box(css(".now")) == before
+}
+
+test "the daily bubble is the same after a reload" {
+  tab = open_page()
+  open_daily(tab)
+  first = map_rows(tab, "now")
+  tab.reload()
+  expect tab.is_visible("Daily bubble") and first.size == 5 and map_rows(tab, "now") == first
+}
+
+test "a daily bubble's stars belong to its day" {
+  set_time_limit(120s)
+  tab = open_game("2027-03-01", win_on_1_march[..9])
+  click_on_map(tab, 0, 0)
+  tab.click("Choose another")
+  expect tab.name_of(css(".daily .stars")) == "3 of 3 stars" and tab.is_visible("0 of 72 stars")
+
+  tab.click("Close")
+  look_away(tab, 24h)
+  tab.click("Bubbles")
+  expect tab.name_of(css(".daily .stars")) == "0 of 3 stars"
 }

@@ -1,3 +1,4 @@
+// Blowing a free bubble, and opening one by its code.
 import test_tabs { BrowserTab, css, role, wait }
 import ./helpers {
   click_and_wait, heading, listed, make_moves, moves_and_cells, open_bubble, open_code, open_page,

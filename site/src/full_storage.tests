@@ -1,8 +1,8 @@
 // What becomes of a save that the browser refused.
 import test_tabs { css }
 import ./helpers {
-  cell, click_and_wait, counter, follow_link, make_moves, marked_bubbles, moves_and_cells,
-  open_bubble, open_game, open_page, warns_of_unsaved_changes, waste_moves,
+  cell, clear_lesson, click_and_wait, counter, follow_link, make_moves, marked_bubbles,
+  moves_and_cells, open_bubble, open_game, open_page, warns_of_unsaved_changes, waste_moves,
 }
 import ./rules/samples { win_at_par }
 
@@ -157,4 +157,13 @@ test "a notice that's dismissed stays dismissed, and the refused moves still go 
   tab.click("Mute")
   tab.reload()
   expect moves_and_cells(tab) == (2, 28)
+}
+
+test "a bubble can still be won when the browser's storage is full" {
+  set_time_limit(120s)
+  tab = open_page()
+  tab.set_storage_full(true)
+  clear_lesson(tab)
+  expect tab.name_of(css(".ending .stars")) == "3 of 3 stars"
+  expect warns_of_unsaved_changes(tab)
 }

@@ -1,3 +1,4 @@
+// Hints, and watching a solution.
 import test_tabs { BrowserTab, css, wait }
 import ./helpers {
   canvas, cell, clear_lesson, click_and_wait, click_on_map, counter, moves_and_cells, open_game,

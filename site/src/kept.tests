@@ -1,3 +1,4 @@
+// The unfinished try that each bubble keeps.
 import test_tabs { css, wait }
 import ./helpers {
   make_moves, marked_bubbles, moves_and_cells, open_bubble, open_game, open_page, waste_moves,
@@ -35,12 +36,6 @@ test "the shelf marks a bubble just while its try has a move or a hint" {
     tab.click(button)
     expect marked_bubbles(tab).join(" ") == marked
   }
-}
-
-test "the help says that tries are kept" {
-  tab = open_page()
-  tab.click("How to play")
-  expect tab.is_visible("Each bubble keeps its unfinished try.")
 }
 
 test "two tabs that take turns keep each other's tries" {

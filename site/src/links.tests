@@ -1,3 +1,4 @@
+// Opening a link.
 import clock { FakeClock }
 import test_tabs { css }
 import ./helpers {

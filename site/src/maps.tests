@@ -1,3 +1,4 @@
+// The two flat maps, and playing by keyboard.
 import test_tabs { BrowserTab, css, wait }
 import ./helpers {
   cell, clear_lesson, click_and_wait, click_on_map, counter, map_rows, open_bubble, open_game,

@@ -1,3 +1,4 @@
+// The marks that tell the colors apart on the bubble.
 import test_tabs { css, wait }
 import ./helpers { canvas, cell, open_game }
 import ./picture/globe { Globe, reach }

@@ -1,5 +1,8 @@
+// Muting, heard by a fake speaker.
 import test_tabs { wait }
-import ./helpers { click_and_wait, make_moves, open_game, open_page, waste_moves }
+import ./helpers {
+  click_and_wait, click_on_map, counter, make_moves, open_game, open_page, waste_moves,
+}
 import ./rules/samples { win_at_par }
 import ./state/sound { Speaker }
 
@@ -34,4 +37,13 @@ test "a muted page is silent through a win, a pop and a solution" {
   tab.click("Watch a solution")
   wait(10s)
   expect tab.is_visible("Your turn") and Speaker.start_note.calls.size == 0
+}
+
+test "muting lasts through a reload" {
+  tab = open_page()
+  tab.click("Mute")
+  tab.reload()
+  click_on_map(tab, 1, 1)
+  tab.click("Unmute")
+  expect tab.is_visible("Mute") and counter(tab) == "4 moves left"
 }

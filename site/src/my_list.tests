@@ -1,3 +1,4 @@
+// My list, on the shelf.
 import test_tabs { css, role }
 import ./helpers {
   click_and_wait, heading, listed, look_away, make_moves, moves_and_cells, my_list, open_code,

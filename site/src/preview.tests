@@ -1,3 +1,4 @@
+// A move's preview, and that no patch is cleared without one.
 import test_tabs { BrowserTab, css, wait }
 import ./helpers {
   canvas, clear_lesson, click_and_wait, click_cell, counter, open_bubble, open_page, paint_at,

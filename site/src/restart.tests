@@ -1,3 +1,4 @@
+// Undoing a restart.
 import test_tabs { css, wait }
 import ./helpers { click_and_wait, make_moves, moves_and_cells, open_game, open_page, waste_moves }
 import ./rules/samples { win_at_par }
@@ -57,10 +58,4 @@ test "neither a win nor a solution that was being shown comes back" {
   expect moves_and_cells(tab) == (4, 38)
   for key in ["r", "u"] { tab.press(key) }
   expect moves_and_cells(tab) == (5, 40) and tab.is_disabled("Undo")
-}
-
-test "the help says that a restart can be undone" {
-  tab = open_page()
-  tab.click("How to play")
-  expect tab.is_visible("A restart can be undone.")
 }

@@ -1,3 +1,4 @@
+// Copy link.
 import test_tabs { BrowserTab, open_tab }
 import ./helpers {
   click_and_wait, heading, make_moves, map_rows, moves_and_cells, open_bubble, open_code, open_page,

@@ -1,4 +1,5 @@
-// No claim reaches the handlers, so these watch the screen for a move that wasn't meant.
+// No claim says that the move which is made is the one on the screen, so these watch the screen for
+// a move that wasn't meant.
 import test_tabs { BrowserTab, css, wait }
 import ./helpers { canvas, cell, counter, map_rows, open_game, open_page, place_of, point_at_cell }
 import ./rules/samples { Taps, pop, win_at_par, win_over_par }

@@ -1,3 +1,5 @@
+// Playing on a bubble that has been turned.
+//
 // The helpers name places on the canvas as if the bubble hadn't been turned, so 5.0 is always its
 // middle here, whichever column is drawn there.
 import test_tabs { BrowserTab, css, wait }
