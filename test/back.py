@@ -4,10 +4,10 @@ import operator
 import random
 import time
 
-from chromium import Tab, browsing
+from chromium import CLIPBOARD_MISSING, POPPING, Tab, browsing
 
 BACK, FORWARD = -1, 1
-POPPING = [(1, 2), (4, 2), (7, 2), (1, 1), (4, 1)]
+ANY_CELL = ".now .cell:has(.tile)"
 
 
 def leave_for(tab, url):
@@ -34,7 +34,7 @@ def check_moves_and_hint(browser, url):
     tab.play((1, 1))
     leave_for(tab, f"{url}?bubble=M4T-2718")
     tab.open_bubble(1)
-    tab.click("Hint")
+    tab.click_button("Hint")
     tab.play((4, 1), (7, 1))
     go(tab, BACK)
     assert tab.text(".heading h2") == "Bubble 1"
@@ -57,7 +57,7 @@ def check_pop(browser, url):
 
 def check_refused_save(browser, url):
     tab = Tab(browser, url)
-    tab.evaluate("Storage.prototype.setItem = () => { throw new DOMException('', 'QuotaExceededError') }")
+    tab.fill_storage()
     tab.play((1, 1))
     leave_for(tab, f"{url}?bubble=nowhere")
     go(tab, BACK)
@@ -79,32 +79,27 @@ def seen(tab):
 
 def watch_solution(tab):
     tab.open_bubble(1)
-    tab.click("Restart")
+    tab.click_button("Restart")
     tab.play(*POPPING)
     tab.wait_for(".ending")
-    tab.click("Watch a solution")
-
-
-def make_a_move(tab):
-    before = tab.text(".counter")
-    while tab.text(".counter") == before:
-        tab.press(".now .cell:has(.tile)")
+    tab.click_button("Watch a solution")
 
 
 def show_link(tab):
-    tab.evaluate("delete Navigator.prototype.clipboard; document.execCommand = () => false")
-    tab.click("Copy link")
+    tab.refuse_clipboard(CLIPBOARD_MISSING)
+    tab.click_button("Copy link")
     tab.wait_for("dialog")
 
 
 # Each of these changes what's saved, or leaves something on the screen that a reload wouldn't.
 DEEDS = [
-    make_a_move,
+    lambda tab: tab.make_move(ANY_CELL),
     watch_solution,
     show_link,
     lambda tab: tab.open_bubble(19),
-    lambda tab: tab.press(".now .cell:has(.tile)"),
-    *(operator.methodcaller("click", button) for button in ["Hint", "Undo", "Restart", "Bubbles", "How to play"]),
+    lambda tab: tab.click_selector(ANY_CELL),
+    *(operator.methodcaller("click_button", label)
+      for label in ["Hint", "Undo", "Restart", "Bubbles", "How to play"]),
 ]
 
 

@@ -14,7 +14,7 @@ SLOW_CODES = {"L3F-3296": 60, "S3F-11852": 32}
 
 def time_opening(tab, button, code, cells):
     start = time.monotonic()
-    tab.click(button)
+    tab.click_button(button)
     seconds = time.monotonic() - start
     opened = tab.text(".heading .code")
     assert opened.startswith(code), f"{opened} was opened for {code}"
@@ -28,13 +28,11 @@ with browsing() as (browser, url):
     times = []
     for size, colors, difficulty in itertools.product(CELLS, "345", ["Gentle", "Tricky", "Fiendish"]):
         for button in ["Bubbles", size, f"{colors} colors", difficulty]:
-            tab.click(button)
+            tab.click_button(button)
         times.append(time_opening(tab, "Blow", f"{size[0]}{colors}{difficulty[0]}-", CELLS[size]))
 
     for code, cells in SLOW_CODES.items():
-        tab.click("Bubbles")
-        tab.evaluate("document.querySelector('.code-form input').focus()")
-        tab.call("Input.insertText", text=code)
+        tab.type_code(code)
         times.append(time_opening(tab, "Open", code, cells))
 
     print("The slowest took {:.2f} s, and was {}.".format(*max(times)))

@@ -14,6 +14,13 @@ import tempfile
 import threading
 import time
 
+# These taps pop bubble 1.
+POPPING = [(1, 2), (4, 2), (7, 2), (1, 1), (4, 1)]
+
+# A browser may deny the page its clipboard. A page that isn't served securely has none at all.
+CLIPBOARD_DENIED = "navigator.clipboard.writeText = () => Promise.reject(new DOMException('', 'NotAllowedError'))"
+CLIPBOARD_MISSING = "delete Navigator.prototype.clipboard"
+
 
 class Site(http.server.SimpleHTTPRequestHandler):
     def log_message(self, *_):
@@ -30,8 +37,7 @@ class Tab:
         self.context = beside.context if beside else self.call("Target.createBrowserContext")
         target = self.call("Target.createTarget", url="about:blank", newWindow=True, **self.context)
         self.session = self.call("Target.attachToTarget", flatten=True, **target)
-        self.call("Emulation.setDeviceMetricsOverride",
-                  width=400, height=800, deviceScaleFactor=1, mobile=False)
+        self.resize(400, 800)
         self.visit(url)
 
     def visit(self, url):
@@ -57,9 +63,22 @@ class Tab:
         assert "exceptionDetails" not in reply, reply
         return reply["result"].get("value")
 
-    def click(self, label):
+    def resize(self, width, height):
+        self.call("Emulation.setDeviceMetricsOverride", width=width, height=height, deviceScaleFactor=1, mobile=False)
+
+    def fill_storage(self):
+        self.evaluate("Storage.prototype.setItem = () => { throw new DOMException('', 'QuotaExceededError') }")
+
+    def refuse_clipboard(self, refusal):
+        self.evaluate(f"{refusal}; document.execCommand = () => false")
+
+    def click_button(self, label):
         self.evaluate(f"""[...document.querySelectorAll('button')]
             .find(button => (button.ariaLabel ?? button.textContent) == '{label}').click()""")
+        self.wait_for_paint()
+
+    def click_selector(self, selector):
+        self.evaluate(f"document.querySelector('{selector}').click()")
         self.wait_for_paint()
 
     def wait_for_paint(self):
@@ -68,23 +87,28 @@ class Tab:
     def text(self, selector):
         return self.evaluate(f"document.querySelector('{selector}')?.textContent")
 
-    def press(self, selector):
-        self.evaluate(f"document.querySelector('{selector}').click()")
-        self.wait_for_paint()
-
     def moves_and_cells(self):
         return int(self.text(".counter strong")), self.evaluate("document.querySelectorAll('.now .tile').length")
 
-    def play(self, *taps):
+    def make_move(self, selector):
         """A first click only previews, and none counts while cells are falling."""
+        before = self.text(".counter")
+        while self.text(".counter") == before:
+            self.click_selector(selector)
+
+    def play(self, *taps):
         for column, row in taps:
-            before = self.text(".counter")
-            while self.text(".counter") == before:
-                self.press(f"#cell-{column}-{row}")
+            self.make_move(f"#cell-{column}-{row}")
 
     def open_bubble(self, number):
-        self.click("Bubbles")
-        self.press(f".level:nth-child({number})")
+        self.click_button("Bubbles")
+        self.click_selector(f".level:nth-child({number})")
+
+    def type_code(self, code):
+        """Opens the shelf and fills in its field, but doesn't press Open."""
+        self.click_button("Bubbles")
+        self.evaluate("document.querySelector('.code-form input').focus()")
+        self.call("Input.insertText", text=code)
 
     def close_all(self):
         """Closes this tab and those beside it."""

@@ -1,13 +1,10 @@
 #!/usr/bin/env python3
 """Measures the contrast of the word Dismiss, since Stet's own test tabs can't read a style."""
-import time
-
 from chromium import Tab, browsing, contrast
 
 # Paints each background from the page's up to the button's, and then the color of its words.
 COLORS = """(() => {
     const button = [...document.querySelectorAll('button')].find(it => it.textContent == 'Dismiss')
-    if (!button) return null
     const pen = new OffscreenCanvas(1, 1).getContext('2d')
     const paint = color => {
         pen.fillStyle = color
@@ -24,11 +21,10 @@ COLORS = """(() => {
 
 with browsing() as (browser, url):
     tab = Tab(browser, url)
-    tab.call("Emulation.setDeviceMetricsOverride", width=360, height=740, deviceScaleFactor=1, mobile=False)
-    tab.evaluate("Storage.prototype.setItem = () => { throw new DOMException('', 'QuotaExceededError') }")
-    while (colors := tab.evaluate(COLORS)) is None:
-        tab.click("Column 2, row 2: sky")
-        time.sleep(0.2)
-
+    tab.resize(360, 740)
+    tab.fill_storage()
+    tab.play((1, 1))
+    tab.wait_for("#notices button")
+    colors = tab.evaluate(COLORS)
     assert tab.text(".counter") == "4 moves left", "no move was made"
     assert contrast(*colors) >= 4.5, f"the contrast is {contrast(*colors):.1f}, and WCAG asks for 4.5"

@@ -61,7 +61,7 @@ def check_colors_and_marks(tab, selector):
 
 
 def check_maps(tab):
-    tab.press("#cell-4-1")
+    tab.click_selector("#cell-4-1")
     photograph(tab)
     for selector in [".swatch", ".now .tile", ".after .tile"]:
         check_colors_and_marks(tab, selector)
@@ -72,14 +72,14 @@ def check_maps(tab):
     for line in across(tab, ".cell.fell", 0.5, 0.04, 0.2):
         assert contrast(*line) >= 4.5, "a cell that fell has no frame"
 
-    tab.click("Hint")
+    tab.click_button("Hint")
     photograph(tab)
     for line in across(tab, ".cell.hinted", 0.5, 0.2, 0.4):
         assert [255, 255, 255] in line and contrast(*line) >= 7, "the hint has no ring"
 
 
 def check_shelf(tab):
-    tab.click("Bubbles")
+    tab.click_button("Bubbles")
     photograph(tab)
     [line] = across(tab, ".level[aria-current] strong", 0.5, 0, 1)
     assert contrast(*line) >= 4.5, "the current bubble's number can't be read"
@@ -102,21 +102,21 @@ def check_every_screen(tab, url):
     for name in ["19", "2025-01-08", "S3G-1"]:
         tab.visit(f"{url}?bubble={name}")
         for button in ["Hint", "Bubbles"]:
-            tab.click(button)
+            tab.click_button(button)
             check_screen(tab)
 
     tab.open_bubble(3)
     tab.play((0, 0), (4, 0), (4, 0))
     tab.wait_for(".ending")
     check_screen(tab)
-    tab.click("How to play")
+    tab.click_button("How to play")
     check_screen(tab)
 
 
 with browsing(minutes=5) as (browser, url):
     for theme in ["dark", "light"]:
         tab = Tab(browser, f"{url}?bubble=19")
-        tab.call("Emulation.setDeviceMetricsOverride", width=1100, height=800, deviceScaleFactor=1, mobile=False)
+        tab.resize(1100, 800)
         tab.call("Emulation.setEmulatedMedia", features=[
             {"name": "forced-colors", "value": "active"}, {"name": "prefers-color-scheme", "value": theme}])
         time.sleep(0.6)

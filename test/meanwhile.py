@@ -6,9 +6,8 @@ tab that saves at the end of long work writes over whatever was saved during it.
 """
 import time
 
-from chromium import Tab, browsing
+from chromium import POPPING, Tab, browsing
 
-POPPING = [(1, 2), (4, 2), (7, 2), (1, 1), (4, 1)]
 SLOW_CODE = "L3F-3296"
 OPEN, HINT = ".code-form button", ".controls button:nth-child(2)"
 
@@ -37,24 +36,18 @@ def pressing(tab, *selectors):
     return lambda: tab.evaluate(f"{queued} {BEGIN}; {first}; new Promise(done => setTimeout(done))")
 
 
-def type_code(tab):
-    tab.click("Bubbles")
-    tab.evaluate("document.querySelector('.code-form input').focus()")
-    tab.call("Input.insertText", text=SLOW_CODE)
-
-
 def open_code(tab, _):
-    type_code(tab)
+    tab.type_code(SLOW_CODE)
     return pressing(tab, OPEN)
 
 
 def open_code_and_press_on(tab, _):
-    type_code(tab)
+    tab.type_code(SLOW_CODE)
     return pressing(tab, OPEN, HINT)
 
 
 def open_last_bubble(tab, _):
-    tab.click("Bubbles")
+    tab.click_button("Bubbles")
     return pressing(tab, ".level:last-child")
 
 
@@ -77,7 +70,7 @@ def check(browser, url, way, least_slowness, taps, expected):
         work = way(busy, url)
         time.sleep(1.5)
         cell = "#cell-{}-{}".format(*taps[-1])
-        player.press(cell)
+        player.click_selector(cell)
         player.evaluate(f"""moved = new Promise(done => {{
             (channel = new BroadcastChannel('busy')).onmessage = () => setTimeout(() => {{
                 document.querySelector('{cell}').click()
